@@ -1,0 +1,24 @@
+// The tables. Every statement in the program is checked against them when it's tested.
+import server/db
+import server/idempotency_sql
+
+pub type Migrations {}
+
+// At startup the server runs any of these that it hasn't run before. To change a table, add a step
+// at the end, and never edit one that has run.
+pub Migrations is db.Schema {
+  steps = [
+    db.app_id("5c612c55ebdc0e6a"),
+    idempotency_sql.create_table,
+    db.step(
+      "create_hotel",
+      """
+        create table hotel (
+          id bigserial primary key,
+          name text not null unique,
+          city text not null,
+          step_free_floors bigint[] not null)
+        """,
+    ),
+  ]
+}
