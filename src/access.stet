@@ -1,30 +1,80 @@
 // Who is calling, and which rows they may reach. A statement takes each table from one of these
 // functions, so a handler can't forget whose rows it may touch.
 
+import error
+import json { Json }
 import keys
-import sql
+import sql { Row }
 import server/auth
-import server/http { Staff }
+import server/db { Tx }
+import server/http { SignedIn, Staff }
 import server/row_ids
 import server/tables
+import server/verbs
 
 // ## Callers
+// The library's Staff is the admin.
 
 // In order of rank, since the library knows a role by its number.
 pub type Role = agent | manager | admin
+pub Role is Json
+pub Role is Row
 
+// A migration adds this account.
 const admin_id: Str = "1"
 
-// The admin's token is a setting.
+// Only a manager has a hotel.
+data Account is Row { id: Int, role: Role, hotel_id: Int? }
+
+// The first admin's token is a setting. Every other is stored, as its hash.
 pub fn sign_in(request: http.SignInRequest, admin_token: keys.Key) -> auth.SignIn<Text> {
   proof = auth.verify_key("ADMIN_TOKEN", request.bearer(), admin_token) catch e {
     return auth.key_unavailable(e)
   }
 
-  auth.by_proof_lookup(proof, _ => :found(copy admin_id, Int(Role.admin)))
+  if proof is not none {
+    return auth.by_proof_lookup(proof, _ => :found(copy admin_id, Int(Role.admin)))
+  }
+
+  auth.by_hash(request.bearer(), hash => {
+    account = Accounts.whole().find_by_token<Account>("token_hash", hash) else return :unknown
+    :found("{account.id}", Int(account.role))
+  })
+}
+
+fn account_of(edit tx: Tx, caller: SignedIn<Text>) -> Account {
+  tx.one<Account>("select * from {Accounts.readable(caller.owner())}")
+    else panic("an account is never deleted")
+}
+
+// Someone who may change the hotel in the path: one of its managers, or an admin.
+pub check Manager { pub readonly hotel_id: Int }
+
+data AtHotel { hotel_id: Int }
+
+pub Manager is verbs.Caller<Text> {
+  checks = ["manages the hotel"]
+
+  fn admit(take by: SignedIn<Text>, given: AtHotel, edit tx: Tx) -> Manager {
+    account = account_of(edit tx, by)
+    if account.role != :admin and account.hotel_id != given.hotel_id { fail error.forbidden() }
+    hotel_id = error.found(tx.one<Int>("select id from {hotels()} where id = {given.hotel_id}"))
+    Manager { hotel_id }
+  }
 }
 
 // ## Tables
+
+pub type Accounts {}
+
+Accounts is tables.OfMember {
+  name = "account"
+  member_column = "id"
+}
+
+pub fn accounts_for_admin(admin: Staff<Text>) -> sql.Writable<Accounts, sql.Everyone> {
+  Accounts.whole().for_staff(admin)
+}
 
 pub type Hotels {}
 Hotels is tables.Shared { name = "hotel" }
@@ -34,4 +84,11 @@ pub Hotels is row_ids.Table {
   fn column() -> row_ids.Column { Hotels.whole().ids_in("id") }
 }
 
+// Everyone who works for the chain may see its hotels.
+pub fn hotels() -> sql.Rows<Hotels> { Hotels.rows().read_only() }
+
 pub fn hotels_for_admin(_: Staff<Text>) -> sql.Writable<Hotels, sql.Everyone> { Hotels.rows() }
+
+pub fn Manager.hotel(self) -> sql.Writable<Hotels, sql.Everyone> {
+  Hotels.rows().restrict_to("id = {@hotel_id}")
+}

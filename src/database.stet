@@ -20,5 +20,18 @@ pub Migrations is db.Schema {
           step_free_floors bigint[] not null)
         """,
     ),
+    db.step(
+      "create_account",
+      """
+        create table account (
+          id bigserial primary key,
+          name text not null,
+          role text not null,
+          hotel_id bigint references hotel,
+          token_hash bytea unique,
+          constraint manager_has_hotel check ((role = 'manager') = (hotel_id is not null)));
+        insert into account (name, role) values ('admin', 'admin')
+        """,
+    ),
   ]
 }

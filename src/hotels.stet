@@ -1,29 +1,61 @@
-// The chain's hotels.
+// The chain's hotels. An admin adds one, and its managers keep its details.
 import error
 import json { Json }
 import sql { Row }
-import server/db { Tx }
-import server/http { Created, Staff }
+import server/db { Page, Tx }
+import server/http { Created, SignedIn, Staff }
+import server/owned
+import server/row
 import server/row_ids { Id }
 import server/verbs { Verbs }
-import ./access { Hotels }
+import ./access { Hotels, Manager }
 
-pub fn add_routes(edit router: http.Router<Text>) { router.change("POST /hotels", add_hotel) }
+pub fn add_routes(edit router: http.Router<Text>) {
+  router.read("GET /hotels", list_hotels)
+  router.change("POST /hotels", add_hotel)
+  router.change("PUT /hotels/:hotel_id", change_hotel)
+}
 
 type Name = Text where not it.is_blank() and it.char_count() <= 100
 type Floor = Int where -20 <= it <= 200
 
 // `step_free_floors` are those that a guest can reach from the street without stairs.
-data Hotel is Json, Row { id: Id<Hotels>, name: Text, city: Text, step_free_floors: List<Floor> }
-data NewHotel is Json { name: Name, city: Name, step_free_floors: Set<Floor> }
+pub data Hotel { id: Id<Hotels>, name: Text, city: Text, step_free_floors: List<Floor> }
+pub Hotel is Json
+pub Hotel is Row
 
-fn add_hotel(admin: Staff<Text>, edit tx: Tx, new: NewHotel) -> Created<Hotel> {
+// Fails with 404 if there's no such hotel.
+pub fn find(edit tx: Tx, id: Int) -> Hotel { error.found(tx.find<Hotel>(access.hotels(), id)) }
+
+fn list_hotels(_: SignedIn<Text>, paging: owned.Wanted<100>) -> Page<Hotel> {
+  db.page<Hotel>(access.hotels(), "id", paging.page())
+}
+
+data Details is Json { name: Name, city: Name, step_free_floors: Set<Floor> }
+
+fn name_taken() -> error.Error {
+  error.conflict("Another hotel has that name.", code: "name_taken")
+}
+
+fn add_hotel(admin: Staff<Text>, edit tx: Tx, new: Details) -> Created<Hotel> {
   Created(
     tx.execute_one<Hotel>("""
       insert into {access.hotels_for_admin(admin)} (name, city, step_free_floors)
       values ({new.name}, {new.city}, {new.step_free_floors.keys().sorted()}::int8[])
       on conflict (name) do nothing returning *
       """)
-      else fail error.conflict("Another hotel has that name.", code: "name_taken")
+      else fail name_taken()
   )
+}
+
+fn change_hotel(manager: Manager, edit tx: Tx, new: Details) -> Hotel {
+  namesake = tx.one<Int>("select id from {access.hotels()} where name = {new.name}")
+  if namesake is some(id) and id != manager.hotel_id { fail name_taken() }
+
+  row.required(tx.execute_one<Hotel>("""
+    update {manager.hotel()}
+    set name = {new.name}, city = {new.city},
+      step_free_floors = {new.step_free_floors.keys().sorted()}::int8[]
+    where id = {manager.hotel_id} returning *
+    """))
 }

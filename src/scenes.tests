@@ -1,5 +1,6 @@
 // Helpers for the tests that run the real server beside an empty database, on a simulated network
 // and clock. That clock starts on 2027-03-01.
+import json
 import keys { FakeKeys }
 import server/db { Schema }
 import server/scenarios { TestClient, as_user }
@@ -21,3 +22,22 @@ pub fn with_token(name: Str, token: Str) -> TestClient {
 }
 
 pub fn admin() -> TestClient { with_token("admin", admin_token) }
+
+fn new_account(name: Str, body: Str) -> TestClient {
+  id = admin().post("/accounts", body).int_at("id")
+  with_token(name, admin().post("/accounts/{id}/token", "").text_at("token"))
+}
+
+pub fn new_agent(name: Str) -> TestClient {
+  new_account(name, json.object().put("name", name).put("role", "agent").finish())
+}
+
+pub data TestHotel { id: Int, path: Text, manager: TestClient }
+
+// Only its floor 0 is free of steps.
+pub fn new_hotel(name: Str, city: Str = "Cancún") -> TestHotel {
+  details = json.object().put("name", name).put("city", city).put("step_free_floors", [0])
+  id = admin().post("/hotels", details.finish()).int_at("id")
+  account = json.object().put("name", name).put("role", "manager").put("hotel_id", id)
+  TestHotel { id, path: "/hotels/{id}", manager: new_account(name, account.finish()) }
+}
