@@ -92,3 +92,16 @@ pub fn hotels_for_admin(_: Staff<Text>) -> sql.Writable<Hotels, sql.Everyone> { 
 pub fn Manager.hotel(self) -> sql.Writable<Hotels, sql.Everyone> {
   Hotels.rows().restrict_to("id = {@hotel_id}")
 }
+
+pub type Rooms {}
+
+Rooms is tables.Shared {
+  name = "room"
+  fixed = ["hotel_id", "number"]
+}
+
+pub fn rooms() -> sql.Rows<Rooms> { Rooms.rows().read_only() }
+
+pub fn Manager.rooms(self) -> sql.Writable<Rooms, sql.Everyone> {
+  Rooms.rows().restrict_to("hotel_id = {@hotel_id}")
+}

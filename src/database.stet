@@ -33,5 +33,19 @@ pub Migrations is db.Schema {
         insert into account (name, role) values ('admin', 'admin')
         """,
     ),
+    db.step(
+      "create_room",
+      """
+        create table room (
+          id bigserial primary key,
+          hotel_id bigint not null references hotel,
+          number text collate "C" not null,
+          floor bigint not null,
+          max_guests bigint not null,
+          beds text[] not null,
+          nightly_rate numeric(10, 2) not null,
+          unique (hotel_id, number))
+        """,
+    ),
   ]
 }

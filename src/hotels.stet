@@ -9,6 +9,7 @@ import server/row
 import server/row_ids { Id }
 import server/verbs { Verbs }
 import ./access { Hotels, Manager }
+import ./floor_plan { Floor }
 
 pub fn add_routes(edit router: http.Router<Text>) {
   router.read("GET /hotels", list_hotels)
@@ -17,7 +18,6 @@ pub fn add_routes(edit router: http.Router<Text>) {
 }
 
 type Name = Text where not it.is_blank() and it.char_count() <= 100
-type Floor = Int where -20 <= it <= 200
 
 // `step_free_floors` are those that a guest can reach from the street without stairs.
 pub data Hotel { id: Id<Hotels>, name: Text, city: Text, step_free_floors: List<Floor> }

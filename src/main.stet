@@ -13,10 +13,12 @@ import ./access { Role }
 import ./accounts
 import ./database
 import ./hotels
+import ./rooms
 
 fn add_routes(edit router: http.Router<Text>) {
   hotels.add_routes(edit router)
   accounts.add_routes(edit router)
+  rooms.add_routes(edit router)
   router.health("/healthz", () => true)
 }
 

@@ -41,3 +41,24 @@ pub fn new_hotel(name: Str, city: Str = "Cancún") -> TestHotel {
   account = json.object().put("name", name).put("role", "manager").put("hotel_id", id)
   TestHotel { id, path: "/hotels/{id}", manager: new_account(name, account.finish()) }
 }
+
+pub fn room_json(beds: [Str], max_guests: Int, nightly_rate: Int, floor: Int = 0) -> Text {
+  json.object()
+    .put("floor", floor)
+    .put("max_guests", max_guests)
+    .put("beds", beds)
+    .put("nightly_rate", nightly_rate)
+    .finish()
+}
+
+pub fn TestHotel.add_room(
+  self,
+  number: Str,
+  beds: [Str],
+  max_guests: Int,
+  nightly_rate: Int,
+  floor: Int = 0,
+) {
+  body = room_json(beds, max_guests, nightly_rate, floor)
+  expect @manager.put("{@path}/rooms/{number}", body).status() == 201
+}
