@@ -105,3 +105,16 @@ pub fn rooms() -> sql.Rows<Rooms> { Rooms.rows().read_only() }
 pub fn Manager.rooms(self) -> sql.Writable<Rooms, sql.Everyone> {
   Rooms.rows().restrict_to("hotel_id = {@hotel_id}")
 }
+
+pub type Doors {}
+
+Doors is tables.Shared {
+  name = "door"
+  fixed = ["hotel_id"]
+}
+
+pub fn doors() -> sql.Rows<Doors> { Doors.rows().read_only() }
+
+pub fn Manager.doors(self) -> sql.Writable<Doors, sql.Everyone> {
+  Doors.rows().restrict_to("hotel_id = {@hotel_id}")
+}

@@ -47,5 +47,23 @@ pub Migrations is db.Schema {
           unique (hotel_id, number))
         """,
     ),
+    db.step(
+      "create_door",
+      """
+        alter table room add unique (hotel_id, number, floor);
+        create table door (
+          hotel_id bigint not null,
+          floor bigint not null,
+          low text collate "C" not null,
+          high text collate "C" not null,
+          primary key (hotel_id, low, high),
+          check (low < high),
+          foreign key (hotel_id, low, floor)
+            references room (hotel_id, number, floor) on delete cascade,
+          foreign key (hotel_id, high, floor)
+            references room (hotel_id, number, floor) on delete cascade);
+        create index door_by_high on door (hotel_id, high)
+        """,
+    ),
   ]
 }

@@ -33,6 +33,7 @@ pub data Room {
   max_guests: GuestLimit,  // Every guest counts, even a baby in a crib.
   beds: Beds,
   nightly_rate: NightlyRate,
+  connects_to: List<RoomNumber>,  // The rooms that it has a door into.
 }
 
 pub Room is Json

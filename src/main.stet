@@ -12,6 +12,7 @@ import server/http
 import ./access { Role }
 import ./accounts
 import ./database
+import ./doors
 import ./hotels
 import ./rooms
 
@@ -19,6 +20,7 @@ fn add_routes(edit router: http.Router<Text>) {
   hotels.add_routes(edit router)
   accounts.add_routes(edit router)
   rooms.add_routes(edit router)
+  doors.add_routes(edit router)
   router.health("/healthz", () => true)
 }
 

@@ -22,7 +22,15 @@ const max_rooms_in_hotel = 3_000
 fn of_hotel(hotel_id: Int) -> sql.Rows<Room> {
   """
     select room.number, room.floor, room.max_guests, room.beds, room.nightly_rate,
-      room.floor = any(hotel.step_free_floors) as is_step_free
+      room.floor = any(hotel.step_free_floors) as is_step_free,
+      array(
+        select door.low from {access.doors()}
+        where door.hotel_id = room.hotel_id and door.high = room.number
+        union all
+        select door.high from {access.doors()}
+        where door.hotel_id = room.hotel_id and door.low = room.number
+        order by 1
+      ) as connects_to
     from {access.rooms()} join {access.hotels()} on hotel.id = room.hotel_id
     where room.hotel_id = {hotel_id}
     """
@@ -52,7 +60,12 @@ data Details is Json { floor: Floor, max_guests: GuestLimit, beds: Beds, nightly
 
 // Adds the room, or replaces its details.
 fn put_room(manager: Manager, edit tx: Tx, number: RoomNumber, new: Details) -> http.Response {
-  is_new = numbered(edit tx, manager.hotel_id, [number]).is_empty()
+  before = numbered(edit tx, manager.hotel_id, [number]).first()
+  if before is some(room) and room.floor != new.floor and not room.connects_to.is_empty() {
+    fail error.conflict("Remove the room's doors to change its floor.", code: "different_floors")
+  }
+
+  is_new = before is none
   bed_names = new.beds.map(bed => bed.name)
   if is_new {
     room_count = row.required(tx.one<Int>("select count(*) from {manager.rooms()}"))

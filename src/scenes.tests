@@ -62,3 +62,7 @@ pub fn TestHotel.add_room(
   body = room_json(beds, max_guests, nightly_rate, floor)
   expect @manager.put("{@path}/rooms/{number}", body).status() == 201
 }
+
+pub fn TestHotel.add_door(self, number: Str, other: Str) {
+  expect @manager.put("{@path}/rooms/{number}/doors/{other}", "").status() == 204
+}
