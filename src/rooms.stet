@@ -60,12 +60,12 @@ data Details is Json { floor: Floor, max_guests: GuestLimit, beds: Beds, nightly
 
 // Adds the room, or replaces its details.
 fn put_room(manager: Manager, edit tx: Tx, number: RoomNumber, new: Details) -> http.Response {
-  before = numbered(edit tx, manager.hotel_id, [number]).first()
-  if before is some(room) and room.floor != new.floor and not room.connects_to.is_empty() {
+  before = numbered(edit tx, manager.hotel_id, [number])
+  if before.any(room => room.floor != new.floor and not room.connects_to.is_empty()) {
     fail error.conflict("Remove the room's doors to change its floor.", code: "different_floors")
   }
 
-  is_new = before is none
+  is_new = before.is_empty()
   bed_names = new.beds.map(bed => bed.name)
   if is_new {
     room_count = row.required(tx.one<Int>("select count(*) from {manager.rooms()}"))
