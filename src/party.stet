@@ -1,0 +1,40 @@
+// The family, as an agent enters it.
+import error
+import json { Json }
+
+pub const max_party_size = 60
+
+pub type GuestName = Text where not it.is_blank() and it.char_count() <= 100
+pub type Age = Int where 0 <= it <= 130
+
+// A guest goes by a name that's unique in the party. The age is in years, on the day of check-in.
+pub data Guest is Json { name: GuestName, age: Age, cannot_use_stairs: Bool = false }
+
+pub fn Guest.is_adult(self) -> Bool { @age >= 18 }
+pub fn Guest.fits_crib(self) -> Bool { @age < 2 }
+pub fn Guest.may_climb_to_bunk(self) -> Bool { @age >= 6 and not @cannot_use_stairs }
+
+pub type Guests = List<Guest> where 1 <= it.size <= max_party_size
+
+// Guests who have to be in one room. Others may be in it too.
+pub type Group = List<GuestName> where 2 <= it.size <= max_party_size
+pub type Groups = List<Group> where it.size <= max_party_size
+
+pub data Party is Json { guests: Guests, must_share: Groups = [] }
+
+// Fails with 400 unless each name stands for exactly one guest.
+pub fn Party.check_names(self) {
+  names = Set.of(@guests.map(guest => guest.name))
+  if names.size < @guests.size {
+    fail error.bad_request("Two guests have the same name.", code: "duplicate_guest")
+  }
+
+  for at, group in @must_share {
+    if not group.all(name => names.has(name)) {
+      fail error.bad_request(
+        "must_share[{at}] names someone who isn't a guest.",
+        code: "unknown_guest",
+      )
+    }
+  }
+}
