@@ -1,0 +1,28 @@
+import ./samples
+
+fn three_rooms() -> List<Room> {
+  [
+    Room { ..samples.room("1", [:king], 2), nightly_rate: 1_250.50 },
+    samples.room("2", [:king], 2, pesos: 9_000),
+    samples.room("3", [:single], 1, pesos: 800, floor: 2),
+  ]
+}
+
+fn three_adults() -> Party {
+  Party { guests: ["A", "B", "C"].map(name => samples.guest(name, 30)) }
+}
+
+const couple: List<Place> = [
+  Place { guest: "A", room: "1", bed: :king, bed_number: 1 },
+  Place { guest: "B", room: "1", bed: :king, bed_number: 1 },
+]
+
+test "each occupied room is paid for once for each night" {
+  places = couple + [Place { guest: "C", room: "3", bed: :single, bed_number: 1 }]
+  week = arrange(three_adults(), three_rooms(), places, 7)
+  expect week.total == 14_353.50
+  expect json.encode(week.rooms)
+    == `[{"number":"1","floor":0,"price":8753.50},{"number":"3","floor":2,"price":5600.00}]`
+}
+
+expect arrange(three_adults(), three_rooms(), couple, 7) fails Broken { rule: :one_place_each }
