@@ -1,0 +1,60 @@
+import /src/party { Party }
+import /src/samples
+
+fn who_sleeps_where(beds: [Bed], guests: [Guest], must_share: [Group] = []) -> Text {
+  assign(samples.room("1", beds, 30), guests, must_share)
+    .map(place => "{place.guest}:{place.bed}{place.bed_number}")
+    .join(" ")
+}
+
+test "parents share, the baby has the crib and the older child climbs" {
+  family = [("Ana", 35), ("Beto", 38), ("Cris", 9), ("Dani", 4), ("Eva", 0)]
+  expect who_sleeps_where(
+    [:crib, :lower_bunk, :upper_bunk, :king],
+    family.map(((name, age)) => samples.guest(name, age)),
+    [["Ana", "Beto"]],
+  ) == "Eva:crib1 Cris:upper_bunk1 Beto:king1 Ana:king1 Dani:lower_bunk1"
+}
+
+test "two children share a bed before two adults who didn't ask to" {
+  guests = [("Ana", 35), ("Tío", 50), ("Cris", 9), ("Dani", 7)]
+  expect who_sleeps_where(
+    [:single, :double, :single],
+    guests.map(((name, age)) => samples.guest(name, age)),
+  ) == "Cris:double1 Dani:double1 Tío:single1 Ana:single2"
+}
+
+test "nobody shares a bed while another is empty" {
+  expect who_sleeps_where([:queen, :queen], [samples.guest("Ana", 35), samples.guest("Leo", 9)])
+    == "Ana:queen1 Leo:queen2"
+}
+
+// Tries every sleeping place for every guest.
+fn can_seat(ages: [Int], spots: [Bed]) -> Bool {
+  age = ages.first() else return true
+  for at, spot in spots {
+    if (spot == :crib and age >= 2) or (spot == :upper_bunk and age < 6) { continue }
+    if can_seat(ages[1..], spots[..at] + spots[at + 1..]) { return true }
+  }
+
+  false
+}
+
+type FewBeds = List<Bed> where 1 <= it.size <= 5
+type ChildAge = Int where 0 <= it <= 7
+type FewChildren = List<ChildAge> where it.size <= 5
+
+test "a room holds whoever can be given a bed, and each then gets one" (
+  beds: FewBeds,
+  children: FewChildren,
+) {
+  ages = children.map(age => Int(age)) + [40]
+  guests = List.filled_by(ages.size, at => samples.guest("{at}", ages[at]))
+  room = samples.room("1", beds, 5)
+  spots = beds.flat_map(bed => List.filled(bed.sleeps, bed))
+  fits = Space.of(room).holds(Load.of(guests))
+  expect fits == (guests.size <= 5 and can_seat(ages, spots))
+  if fits {
+    expect rules.broken_rule(Party { guests }, [room], assign(room, guests, [])) is none
+  }
+}
