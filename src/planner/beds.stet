@@ -64,7 +64,7 @@ pub fn assign(room: Room, guests: [Guest], must_share: [Group]) -> List<Place> {
   }
 
   // The widest come first.
-  beds = room.beds.filter(suits_anyone).sorted_by(bed => Int(bed))
+  beds = room.beds.filter(suits_anyone).sorted_by(bed => (-bed.sleeps, Int(bed)))
   for at, bed in beds {
     var sleepers = List<Guest>()
     if standing.size > beds.size - at {
