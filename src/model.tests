@@ -1,0 +1,117 @@
+// A slow, plain model of the spec, which tries every room for every guest. It calls nothing of the
+// planner's or of the rules'.
+import random
+import /src/floor_plan { Bed, Room }
+import /src/party { Group, Guest, Party }
+import /src/samples
+
+pub data World { party: Party, rooms: List<Room> }
+
+const bed_sets: List<List<Bed>> = [
+  [:single],
+  [:king],
+  [:king, :crib],
+  [:double, :single],
+  [:lower_bunk, :upper_bunk],
+  [:queen, :upper_bunk, :crib],
+  [:queen, :queen],
+]
+
+// Few prices and shapes, so that ties and twins are common.
+pub fn small_world(seed: Int) -> World {
+  var rng = random.new(seed), rooms = List<Room>()
+  for at in 0..rng.below(7) {
+    beds = bed_sets[rng.below(bed_sets.size)]
+    fresh = samples.room("{at}", beds, 2 + rng.below(3), 100 * rng.below(5), Int(rng.below(3) == 0))
+    is_copy = at > 1 and rng.below(2) == 0
+    rooms.push(if is_copy { Room { ..copy rooms[at - 2], number: "{at}" } } else { fresh })
+  }
+
+  is_in_pairs = rng.below(3) == 0
+  for a in 0..rooms.size {
+    for b in 0..a {
+      if if is_in_pairs { a / 2 == b / 2 } else { rng.below(4) == 0 } {
+        rooms[a].connects_to.push("{b}")
+        rooms[b].connects_to.push("{a}")
+      }
+    }
+  }
+
+  ages = [0, 1, 2, 5, 6, 17, 18, 40, 80]
+  guests = List.filled_by(1 + rng.below(6), at => {
+    samples.guest("G{at}", ages[rng.below(ages.size)], rng.below(6) == 0)
+  })
+
+  must_share = List.filled_by(rng.below(3), _ => {
+    group: Group = ["G{rng.below(guests.size)}", "G{rng.below(guests.size)}"]
+    group
+  })
+
+  World { party: Party { guests, must_share }, rooms }
+}
+
+pub data Fit { room_count: Int, centavos_a_night: Int, has_adult_in_every_room: Bool }
+
+// Returns an entry for each way to give every guest a room.
+pub fn all_fits(world: World) -> List<Fit> {
+  var fits = List<Fit>(), inside = List.filled(world.rooms.size, List<Guest>())
+  place_from(world, 0, edit inside, edit fits)
+  fits
+}
+
+fn place_from(world: World, next: Int, edit inside: List<List<Guest>>, edit fits: List<Fit>) {
+  guest = world.party.guests.get(next) else {
+    if judge(world, inside) is some(fit) { fits.push(fit) }
+    return
+  }
+
+  for at, room in world.rooms {
+    if inside[at].size == room.max_guests or (guest.cannot_use_stairs and room.floor != 0) {
+      continue
+    }
+
+    inside[at].push(guest)
+    spots = room.beds.flat_map(bed => {
+      List.filled(if bed is :king | :queen | :double | :sofa_bed { 2 } else { 1 }, bed)
+    })
+
+    if can_seat(inside[at], spots) { place_from(world, next + 1, edit inside, edit fits) }
+    _ = inside[at].pop()
+  }
+}
+
+fn can_seat(guests: [Guest], spots: [Bed]) -> Bool {
+  guest = guests.first() else return true
+  for at, spot in spots {
+    if spot == :crib and guest.age >= 2 { continue }
+    if spot == :upper_bunk and (guest.age < 6 or guest.cannot_use_stairs) { continue }
+    if can_seat(guests[1..], spots[..at] + spots[at + 1..]) { return true }
+  }
+
+  false
+}
+
+fn judge(world: World, inside: [List<Guest>]) -> Fit? {
+  for group in world.party.must_share {
+    if inside.count(guests => guests.any(guest => group.has(guest.name))) > 1 { return none }
+  }
+
+  has_adult = inside.map(guests => guests.any(guest => guest.age >= 18))
+  var fit = Fit { room_count: 0, centavos_a_night: 0, has_adult_in_every_room: true }
+  for at, room in world.rooms {
+    if inside[at].is_empty() { continue }
+    fit.room_count += 1
+    fit.centavos_a_night += room.nightly_rate.units
+    if has_adult[at] { continue }
+
+    fit.has_adult_in_every_room = false
+    var has_adult_next_door = false
+    for other_at, other in world.rooms {
+      if has_adult[other_at] and room.connects_to.has(other.number) { has_adult_next_door = true }
+    }
+
+    if not has_adult_next_door { return none }
+  }
+
+  fit
+}

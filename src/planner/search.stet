@@ -1,0 +1,245 @@
+// Finds the best way to divide units among rooms.
+//
+// A pass walks the route once. At each stop it extends each partial plan with each way to fill the
+// room, and with leaving it empty. Plans that leave the same task ahead are merged, and a plan is
+// dropped if its bound says that it can't beat the best that's known.
+//
+// That's bin packing, so the plans can be too many to keep. A pass therefore keeps only the most
+// promising, and each is wider than the last. If one cuts nothing, its answer is certain. If the
+// effort runs out first, the answer is the best so far, and says that it isn't certain.
+import /src/floor_plan { Room }
+import ./beds { Load }
+import ./bounds { Bounds }
+import ./route { Stop }
+import ./units { GuestSet, Unit, Units }
+
+// Among arrangements with the fewest rooms, the cheapest is the best.
+pub type Goal = cheapest | fewest_rooms | any_fit
+
+// `room` is a position in the caller's list.
+pub data Filling { room: Int, guests: GuestSet }
+
+// If it's certain, then nothing is better than `best`, and if that's none then nothing fits.
+pub data Finding { best: List<Filling>?, is_certain: Bool }
+
+// `effort` is reduced by about one for each filling that's tried. It stands in for a time limit, so
+// that the same question always gets the same answer.
+pub fn run(units: Units, rooms: [Room], goal: Goal, edit effort: Int) -> Finding {
+  stops = route.through(rooms, units, room => cost_of(room, goal))
+  bounds = Bounds.of(units, stops)
+  children = units.guests_where(unit => not unit.needs.has_adult)
+  problem = Problem { units, stops, bounds, goal, children }
+
+  var search = Search { effort: effort - bounds.work - rooms.size }, width = 2, is_certain = false
+  while not is_certain and not search.should_stop(problem) {
+    is_certain = search.make_pass(problem, width)
+    width *= 4
+  }
+
+  effort = search.effort
+  Finding { best: search.best, is_certain: is_certain or search.has_enough(problem) }
+}
+
+// It's more centavos than the nightly rates of any party's rooms can add up to.
+const cost_of_a_room = 1_000_000_000_000
+
+fn cost_of(room: Room, goal: Goal) -> Int {
+  match goal {
+    :cheapest => room.nightly_rate.units
+    :fewest_rooms => cost_of_a_room + room.nightly_rate.units
+    :any_fit => cost_of_a_room
+  }
+}
+
+// `children` are those in units that have no adult.
+type Problem {
+  units: read Units,
+  stops: [Stop],
+  bounds: read Bounds,
+  goal: Goal,
+  children: GuestSet,
+}
+
+// ## What a partial plan leaves to be done
+
+data Task {
+  left: GuestSet,
+  watched: List<Int> = [],  // Stops ahead that have an adult next door.
+  waiting: List<Int> = [],  // Stops behind that have only children, and no adult next door yet.
+}
+
+// Returns what's left after `guests` take the room at `at`, or none if that strands a child.
+fn Task.after(self, problem: Problem, at: Int, guests: GuestSet) -> Task? {
+  doors = problem.stops[at].doors
+  has_adult = (guests & ~problem.children) != 0
+  var next = Task { left: @left & ~guests }
+
+  for stop in @waiting {
+    if not (has_adult and doors.has(stop)) { next.waiting.push(stop) }
+  }
+
+  if guests != 0 and not has_adult and not @watched.has(at) { next.waiting.push(at) }
+  if next.waiting.any(stop => problem.stops[stop].doors.all(door => door <= at)) { return none }
+
+  if (next.left & problem.children) != 0 {
+    for stop in @watched {
+      if stop > at { next.watched.push(stop) }
+    }
+
+    for door in doors {
+      if has_adult and door > at { next.watched.push_unique(door) }
+    }
+
+    next.watched.sort()
+  }
+
+  next
+}
+
+// ## Ways to fill a room
+
+// Of units that are alike, only the first that are left get tried. And children are never left
+// behind if they'd fit too, since moving them here from a later room could do no harm.
+type Fillings { found: List<GuestSet> = [], tried: Int = 0, most_tries: Int }
+
+fn Fillings.is_cut_short(self) -> Bool { @tried > @most_tries }
+
+// Adds the ways to join `inside` with units from `first` on. `candidates` are the units that are
+// left and fit the room on their own.
+fn Fillings.extend(
+  edit self,
+  stop: Stop,
+  candidates: [Unit],
+  first: Int,
+  inside: GuestSet,
+  load: Load,
+) {
+  @tried += 1
+  for at in first..candidates.size {
+    if @is_cut_short() { break }
+    unit = candidates[at]
+    if at > first and unit.needs == candidates[at - 1].needs { continue }
+    joined = load.plus(unit.needs.load)
+    if stop.space.holds(joined) {
+      @extend(stop, candidates, at + 1, inside | unit.guests, joined)
+    }
+  }
+
+  leaves_children_behind = candidates.any(unit => {
+    not unit.needs.has_adult
+      and (unit.guests & inside) == 0
+      and stop.space.holds(load.plus(unit.needs.load))
+  })
+
+  if inside != 0 and not leaves_children_behind { @found.push(inside) }
+}
+
+// ## Passes
+
+// `estimate` is the cost so far plus the bound on the rest. `trail` leads back through the rooms
+// that were filled, apart from `guests`, who are in the room that's being visited.
+data Plan { cost: Int, estimate: Int, trail: Int?, guests: GuestSet }
+
+data Step { stop: Int, guests: GuestSet, before: Int? }
+
+type Search {
+  effort: Int,
+  best: List<Filling>? = none,
+  best_cost: Int = Int.max_value(),
+  steps: List<Step> = [],
+}
+
+fn Search.has_enough(self, problem: Problem) -> Bool {
+  problem.goal == :any_fit and @best is not none
+}
+
+fn Search.should_stop(self, problem: Problem) -> Bool { @effort <= 0 or @has_enough(problem) }
+
+// Keeps at most `width` plans at each stop, and returns whether it got by without cutting any.
+fn Search.make_pass(edit self, problem: Problem, width: Int) -> Bool {
+  @steps.clear()
+  start = Task { left: problem.units.everyone() }
+  var plans: List<(Task, Plan)> = [(start, Plan { cost: 0, estimate: 0, trail: none, guests: 0 })]
+  var is_complete = true
+  for at, stop in problem.stops {
+    var next = Map<Task, Plan>()
+    for (task, plan) in plans {
+      if @should_stop(problem) { return false }
+      @extend(problem, at, task, plan, 0, edit next)
+      if @skipped_twin(stop, plan) { continue }
+
+      var fillings = Fillings { most_tries: 128 * width }
+      candidates = problem.units.all.filter(unit => {
+        (unit.guests & task.left) != 0 and unit.fits(stop.space, stop.is_step_free)
+      })
+
+      fillings.extend(stop, candidates, 0, 0, Load {})
+      @effort -= fillings.tried
+      if fillings.is_cut_short() { is_complete = false }
+      for guests in fillings.found { @extend(problem, at, task, plan, guests, edit next) }
+    }
+
+    plans = next.into_list()
+    plans.retain(((_, plan)) => plan.estimate < @best_cost)
+    if plans.size > width {
+      plans.sort_by(((task, plan)) => (plan.estimate, task.left.count_ones()))
+      plans.truncate(width)
+      is_complete = false
+    }
+
+    for edit entry in plans { entry.1.trail = @record(at, entry.1) }
+  }
+
+  is_complete
+}
+
+// A plan that passed over a suite has no use for its twin.
+fn Search.skipped_twin(self, stop: Stop, plan: Plan) -> Bool {
+  twin_start = stop.twin_start else return false
+  plan.trail is not some(step) or @steps[step].stop < twin_start
+}
+
+// Puts `guests` in the room at `at`, and adds the plan to `next` if it could still be the best.
+fn Search.extend(
+  edit self,
+  problem: Problem,
+  at: Int,
+  task: Task,
+  plan: Plan,
+  guests: GuestSet,
+  edit next: Map<Task, Plan>,
+) {
+  @effort -= 1
+  rest = task.after(problem, at, guests) else return
+  cost = if guests == 0 { plan.cost } else { plan.cost + problem.stops[at].cost }
+  estimate = cost + (problem.bounds.least_cost(at + 1, rest.left, rest.watched) else return)
+  if estimate >= @best_cost { return }
+
+  extended = Plan { cost, estimate, trail: plan.trail, guests }
+  if rest.left != 0 {
+    edit kept = next.get_or_insert(rest, extended)
+    if cost < kept.cost { kept = extended }
+  } else if rest.waiting.is_empty() {
+    trail = @record(at, extended)
+    @best = @fillings_on(problem, trail)
+    @best_cost = cost
+  }
+}
+
+// Returns the plan's trail, with the room at `at` on it if that was filled.
+fn Search.record(edit self, at: Int, plan: Plan) -> Int? {
+  if plan.guests == 0 { return plan.trail }
+  @steps.push(Step { stop: at, guests: plan.guests, before: plan.trail })
+  @steps.size - 1
+}
+
+fn Search.fillings_on(self, problem: Problem, trail: Int?) -> List<Filling> {
+  var fillings = List<Filling>(), rest = trail
+  while rest is some(at) {
+    step = @steps[at]
+    fillings.push(Filling { room: problem.stops[step.stop].room, guests: step.guests })
+    rest = step.before
+  }
+
+  fillings
+}
