@@ -1,0 +1,105 @@
+// The arrangements that a hotel offers a party: the best for each of a few things that a family may
+// care about.
+import format
+import json { Json }
+import /src/arrangement { Arrangement }
+import /src/floor_plan { Room }
+import /src/party { Guest, Party }
+import /src/rules { Place }
+import /src/stay { Nights }
+import ./beds
+import ./search { Goal }
+import ./units { GuestSet, Units, only }
+
+// `adult_in_every_room` is the cheapest that doesn't rely on a connecting door.
+pub type Merit = cheapest | fewest_rooms | adult_in_every_room
+
+pub data Offer is Json { best_for: List<Merit>, arrangement: format.Flat<Arrangement> }
+
+// If it isn't certain, a search was cut short, and there may be better offers than these.
+pub data Offers { all: List<Offer>, is_certain: Bool }
+
+// `effort` is the limit for each search, of which there are at most four.
+pub fn find(party: Party, rooms: [Room], nights: Nights, effort: Int) -> Offers {
+  var finder = Finder { party, units: Units.of(party, rooms), nights, effort }
+  finder.look(rooms, :any_fit)
+  if finder.found.is_empty() { return Offers { all: [], is_certain: finder.is_certain } }
+
+  finder.look(rooms, :cheapest)
+  finder.look(rooms, :fewest_rooms)
+  if finder.units.all.any(unit => not unit.needs.has_adult) {
+    finder.look(rooms.map(room => Room { ..copy room, connects_to: [] }), :cheapest)
+  }
+
+  Offers { all: best_of(finder.found), is_certain: finder.is_certain }
+}
+
+data Candidate { arrangement: Arrangement, relies_on_doors: Bool }
+
+// A search that was cut short may lose to another, so each merit goes to the best of them all.
+fn best_of(candidates: [Candidate]) -> List<Offer> {
+  var merits = Map<Int, List<Merit>>()
+  for merit in Merit.all {
+    at = candidates.find_min_by(candidate => rank(candidate, merit)) else break
+    if merit == :adult_in_every_room and candidates[at].relies_on_doors { continue }
+    merits.get_or_insert(at, []).push(merit)
+  }
+
+  merits.map((at, best_for) => Offer {
+    best_for,
+    arrangement: format.Flat(candidates[at].arrangement),
+  })
+}
+
+// Lower is better.
+fn rank(candidate: Candidate, merit: Merit) -> (Int, Int, Int) {
+  total = candidate.arrangement.total.units
+  room_count = candidate.arrangement.rooms.size
+  doors = Int(candidate.relies_on_doors)
+  match merit {
+    :cheapest => (total, doors, room_count)
+    :fewest_rooms => (room_count, total, doors)
+    :adult_in_every_room => (doors, total, room_count)
+  }
+}
+
+type Finder {
+  party: read Party,
+  units: Units,
+  nights: Nights,
+  effort: Int,
+  found: List<Candidate> = [],
+  is_certain: Bool = true,
+}
+
+fn Finder.look(edit self, rooms: [Room], goal: Goal) {
+  var effort = @effort
+  finding = search.run(@units, rooms, goal, edit effort)
+  if not finding.is_certain { @is_certain = false }
+  var fillings = copy (finding.best else return)
+  fillings.sort_by(filling => filling.room)
+
+  var used = List<Room>(), places = List<Place>()
+  for filling in fillings {
+    used.push(rooms[filling.room])
+    places.append(beds.assign(rooms[filling.room], @guests_in(filling.guests), @party.must_share))
+  }
+
+  arranged = arrangement.arrange(@party, used, places, @nights) catch broken {
+    panic("the search broke the rule {broken.rule}")
+  }
+
+  relies_on_doors = fillings.any(filling => not @has_adult(filling.guests))
+  @found.push(Candidate { arrangement: arranged, relies_on_doors })
+}
+
+fn Finder.guests_in(self, set: GuestSet) -> List<Guest> {
+  var guests = List<Guest>()
+  for position, guest in @party.guests {
+    if (set & only(position)) != 0 { guests.push(guest) }
+  }
+
+  guests
+}
+
+fn Finder.has_adult(self, set: GuestSet) -> Bool { @guests_in(set).any(guest => guest.is_adult()) }

@@ -1,0 +1,114 @@
+import random
+import /src/floor_plan { Bed }
+import /src/model
+import /src/party { Group }
+import /src/samples
+
+const ample = 1_000_000
+
+fn summary(offer: Offer) -> Text {
+  chosen = offer.arrangement.value
+  "{offer.best_for.map(merit => merit.name).join("+")} {chosen.rooms.map(room => room.number).join(",")} {chosen.total}"
+}
+
+fn two_and_two() -> Party {
+  ages = [("Ana", 40), ("Beto", 42), ("Cris", 12), ("Dani", 9)]
+  Party {
+    guests: ages.map(((name, age)) => samples.guest(name, age)),
+    must_share: [["Ana", "Beto"]],
+  }
+}
+
+fn connected_pair() -> List<Room> {
+  [
+    samples.room("1", [:king], 2, connects_to: ["2"]),
+    samples.room("2", [:single, :single], 2, connects_to: ["1"]),
+  ]
+}
+
+test "an arrangement is offered once, with all that it's best for" {
+  rooms = connected_pair() + [samples.room("suite", [:king, :sofa_bed], 4, pesos: 2_500)]
+  expect find(two_and_two(), rooms, 7, ample).all.map(summary)
+    == ["cheapest 1,2 14000.00", "fewest_rooms+adult_in_every_room suite 17500.00"]
+  expect find(two_and_two(), connected_pair(), 1, ample).all.map(summary)
+    == ["cheapest+fewest_rooms 1,2 2000.00"]
+}
+
+test "at the same price, children stay with an adult" {
+  party = Party { ..two_and_two(), must_share: [] }
+  expect find(party, connected_pair(), 1, ample).all.map(summary)
+    == ["cheapest+fewest_rooms+adult_in_every_room 1,2 2000.00"]
+}
+
+test "running out of effort isn't taken for a refusal" {
+  offers = find(two_and_two(), connected_pair(), 1, effort: 0)
+  expect offers.all.is_empty() and not offers.is_certain
+}
+
+fn Offers.total_for(self, merit: Merit) -> Int? {
+  offer = try @all.first_where(offer => offer.best_for.has(merit))
+  offer.arrangement.value.total.units
+}
+
+test "the offers are the model's best, and keep every rule" {
+  set_time_limit(120s)
+  var fitted = 0
+  for seed in 0..1_000 {
+    world = model.small_world(seed)
+    (offers, fits) = (find(world.party, world.rooms, 1, ample), model.all_fits(world))
+    fitted += Int(not fits.is_empty())
+    expect offers.is_certain
+    expect offers.total_for(:cheapest) == fits.map(fit => fit.centavos_a_night).min()
+    expect offers.total_for(:fewest_rooms)
+      == fits.min_by(fit => (fit.room_count, fit.centavos_a_night))?.centavos_a_night
+    expect offers.total_for(:adult_in_every_room)
+      == fits.filter(fit => fit.has_adult_in_every_room).map(fit => fit.centavos_a_night).min()
+    for offer in offers.all {
+      expect rules.broken_rule(world.party, world.rooms, offer.arrangement.value.places) is none
+    }
+  }
+
+  expect 300 < fitted < 700
+}
+
+// The model is too slow for a large party, so this fills some rooms to the brim, and then hides who
+// was where. Every second room has a door to the one before, and may hold only children.
+fn full_hotel(seed: Int, room_count: Int) -> model.World {
+  var rng = random.new(seed), rooms = List<Room>(), guests = List<Guest>(), groups = List<Group>()
+  for at in 0..room_count {
+    floor = at / 2 % 3
+    beds = [Bed.queen]
+      + List.filled_by(rng.below(3), _ => [Bed.single, :crib, :upper_bunk][rng.below(3)])
+    next_door = "{if at % 2 == 0 { at + 1 } else { at - 1 }}"
+    rooms.push(samples.room("{at}", beds, beds.size + 1, 1_000 + 100 * rng.below(4), floor, [
+      next_door,
+    ]))
+
+    first = guests.size
+    age = if at % 2 == 1 and rng.below(2) == 0 { 10 } else { 40 }
+    guests.push(samples.guest("G{first}", age, floor == 0 and rng.below(3) == 0))
+    for bed in beds {
+      oldest = if age == 10 { 17 } else { 30 }
+      guests.push(
+        samples.guest("G{guests.size}", if bed == :crib { 1 } else { 6 + rng.below(oldest - 5) })
+      )
+    }
+
+    if rng.below(2) == 0 {
+      groups.push(guests[first..first + 2].map(guest => guest.name))
+    }
+  }
+
+  rng.shuffle(edit guests)
+  rng.shuffle(edit rooms)
+  model.World { party: Party { guests, must_share: groups }, rooms }
+}
+
+test "a large party is fitted into a hotel that has not one place to spare" {
+  set_time_limit(120s)
+  for seed in 0..40 {
+    world = full_hotel(seed, 6 + seed % 4 * 2)
+    offers = find(world.party, world.rooms, 1, ample)
+    expect offers.total_for(:cheapest) == world.rooms.sum(room => room.nightly_rate.units)
+  }
+}
