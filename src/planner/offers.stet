@@ -8,6 +8,7 @@ import /src/party { Guest, Party }
 import /src/rules { Place }
 import /src/stay { Nights }
 import ./beds
+import ./childcare
 import ./search { Goal }
 import ./units { GuestSet, Units, only }
 
@@ -78,6 +79,7 @@ fn Finder.look(edit self, rooms: [Room], goal: Goal) {
   if not finding.is_certain { @is_certain = false }
   var fillings = copy (finding.best else return)
   fillings.sort_by(filling => filling.room)
+  childcare.keep_youngest_close(@party, @units, rooms, edit fillings)
 
   var used = List<Room>(), places = List<Place>()
   for filling in fillings {

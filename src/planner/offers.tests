@@ -40,6 +40,21 @@ test "at the same price, children stay with an adult" {
     == ["cheapest+fewest_rooms+adult_in_every_room 1,2 2000.00"]
 }
 
+test "it's the eldest children who sleep next door" {
+  rooms: List<Room> = [
+    samples.room("1", [:king, :single], 3, connects_to: ["2"]),
+    samples.room("2", [:single, :single], 2, connects_to: ["1"]),
+  ]
+
+  for ages in [[3, 16, 12], [16, 3, 12], [16, 12, 3]] {
+    guests = [samples.guest("Ana", 40), samples.guest("Beto", 42)]
+      + ages.map(age => samples.guest("{age}", age))
+    offers = find(Party { guests, must_share: [["Ana", "Beto"]] }, rooms, 1, ample)
+    next_door = offers.all[0].arrangement.value.places.filter(place => place.room == "2")
+    expect next_door.map(place => place.guest).join(" ") == "16 12"
+  }
+}
+
 test "running out of effort isn't taken for a refusal" {
   offers = find(two_and_two(), connected_pair(), 1, effort: 0)
   expect offers.all.is_empty() and not offers.is_certain

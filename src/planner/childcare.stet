@@ -1,0 +1,90 @@
+// The rules let a child of any age sleep next door to the adults, but a family would rather that
+// were the eldest. So once the rooms are chosen, this moves guests among them. The price is the
+// same, and every rule still holds.
+import /src/floor_plan { Room }
+import /src/party { Party }
+import ./beds { Space }
+import ./search { Filling }
+import ./units { GuestSet, Units, only }
+
+// Every way to divide two rooms' units is tried, so two dormitories are left as they are.
+const most_units_to_divide = 10
+
+pub fn keep_youngest_close(
+  party: Party,
+  units: Units,
+  rooms: [Room],
+  edit fillings: List<Filling>,
+) {
+  family = Family { party, units, rooms, adults: units.guests_where(unit => unit.needs.has_adult) }
+  var has_improved = true
+  while has_improved {
+    has_improved = false
+    for first in 0..fillings.size {
+      for second in 0..first {
+        if family.divide_again(first, second, edit fillings) { has_improved = true }
+      }
+    }
+  }
+}
+
+// `adults` includes the children who must share with one.
+type Family { party: read Party, units: read Units, rooms: [Room], adults: GuestSet }
+
+// Returns whether it found a less worrying way to divide two rooms' guests between them.
+fn Family.divide_again(self, first: Int, second: Int, edit fillings: List<Filling>) -> Bool {
+  both = fillings[first].guests | fillings[second].guests
+  worry_before = @worry(fillings[first].guests) + @worry(fillings[second].guests)
+  movers = @units.all.filter(unit => (unit.guests & both) != 0)
+  if worry_before == 0 or movers.size > most_units_to_divide { return false }
+
+  var least_worry = worry_before
+  for choice in 1..(1 << movers.size) - 1 {
+    var chosen: GuestSet = 0
+    for at, unit in movers {
+      if ((choice >> at) & 1) == 1 { chosen |= unit.guests }
+    }
+
+    worry = @worry(chosen) + @worry(both ^ chosen)
+    if worry >= least_worry { continue }
+
+    var divided = copy fillings
+    divided[first].guests = chosen
+    divided[second].guests = both ^ chosen
+    if @fits(divided[first]) and @fits(divided[second]) and @is_supervised(divided) {
+      fillings = divided
+      least_worry = worry
+    }
+  }
+
+  least_worry < worry_before
+}
+
+// It's 0 for a room with an adult. Otherwise each child adds to it, twice as much for each year
+// that they're younger.
+fn Family.worry(self, guests: GuestSet) -> Int {
+  if (guests & @adults) != 0 { return 0 }
+  var worry = 0
+  for position, guest in @party.guests {
+    if (guests & only(position)) != 0 { worry += 1 << (17 - guest.age) }
+  }
+
+  worry
+}
+
+fn Family.fits(self, filling: Filling) -> Bool {
+  room = @rooms[filling.room]
+  Space.of(room).holds(@units.load_of(filling.guests))
+    and (room.is_step_free
+      or not @units.all.any(
+        unit => unit.needs.avoids_stairs and (unit.guests & filling.guests) != 0
+      ))
+}
+
+fn Family.is_supervised(self, fillings: [Filling]) -> Bool {
+  fillings.all(filling => fillings.any(other => {
+    (other.guests & @adults) != 0
+      and (other.room == filling.room
+        or @rooms[filling.room].connects_to.has(@rooms[other.room].number))
+  }))
+}
