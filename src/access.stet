@@ -118,3 +118,12 @@ pub fn doors() -> sql.Rows<Doors> { Doors.rows().read_only() }
 pub fn Manager.doors(self) -> sql.Writable<Doors, sql.Everyone> {
   Doors.rows().restrict_to("hotel_id = {@hotel_id}")
 }
+
+pub type Holds {}
+Holds is tables.Shared { name = "hold" }
+
+pub fn holds() -> sql.Rows<Holds> { Holds.rows().read_only() }
+
+pub fn Manager.holds(self) -> sql.Writable<Holds, sql.Everyone> {
+  Holds.rows().restrict_to("room_id in (select room.id from {@rooms()})")
+}

@@ -65,5 +65,21 @@ pub Migrations is db.Schema {
         create index door_by_high on door (hotel_id, high)
         """,
     ),
+    // The room's id is made a range so that the constraint needs no extension.
+    db.step(
+      "create_hold",
+      """
+        create table hold (
+          id bigserial primary key,
+          room_id bigint not null references room on delete cascade,
+          check_in date not null,
+          check_out date not null,
+          check (check_in < check_out),
+          constraint held_once exclude using gist (
+            int8range(room_id, room_id, '[]') with &&,
+            daterange(check_in, check_out) with &&));
+        create index hold_by_room on hold (room_id, check_out)
+        """,
+    ),
   ]
 }

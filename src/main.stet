@@ -13,6 +13,7 @@ import ./access { Role }
 import ./accounts
 import ./database
 import ./doors
+import ./holds
 import ./hotels
 import ./rooms
 
@@ -21,6 +22,7 @@ fn add_routes(edit router: http.Router<Text>) {
   accounts.add_routes(edit router)
   rooms.add_routes(edit router)
   doors.add_routes(edit router)
+  holds.add_routes(edit router)
   router.health("/healthz", () => true)
 }
 

@@ -3,7 +3,7 @@
 import json
 import keys { FakeKeys }
 import server/db { Schema }
-import server/scenarios { TestClient, as_user }
+import server/scenarios { Reply, TestClient, as_user }
 import server/test_db
 import ./database
 import ./main
@@ -65,4 +65,9 @@ pub fn TestHotel.add_room(
 
 pub fn TestHotel.add_door(self, number: Str, other: Str) {
   expect @manager.put("{@path}/rooms/{number}/doors/{other}", "").status() == 204
+}
+
+pub fn TestHotel.hold(self, room: Str, check_in: Str, check_out: Str) -> Reply {
+  body = json.object().put("room", room).put("check_in", check_in).put("check_out", check_out)
+  @manager.post("{@path}/holds", body.finish())
 }
