@@ -63,6 +63,19 @@ pub Manager is verbs.Caller<Text> {
   }
 }
 
+// Someone who may search and book: an agent, or an admin.
+pub check Agent { pub readonly id: Int }
+
+pub Agent is verbs.Caller<Text> {
+  checks = ["books rooms"]
+
+  fn admit(take by: SignedIn<Text>, _given: (), edit tx: Tx) -> Agent {
+    account = account_of(edit tx, by)
+    if account.role is not :agent | :admin { fail error.forbidden() }
+    Agent { id: account.id }
+  }
+}
+
 // ## Tables
 
 pub type Accounts {}

@@ -31,6 +31,11 @@ fn taken(hotel_id: Int, during: Stay) -> sql.Rows<Taken> {
 
 data Taken is Row { number: Text }
 
+// Returns the numbers of the rooms that are held on any night of the stay.
+pub fn taken_rooms(edit tx: Tx, hotel_id: Int, during: Stay) -> Set<Text> {
+  Set.of(tx.all<Text>("select number from {taken(hotel_id, during)}"))
+}
+
 // Returns those of the numbered rooms that are held on any night of the stay.
 pub fn taken_among(edit tx: Tx, hotel_id: Int, numbers: [Text], during: Stay) -> List<Text> {
   tx.all<Text>("select number from {taken(hotel_id, during)} where number = any({numbers})")

@@ -16,6 +16,7 @@ import ./doors
 import ./holds
 import ./hotels
 import ./rooms
+import ./searches
 
 fn add_routes(edit router: http.Router<Text>) {
   hotels.add_routes(edit router)
@@ -23,6 +24,7 @@ fn add_routes(edit router: http.Router<Text>) {
   rooms.add_routes(edit router)
   doors.add_routes(edit router)
   holds.add_routes(edit router)
+  searches.add_routes(edit router)
   router.health("/healthz", () => true)
 }
 

@@ -36,6 +36,10 @@ fn of_hotel(hotel_id: Int) -> sql.Rows<Room> {
     """
 }
 
+pub fn all(edit tx: Tx, hotel_id: Int) -> List<Room> {
+  tx.all<Room>("select * from {of_hotel(hotel_id)} order by number")
+}
+
 // Returns those of the numbered rooms that exist.
 pub fn numbered(edit tx: Tx, hotel_id: Int, numbers: [Text]) -> List<Room> {
   tx.all<Room>("select * from {of_hotel(hotel_id)} where number = any({numbers}) order by number")

@@ -71,3 +71,30 @@ pub fn TestHotel.hold(self, room: Str, check_in: Str, check_out: Str) -> Reply {
   body = json.object().put("room", room).put("check_in", check_in).put("check_out", check_out)
   @manager.post("{@path}/holds", body.finish())
 }
+
+// For `family`, the cheapest is rooms 101, 201 and 202, at 4,300 pesos a night.
+pub fn beach_hotel(name: Str = "Playa") -> TestHotel {
+  hotel = new_hotel(name)
+  hotel.add_room("101", ["king"], 2, 1_500)
+  hotel.add_room("201", ["king", "crib"], 3, 1_700, floor: 1)
+  hotel.add_room("202", ["lower_bunk", "upper_bunk"], 2, 1_100, floor: 1)
+  hotel.add_room("301", ["king", "queen", "crib"], 5, 3_900, floor: 2)
+  hotel.add_door("201", "202")
+  hotel
+}
+
+pub const family: Str = """
+  \{"guests": [
+    \{"name": "Abuela", "age": 81, "cannot_use_stairs": true},
+    \{"name": "Ana", "age": 40}, \{"name": "Beto", "age": 42},
+    \{"name": "Cris", "age": 12}, \{"name": "Dani", "age": 9}, \{"name": "Bebé", "age": 1}],
+   "must_share": [["Ana", "Beto", "Bebé"]]}
+  """
+
+// For the week from 2027-07-10.
+pub fn search_for(client: TestClient, party: Str) -> Reply {
+  client.post(
+    "/searches",
+    `{"check_in":"2027-07-10","check_out":"2027-07-17","party":` + party + "}",
+  )
+}

@@ -39,6 +39,12 @@ pub fn explain(party: Party, rooms: [Room], effort: Int) -> Obstacle {
   }
 }
 
+// Returns none if the effort ran out.
+pub fn would_fit(party: Party, rooms: [Room], effort: Int) -> Bool? {
+  var inquiry = Inquiry { party, rooms, effort, effort_for_each: effort }
+  inquiry.fits(Units.of(party, rooms))
+}
+
 // Where two requests clash, the later is blamed. Access needs come first, as a family can't waive
 // those.
 fn requests_of(party: Party) -> List<Request> {

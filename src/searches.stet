@@ -1,0 +1,95 @@
+// An agent enters a party and its dates, and gets each hotel's answer. A search saves nothing, and
+// holds no rooms.
+import json { Json }
+import time { Date }
+import server/db { Page }
+import server/http
+import server/owned
+import server/verbs { Verbs }
+import ./access { Agent }
+import ./floor_plan { Room }
+import ./holds
+import ./hotels { Hotel }
+import ./party { Party }
+import ./planner/obstacles { Reason, Request }
+import ./planner/offers { Offer }
+import ./rooms
+import ./stay { Stay }
+
+pub fn add_routes(edit router: http.Router<Text>) { router.read("POST /searches", search) }
+
+// The most work for one of the planner's searches, which is about a tenth of a second. A hotel
+// takes at most four of those, and a page has at most ten hotels.
+const effort = 1_000_000
+type Paging = owned.Wanted<10>
+
+data Query is Json {
+  check_in: Date,
+  check_out: Date,
+  party: Party,
+  city: Text? = none,
+  hotel_id: Int? = none,
+}
+
+// `undecided` means that the search was cut short before it found a fit or ruled one out.
+type Outcome = fits | no_fit | undecided
+
+// If it isn't certain, there may be a better arrangement, or a shorter list of requests to drop.
+data Answer is Json {
+  hotel: Hotel,
+  outcome: Outcome,
+  is_certain: Bool,
+  arrangements: List<Offer> = [],
+  obstacle: Explanation? = none,
+}
+
+// `fits_if_every_room_were_free` says whether other dates could help, if that could be decided.
+data Explanation {
+  reason: Reason,
+  message: Text,
+  requests: List<Request>,
+  fits_if_every_room_were_free: Bool?,
+}
+
+fn search(_: Agent, request: http.Request, paging: Paging, query: Query) -> Page<Answer> {
+  query.party.check_names()
+  nights = Stay(query.check_in, query.check_out, stay.today())
+
+  var wanted = access.hotels()
+  if query.city is some(city) { wanted = wanted.where("lower(city) = lower({city})") }
+  if query.hotel_id is some(id) { wanted = wanted.where("id = {id}") }
+  page = db.page<Hotel>(wanted, "id", paging.page())
+
+  // The database's connection is given back before each hotel's long computation.
+  answers = page.items.map(hotel => {
+    (all_rooms, taken) = db.snapshot(tx => {
+      (rooms.all(edit tx, hotel.id.value), holds.taken_rooms(edit tx, hotel.id.value, nights))
+    })
+
+    request.compute(() => answer(hotel, all_rooms, taken, query.party, nights))
+  })
+
+  Page { items: answers, next: page.next }
+}
+
+fn answer(hotel: Hotel, all_rooms: [Room], taken: Set<Text>, party: Party, nights: Stay) -> Answer {
+  free = all_rooms.filter(room => not taken.has(room.number))
+  found = offers.find(party, free, nights.nights, effort)
+  if not found.all.is_empty() {
+    return Answer { hotel, outcome: :fits, is_certain: found.is_certain, arrangements: found.all }
+  }
+
+  if not found.is_certain {
+    return Answer { hotel, outcome: :undecided, is_certain: false }
+  }
+
+  obstacle = obstacles.explain(party, free, 2 * effort)
+  explanation = Explanation {
+    reason: obstacle.reason,
+    message: obstacle.message(),
+    requests: obstacle.requests,
+    fits_if_every_room_were_free: obstacles.would_fit(party, all_rooms, effort),
+  }
+
+  Answer { hotel, outcome: :no_fit, is_certain: obstacle.is_certain, obstacle: explanation }
+}

@@ -1,0 +1,101 @@
+import keys { KeyChecks }
+import server/scenarios { anonymous }
+import ./rules
+import ./scenes { beach_hotel, family, new_agent, new_hotel, search_for, test_keys, with_server }
+
+with scenarios
+with Keys, KeyChecks = test_keys()
+
+test "each hotel shows who sleeps where and the price, or says what's in the way" {
+  with_server(() => {
+    _ = beach_hotel()
+    tower = new_hotel("Torre", "Acapulco")
+    for number in ["1", "2", "3"] { tower.add_room(number, ["queen", "queen"], 4, 900, floor: 3) }
+
+    reply = search_for(new_agent("ana"), family)
+    expect reply.text_at("items.0.outcome") == "fits"
+      and reply.json_at("items.0.is_certain") == "true"
+    best = "items.0.arrangements.0"
+    expect reply.json_at("{best}.best_for") == `["cheapest"]`
+    expect reply.json_at("{best}.total") == "30100.00"
+    expect reply.json_at("{best}.rooms.0") == `{"number":"101","floor":0,"price":10500.00}`
+    places = json.decode<List<rules.Place>>(reply.json_at("{best}.places"))
+    expect places.map(place => "{place.room} {place.bed} {place.guest}") == [
+      "101 king Abuela",
+      "101 king Dani",
+      "201 crib Bebé",
+      "201 king Beto",
+      "201 king Ana",
+      "202 upper_bunk Cris",
+    ]
+
+    expect reply.text_at("items.1.outcome") == "no_fit"
+      and reply.int_at("items.1.arrangements.size") == 0
+    expect reply.json_at("items.1.obstacle.requests") == `[{"cannot_use_stairs":"Abuela"}]`
+    expect reply.json_at("items.1.obstacle.fits_if_every_room_were_free") == "false"
+  })
+}
+
+test "a room that's taken on one night isn't offered, and the dates are blamed" {
+  with_server(() => {
+    (hotel, ana) = (beach_hotel(), new_agent("ana"))
+    _ = hotel.hold("101", "2027-07-03", "2027-07-10")
+    _ = hotel.hold("101", "2027-07-17", "2027-07-20")
+    expect search_for(ana, family).text_at("items.0.outcome") == "fits"
+
+    _ = hotel.hold("101", "2027-07-16", "2027-07-17")
+    reply = search_for(ana, family)
+    expect reply.json_at("items.0.obstacle.requests") == `[{"cannot_use_stairs":"Abuela"}]`
+    expect reply.json_at("items.0.obstacle.fits_if_every_room_were_free") == "true"
+  })
+}
+
+test "the party doesn't change rooms partway through" {
+  with_server(() => {
+    hotel = new_hotel("Playa")
+    for number in ["1", "2"] { hotel.add_room(number, ["king"], 2, 900) }
+    _ = hotel.hold("1", "2027-07-10", "2027-07-13")
+    _ = hotel.hold("2", "2027-07-13", "2027-07-17")
+    reply = search_for(new_agent("ana"), `{"guests":[{"name":"Ana","age":40}]}`)
+    expect reply.text_at("items.0.obstacle.reason") == "no_free_rooms"
+  })
+}
+
+test "a search can be narrowed, and comes in pages" {
+  with_server(() => {
+    for (name, city) in [("A", "Cancún"), ("B", "Acapulco"), ("C", "Cancún")] {
+      _ = new_hotel(name, city)
+    }
+
+    ana = new_agent("ana")
+    body = `{"check_in":"2027-07-10","check_out":"2027-07-17","party":` + family
+    first = ana.post("/searches?limit=1", body + `,"city":"cancún"}`)
+    second = ana.post("/searches?limit=1&after={first.text_at("next")}", body + `,"city":"cancún"}`)
+    expect first.text_at("items.0.hotel.name") == "A"
+      and second.text_at("items.0.hotel.name") == "C"
+
+    one = ana.post("/searches", body + `,"hotel_id":2}`)
+    expect one.int_at("items.size") == 1 and one.text_at("items.0.hotel.name") == "B"
+  })
+}
+
+test "only an agent searches, and for a party that makes sense" {
+  with_server(() => {
+    (hotel, ana) = (beach_hotel(), new_agent("ana"))
+    expect search_for(anonymous(), family).status() == 401
+    expect search_for(hotel.manager, family).status() == 403
+    for party in [
+      `{"guests":[]}`,
+      `{"guests":[{"name":"Ana"}]}`,
+      `{"guests":[{"name":"Ana","age":-1}]}`,
+      `{"guests":[{"name":"Ana","age":40,"no_stairs":true}]}`,
+      `{"guests":[{"name":"Ana","age":40},{"name":"Ana","age":4}]}`,
+      `{"guests":[{"name":"Ana","age":40}],"must_share":[["Ana","Eva"]]}`,
+    ] {
+      expect search_for(ana, party).status() == 400
+    }
+
+    children = search_for(ana, `{"guests":[{"name":"Cris","age":17}]}`)
+    expect children.text_at("items.0.obstacle.reason") == "too_few_adults"
+  })
+}
