@@ -76,6 +76,18 @@ pub Agent is verbs.Caller<Text> {
   }
 }
 
+// Anyone who's signed in. `hotel_id` is the one hotel whose bookings they may see, if they're
+// limited.
+pub check Employee { hotel_id: Int? }
+
+pub Employee is verbs.Caller<Text> {
+  checks = []
+
+  fn admit(take by: SignedIn<Text>, _given: (), edit tx: Tx) -> Employee {
+    Employee { hotel_id: account_of(edit tx, by).hotel_id }
+  }
+}
+
 // ## Tables
 
 pub type Accounts {}
@@ -139,4 +151,28 @@ pub fn holds() -> sql.Rows<Holds> { Holds.rows().read_only() }
 
 pub fn Manager.holds(self) -> sql.Writable<Holds, sql.Everyone> {
   Holds.rows().restrict_to("room_id in (select room.id from {@rooms()})")
+}
+
+pub fn Agent.holds(self) -> sql.Writable<Holds, sql.Everyone> {
+  Holds.rows().restrict_to("booking_id is not null")
+}
+
+pub type Bookings {}
+
+Bookings is tables.Shared {
+  name = "booking"
+  fixed = ["hotel_id", "agent_id"]
+}
+
+pub Bookings is row_ids.Table {
+  Key = Int
+  fn column() -> row_ids.Column { Bookings.whole().ids_in("id") }
+}
+
+// There's one booking office, so any agent may look after any booking.
+pub fn Agent.bookings(self) -> sql.Writable<Bookings, sql.Everyone> { Bookings.rows() }
+
+pub fn Employee.bookings(self) -> sql.Rows<Bookings> {
+  hotel_id = @hotel_id else return Bookings.rows().read_only()
+  Bookings.rows().where("hotel_id = {hotel_id}").read_only()
 }

@@ -81,5 +81,21 @@ pub Migrations is db.Schema {
         create index hold_by_room on hold (room_id, check_out)
         """,
     ),
+    db.step(
+      "create_booking",
+      """
+        create table booking (
+          id bigserial primary key,
+          hotel_id bigint not null references hotel,
+          agent_id bigint not null references account,
+          check_in date not null,
+          check_out date not null,
+          party jsonb not null,
+          arrangement jsonb not null);
+        create index booking_by_hotel on booking (hotel_id, id);
+        alter table hold add booking_id bigint references booking;
+        create index hold_by_booking on hold (booking_id)
+        """,
+    ),
   ]
 }

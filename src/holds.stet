@@ -1,5 +1,5 @@
-// A hold takes a room for some nights, and no two holds share a room and a night. A manager adds
-// one for a room that's under repair, or was sold somewhere else.
+// A hold takes a room for some nights, and no two holds share a room and a night. A booking has one
+// for each of its rooms. A manager adds one for a room that's under repair, or was sold elsewhere.
 import error
 import json { Json }
 import sql { Row }
@@ -45,12 +45,12 @@ pub fn room_taken() -> error.Error {
   error.conflict("That room isn't free for every night.", code: "room_taken")
 }
 
-data Hold is Json, Row { id: Int, room: Text, check_in: Date, check_out: Date }
+data Hold is Json, Row { id: Int, room: Text, check_in: Date, check_out: Date, booking_id: Int? }
 
 // Leaves out the holds that are over.
 fn list_holds(manager: Manager, edit tx: Tx, paging: owned.Wanted<500>) -> Page<Hold> {
   holds: sql.Rows<Hold> = """
-    select hold.id, room.number as room, hold.check_in, hold.check_out
+    select hold.id, room.number as room, hold.check_in, hold.check_out, hold.booking_id
     from {manager.holds()} join {access.rooms()} on room.id = hold.room_id
     where hold.check_out >= {stay.today()}
     """
@@ -72,5 +72,10 @@ fn add_hold(manager: Manager, edit tx: Tx, new: NewHold) -> Created<Added> {
 }
 
 fn remove_hold(manager: Manager, edit tx: Tx, id: Int) {
+  booking_id = error.found(tx.one<Int?>("select booking_id from {manager.holds()} where id = {id}"))
+  if booking_id is not none {
+    fail error.conflict("That hold is part of a booking.", code: "booked")
+  }
+
   tx.must_change("delete from {manager.holds()} where id = {id}")
 }

@@ -11,6 +11,7 @@ import server/db { Db, Tx }
 import server/http
 import ./access { Role }
 import ./accounts
+import ./bookings
 import ./database
 import ./doors
 import ./holds
@@ -25,6 +26,7 @@ fn add_routes(edit router: http.Router<Text>) {
   doors.add_routes(edit router)
   holds.add_routes(edit router)
   searches.add_routes(edit router)
+  bookings.add_routes(edit router)
   router.health("/healthz", () => true)
 }
 

@@ -98,3 +98,13 @@ pub fn search_for(client: TestClient, party: Str) -> Reply {
     `{"check_in":"2027-07-10","check_out":"2027-07-17","party":` + party + "}",
   )
 }
+
+// The body that books the first hotel's cheapest offer for `family`.
+pub fn offered_booking(agent: TestClient) -> Text {
+  offer = search_for(agent, family)
+  """
+    \{"hotel_id": 1, "check_in": "2027-07-10", "check_out": "2027-07-17", "party": {family},
+     "places": {offer.json_at("items.0.arrangements.0.places")},
+     "total": {offer.json_at("items.0.arrangements.0.total")}}
+    """
+}

@@ -1,0 +1,132 @@
+// An agent books an arrangement, either as a search offered it or as the family has changed it.
+// It's checked and priced again, against the rooms as they are now.
+import error
+import json { AsText, Json }
+import sql { Row }
+import time { Date }
+import server/db { Page, Tx }
+import server/http { Created }
+import server/owned
+import server/row
+import server/row_ids { Id }
+import server/verbs { Verbs }
+import ./access { Agent, Bookings, Employee }
+import ./arrangement { Arrangement }
+import ./floor_plan { Pesos }
+import ./holds
+import ./hotels
+import ./party { Party }
+import ./rooms
+import ./rules { Place }
+import ./stay { Stay }
+
+pub fn add_routes(edit router: http.Router<Text>) {
+  router.change("POST /bookings", book)
+  router.query("GET /bookings", list_bookings)
+  router.query("GET /bookings/:id", show_booking)
+}
+
+// The arrangement has the prices that were agreed, whatever the rates are now.
+data Booking is Json, Row {
+  id: Id<Bookings>,
+  hotel_id: Int,
+  agent_id: Int,
+  check_in: Date,
+  check_out: Date,
+  party: AsText<Party>,
+  arrangement: AsText<Arrangement>,
+}
+
+Booking is row_ids.Searchable {
+  skip party
+  skip arrangement
+}
+
+type Places = List<Place> where it.size <= party.max_party_size
+
+// `total` is the price that the family agreed to.
+data NewBooking is Json {
+  hotel_id: Int,
+  check_in: Date,
+  check_out: Date,
+  party: Party,
+  places: Places,
+  total: Pesos,
+}
+
+fn book(agent: Agent, edit tx: Tx, new: NewBooking) -> Created<Booking> {
+  // What's saved is what the agent sent, at the price they sent, and it has passed the rules.
+  claim before save(_, _, _, nights, party, arranged) {
+    party == new.party
+      and arranged.places == new.places
+      and arranged.total == new.total
+      and nights.check_in == new.check_in
+      and nights.check_out == new.check_out
+      and any arrangement.arrange(checked_party, _, _, priced_nights) returned checked {
+        checked == arranged and checked_party == party and priced_nights == nights.nights
+      }
+  }
+
+  new.party.check_names()
+  nights = Stay(new.check_in, new.check_out, stay.today())
+  _ = hotels.find(edit tx, new.hotel_id)
+
+  numbers = new.places.map(place => place.room)
+  chosen = rooms.numbered(edit tx, new.hotel_id, numbers)
+  arranged = arrangement.arrange(new.party, chosen, new.places, nights.nights) catch broken {
+    fail error.new(422, "That breaks a rule. {broken.rule.sentence}", code: "{broken.rule}")
+  }
+
+  taken = holds.taken_among(edit tx, new.hotel_id, numbers, nights)
+  if numbers.find_where(number => taken.has(number)) is some(at) {
+    fail error.with_field(holds.room_taken(), "places[{at}].room")
+  }
+
+  if arranged.total != new.total {
+    fail error.conflict("The total is now {arranged.total}.", code: "price_changed")
+  }
+
+  Created(save(edit tx, agent, new.hotel_id, nights, new.party, arranged))
+}
+
+fn save(
+  edit tx: Tx,
+  agent: Agent,
+  hotel_id: Int,
+  nights: Stay,
+  party: Party,
+  arranged: Arrangement,
+) -> Booking {
+  booking = row.required(tx.execute_one<Booking>("""
+    insert into {agent.bookings()} (hotel_id, agent_id, check_in, check_out, party, arrangement)
+    values ({hotel_id}, {agent.id}, {nights.check_in}, {nights.check_out}, {AsText(party)},
+      {AsText(arranged)})
+    returning *
+    """))
+
+  numbers = arranged.rooms.map(room => room.number)
+  tx.execute("""
+    insert into {agent.holds()} (room_id, booking_id, check_in, check_out)
+    select room.id, {booking.id}, {nights.check_in}::date, {nights.check_out}::date
+    from {access.rooms()}
+    where room.hotel_id = {hotel_id} and room.number = any({numbers}) order by room.id
+    """)
+  booking
+}
+
+data Filter is http.Query { hotel_id: Int? = none }
+
+fn list_bookings(
+  employee: Employee,
+  edit tx: Tx,
+  filter: Filter,
+  paging: owned.Wanted<20>,
+) -> Page<Booking> {
+  var rows = employee.bookings()
+  if filter.hotel_id is some(hotel_id) { rows = rows.where("hotel_id = {hotel_id}") }
+  tx.page<Booking>(rows, "id", paging.page())
+}
+
+fn show_booking(employee: Employee, edit tx: Tx, id: Int) -> Booking {
+  error.found(tx.find<Booking>(employee.bookings(), id))
+}

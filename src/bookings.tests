@@ -1,0 +1,111 @@
+import keys { KeyChecks }
+import tasks
+import server/scenarios
+import server/test_db
+import ./scenes {
+  beach_hotel, family, new_agent, offered_booking, room_json, search_for, test_keys, with_server,
+}
+
+with scenarios
+with Keys, KeyChecks = test_keys()
+
+test "an offer is booked as it stands, and its rooms are then taken" {
+  with_server(() => {
+    (hotel, ana) = (beach_hotel(), new_agent("ana"))
+    offer = search_for(ana, family)
+    booked = ana.post("/bookings", offered_booking(ana))
+    expect booked.status() == 201
+    for field in ["total", "rooms", "places"] {
+      expect booked.json_at("arrangement.{field}")
+        == offer.json_at("items.0.arrangements.0.{field}")
+    }
+
+    expect search_for(ana, family).text_at("items.0.outcome") == "no_fit"
+    expect test_db.rows(
+      "select 1 from hold where booking_id = 1 and check_in = '2027-07-10' and check_out = '2027-07-17'"
+    ).size == 3
+    expect hotel.manager.get("{hotel.path}/holds").int_at("items.0.booking_id") == 1
+    expect hotel.manager.delete("{hotel.path}/holds/1").text_at("code") == "booked"
+
+    // The family keeps its price.
+    _ = hotel.manager.put("{hotel.path}/rooms/101", room_json(["king"], 2, 9_000))
+    expect ana.get("/bookings/1").body == booked.body
+  })
+}
+
+test "an offer that has gone stale is refused, and holds nothing" {
+  with_server(() => {
+    (hotel, ana) = (beach_hotel(), new_agent("ana"))
+    body = offered_booking(ana)
+    _ = hotel.manager.put("{hotel.path}/rooms/101", room_json(["king"], 2, 1_501))
+    expect ana.post("/bookings", body).body
+      == `{"error":"The total is now 30107.00.","code":"price_changed"}`
+
+    _ = hotel.hold("202", "2027-07-16", "2027-07-17")
+    refused = ana.post("/bookings", body)
+    expect refused.text_at("code") == "room_taken" and refused.text_at("field") == "places[5].room"
+
+    _ = hotel.manager.delete("{hotel.path}/rooms/201/doors/202")
+    expect ana.post("/bookings", body).text_at("code") == "child_near_adult"
+    expect test_db.rows("select 1 from hold").size == 1
+      and ana.get("/bookings").int_at("items.size") == 0
+  })
+}
+
+test "an agent may move guests about, within the rules" {
+  with_server(() => {
+    (_, ana) = (beach_hotel(), new_agent("ana"))
+    body = offered_booking(ana)
+    dani = `"guest":"Dani","room":"101","bed":"king"`
+    for (room, bed, code) in [("201", "king", "bed_has_space"), ("999", "king", "bed_exists")] {
+      refused = ana.post(
+        "/bookings",
+        body.replace(dani, "\"guest\":\"Dani\",\"room\":\"{room}\",\"bed\":\"{bed}\""),
+      )
+      expect refused.status() == 422 and refused.text_at("code") == code
+    }
+
+    expect ana.post(
+      "/bookings",
+      body.replace(dani, `"guest":"Dani","room":"202","bed":"lower_bunk"`),
+    ).status() == 201
+  })
+}
+
+test "every agent sees a booking, and of the managers only its hotel's" {
+  with_server(() => {
+    (own, other, ana) = (beach_hotel(), beach_hotel("Sierra"), new_agent("ana"))
+    expect own.manager.post("/bookings", offered_booking(ana)).status() == 403
+    _ = ana.post("/bookings", offered_booking(ana))
+    for viewer in [new_agent("bo"), own.manager] {
+      expect viewer.get("/bookings/1").status() == 200
+      expect viewer.get("/bookings?hotel_id=1").int_at("items.size") == 1
+      expect viewer.get("/bookings?hotel_id=2").int_at("items.size") == 0
+    }
+
+    expect other.manager.get("/bookings/1").status() == 404
+    expect other.manager.get("/bookings?hotel_id=1").int_at("items.size") == 0
+    expect search_for(ana, family).text_at("items.1.outcome") == "fits"
+  })
+}
+
+test "when agents book the same rooms at once, only one gets them" {
+  with_server(() => {
+    _ = beach_hotel()
+    agents = ["ana", "bo", "cy"].map(name => new_agent(name))
+    body = offered_booking(agents[0])
+    statuses = tasks.map_index(3, at => agents[at].post("/bookings", body).status())
+    expect statuses.sorted() == [201, 409, 409]
+    expect test_db.rows("select 1 from hold").size == 3
+  })
+}
+
+test "a retry gets the first booking, even if its reply was lost" {
+  with_server(() => {
+    (_, ana) = (beach_hotel(), new_agent("ana"))
+    (body, retrying) = (offered_booking(ana), ana.with_header("idempotency-key", "k"))
+    _ = simulate(only: [:lost_reply], () => retrying.post("/bookings", body))
+    expect retrying.post("/bookings", body).status() == 201
+    expect ana.get("/bookings").int_at("items.size") == 1
+  })
+}
