@@ -24,11 +24,17 @@ pub fn add_routes(edit router: http.Router<Text>) {
   router.change("POST /bookings", book)
   router.query("GET /bookings", list_bookings)
   router.query("GET /bookings/:id", show_booking)
+  router.change("POST /bookings/:id/cancel", cancel)
 }
+
+type Status = confirmed | canceled
+Status is Json
+Status is Row
 
 // The arrangement has the prices that were agreed, whatever the rates are now.
 data Booking is Json, Row {
   id: Id<Bookings>,
+  status: Status,
   hotel_id: Int,
   agent_id: Int,
   check_in: Date,
@@ -129,4 +135,17 @@ fn list_bookings(
 
 fn show_booking(employee: Employee, edit tx: Tx, id: Int) -> Booking {
   error.found(tx.find<Booking>(employee.bookings(), id))
+}
+
+// Frees the rooms, and keeps the record. Canceling twice does no harm.
+fn cancel(agent: Agent, edit tx: Tx, id: Int) -> Booking {
+  booking = error.found(tx.find<Booking>(agent.bookings(), id))
+  if booking.status == :canceled { return booking }
+  if booking.check_out <= stay.today() {
+    fail error.conflict("The stay's last night has passed.", code: "stay_is_over")
+  }
+
+  tx.execute("delete from {agent.holds()} where booking_id = {id}")
+  tx.must_change("update {agent.bookings()} set status = {Status.canceled} where id = {id}")
+  Booking { ..booking, status: :canceled }
 }

@@ -1,6 +1,6 @@
 import keys { KeyChecks }
 import tasks
-import server/scenarios
+import server/scenarios { day, kill, start, wait }
 import server/test_db
 import ./scenes {
   beach_hotel, family, new_agent, offered_booking, room_json, search_for, test_keys, with_server,
@@ -107,5 +107,32 @@ test "a retry gets the first booking, even if its reply was lost" {
     _ = simulate(only: [:lost_reply], () => retrying.post("/bookings", body))
     expect retrying.post("/bookings", body).status() == 201
     expect ana.get("/bookings").int_at("items.size") == 1
+  })
+}
+
+test "canceling frees that booking's rooms, and no others" {
+  with_server(() => {
+    (hotel, ana) = (beach_hotel(), new_agent("ana"))
+    body = offered_booking(ana)
+    _ = ana.post("/bookings", body)
+    expect hotel.manager.post("/bookings/1/cancel", "").status() == 403
+    expect new_agent("bo").post("/bookings/1/cancel", "").text_at("status") == "canceled"
+    expect ana.get("/bookings/1").text_at("status") == "canceled"
+
+    expect ana.post("/bookings", body).text_at("status") == "confirmed"
+    expect ana.post("/bookings/1/cancel", "").status() == 200
+    expect ana.post("/bookings", body).text_at("code") == "room_taken"
+  })
+}
+
+test "a booking outlasts a restart, and can't be canceled once it's over" {
+  with_server(() => {
+    (_, ana) = (beach_hotel(), new_agent("ana"))
+    booked = ana.post("/bookings", offered_booking(ana))
+    kill()
+    wait(day * 138)  // until the day of check-out
+    start([])
+    expect ana.post("/bookings/1/cancel", "").text_at("code") == "stay_is_over"
+    expect ana.get("/bookings/1").body == booked.body
   })
 }

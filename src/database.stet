@@ -97,5 +97,9 @@ pub Migrations is db.Schema {
         create index hold_by_booking on hold (booking_id)
         """,
     ),
+    db.step(
+      "add_booking_status",
+      "alter table booking add status text not null default 'confirmed'",
+    ),
   ]
 }
