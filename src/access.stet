@@ -176,3 +176,7 @@ pub fn Employee.bookings(self) -> sql.Rows<Bookings> {
   hotel_id = @hotel_id else return Bookings.rows().read_only()
   Bookings.rows().where("hotel_id = {hotel_id}").read_only()
 }
+
+pub fn Manager.bookings(self) -> sql.Rows<Bookings> {
+  Bookings.rows().where("hotel_id = {@hotel_id}").read_only()
+}

@@ -6,6 +6,7 @@ import server/http
 import server/verbs { Verbs }
 import ./access { Manager }
 import ./floor_plan { RoomNumber }
+import ./promises
 import ./rooms
 
 pub fn add_routes(edit router: http.Router<Text>) {
@@ -43,5 +44,7 @@ fn add_door(manager: Manager, edit tx: Tx, number: RoomNumber, other: RoomNumber
 
 fn remove_door(manager: Manager, edit tx: Tx, number: RoomNumber, other: RoomNumber) {
   (low, high) = in_order(number, other)
-  tx.must_change("delete from {manager.doors()} where low = {low} and high = {high}")
+  promises.keep(edit tx, manager, [low, high], same => {
+    same.must_change("delete from {manager.doors()} where low = {low} and high = {high}")
+  })
 }

@@ -5,11 +5,11 @@ import sql { Row }
 import server/db { Page, Tx }
 import server/http { Created, SignedIn, Staff }
 import server/owned
-import server/row
 import server/row_ids { Id }
 import server/verbs { Verbs }
 import ./access { Hotels, Manager }
 import ./floor_plan { Floor }
+import ./promises
 
 pub fn add_routes(edit router: http.Router<Text>) {
   router.read("GET /hotels", list_hotels)
@@ -52,10 +52,14 @@ fn change_hotel(manager: Manager, edit tx: Tx, new: Details) -> Hotel {
   namesake = tx.one<Int>("select id from {access.hotels()} where name = {new.name}")
   if namesake is some(id) and id != manager.hotel_id { fail name_taken() }
 
-  row.required(tx.execute_one<Hotel>("""
+  before = find(edit tx, manager.hotel_id)
+  lost_floors = before.step_free_floors.filter(floor => not new.step_free_floors.has(floor))
+  cut_off = tx.all<Text>("select number from {manager.rooms()} where floor = any({lost_floors})")
+  promises.keep(edit tx, manager, cut_off, same => same.must_change("""
     update {manager.hotel()}
     set name = {new.name}, city = {new.city},
       step_free_floors = {new.step_free_floors.keys().sorted()}::int8[]
-    where id = {manager.hotel_id} returning *
+    where id = {manager.hotel_id}
     """))
+  find(edit tx, manager.hotel_id)
 }

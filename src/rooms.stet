@@ -10,6 +10,7 @@ import server/verbs { Verbs }
 import ./access { Manager }
 import ./floor_plan { Beds, Floor, GuestLimit, NightlyRate, Room, RoomNumber }
 import ./hotels
+import ./promises
 
 pub fn add_routes(edit router: http.Router<Text>) {
   router.query("GET /hotels/:hotel_id/rooms", list_rooms)
@@ -83,17 +84,19 @@ fn put_room(manager: Manager, edit tx: Tx, number: RoomNumber, new: Details) -> 
         {new.nightly_rate})
       """)
   } else {
-    tx.must_change("""
+    promises.keep(edit tx, manager, [number], same => same.must_change("""
       update {manager.rooms()}
       set floor = {new.floor}, max_guests = {new.max_guests}, beds = {bed_names}::text[],
         nightly_rate = {new.nightly_rate}
       where number = {number}
-      """)
+      """))
   }
 
   http.json(if is_new { 201 } else { 200 }, json.encode(find(edit tx, manager.hotel_id, number)))
 }
 
 fn remove_room(manager: Manager, edit tx: Tx, number: RoomNumber) {
-  tx.must_change("delete from {manager.rooms()} where number = {number}")
+  promises.keep(edit tx, manager, [number], same => {
+    same.must_change("delete from {manager.rooms()} where number = {number}")
+  })
 }
