@@ -74,6 +74,7 @@ fn Inquiry.keep_what_fits(edit self, requests: [Request]) {
   if fits == some(true) {
     @kept.extend(requests)
   } else if requests.size > 1 {
+    // allow(may-not-terminate): each call has half as many requests, and a party has at most 120.
     @keep_what_fits(requests[..requests.size / 2])
     @keep_what_fits(requests[requests.size / 2..])
   } else {

@@ -121,6 +121,7 @@ fn Fillings.extend(
     if at > first and unit.needs == candidates[at - 1].needs { continue }
     joined = load.plus(unit.needs.load)
     if stop.space.holds(joined) {
+      // allow(may-not-terminate): each call adds a later unit, and a party has at most 60.
       @extend(stop, candidates, at + 1, inside | unit.guests, joined)
     }
   }
