@@ -111,12 +111,16 @@ fn save(
     """))
 
   numbers = arranged.rooms.map(room => room.number)
-  tx.execute("""
+  held = tx.execute_all<Int>("""
     insert into {agent.holds()} (room_id, booking_id, check_in, check_out)
     select room.id, {booking.id}, {nights.check_in}::date, {nights.check_out}::date
     from {access.rooms()}
     where room.hotel_id = {hotel_id} and room.number = any({numbers}) order by room.id
+    on conflict do nothing returning room_id
     """)
+
+  // Another booking may have taken a room since this one looked.
+  if held.size < numbers.size { fail holds.room_taken() }
   booking
 }
 

@@ -7,7 +7,6 @@ import time { Date }
 import server/db { Page, Tx }
 import server/http { Created }
 import server/owned
-import server/row
 import server/verbs { Verbs }
 import ./access { Manager }
 import ./floor_plan { RoomNumber }
@@ -63,12 +62,12 @@ data Added is Json, Row { id: Int }
 fn add_hold(manager: Manager, edit tx: Tx, new: NewHold) -> Created<Added> {
   nights = Stay(new.check_in, new.check_out, stay.today())
   room_id = error.found(tx.one<Int>("select id from {manager.rooms()} where number = {new.room}"))
-  if not taken_among(edit tx, manager.hotel_id, [new.room], nights).is_empty() { fail room_taken() }
-
-  Created(row.required(tx.execute_one<Added>("""
+  added = tx.execute_one<Added>("""
     insert into {manager.holds()} (room_id, check_in, check_out)
-    values ({room_id}, {nights.check_in}, {nights.check_out}) returning id
-    """)))
+    values ({room_id}, {nights.check_in}, {nights.check_out})
+    on conflict do nothing returning id
+    """)
+  Created(added else fail room_taken())
 }
 
 fn remove_hold(manager: Manager, edit tx: Tx, id: Int) {

@@ -22,9 +22,9 @@ test "holds may meet end to end, but can't share a night" {
     }
 
     expect hotel.hold("1", "2027-07-17", "2027-07-18").status() == 201
-    expect hotel.hold("1", "2027-07-09", "2027-07-10").status() == 201
+    id = hotel.hold("1", "2027-07-09", "2027-07-10").int_at("id")
     expect hotel.manager.get("{hotel.path}/holds").json_at("items.0")
-      == `{"id":3,"room":"1","check_in":"2027-07-09","check_out":"2027-07-10"}`
+      == "\{\"id\":{id}," + `"room":"1","check_in":"2027-07-09","check_out":"2027-07-10"}`
 
     expect hotel.manager.delete("{hotel.path}/holds/1").status() == 204
     expect hotel.hold("1", "2027-07-12", "2027-07-13").status() == 201
