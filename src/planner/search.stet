@@ -96,6 +96,12 @@ fn Task.after(self, problem: Problem, at: Int, guests: GuestSet) -> Task? {
   next
 }
 
+// Decides between plans with the same estimate. It's children who make for dead ends, when the
+// adults have all been placed.
+fn Task.difficulty(self, problem: Problem) -> (Int, Int, Int) {
+  (@waiting.size, (@left & problem.children).count_ones(), @left.count_ones())
+}
+
 // ## Ways to fill a room
 
 // Of units that are alike, only the first that are left get tried. And children are never left
@@ -183,7 +189,7 @@ fn Search.make_pass(edit self, problem: Problem, width: Int) -> Bool {
     plans = next.into_list()
     plans.retain(((_, plan)) => plan.estimate < @best_cost)
     if plans.size > width {
-      plans.sort_by(((task, plan)) => (plan.estimate, task.left.count_ones()))
+      plans.sort_by(((task, plan)) => (plan.estimate, task.difficulty(problem)))
       plans.truncate(width)
       is_complete = false
     }

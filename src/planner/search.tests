@@ -1,4 +1,8 @@
+import random
+import /src/floor_plan { Bed }
 import /src/model { World }
+import /src/party { Party }
+import /src/samples
 
 fn find(world: World, goal: Goal, effort: Int = 1_000_000) -> Finding {
   var left = effort
@@ -28,6 +32,23 @@ test "it finds what trying every room for every guest finds" {
 
 test "so it does in worlds that it hasn't met" (seed: u32) {
   expect_same_as_model(model.small_world(seed))
+}
+
+// Plans that used up the adults first once crowded out all the others here.
+test "it finds a fit for many children among rooms that are full of doors" {
+  var rng = random.new(1), rooms = List<Room>()
+  for at in 0..200 {
+    beds = [Bed.queen] + List.filled_by(rng.below(3), _ => Bed.all[rng.below(Bed.all.size)])
+    rooms.push(samples.room("{at}", beds, beds.size + 2))
+    for other in [at - 1, at - 2, at - 3, at - 10].filter(other => other >= 0) {
+      rooms[at].connects_to.push("{other}")
+      rooms[other].connects_to.push("{at}")
+    }
+  }
+
+  ages = [75, 40, 0, 38, 4, 9, 45, 15, 1, 12]
+  guests = List.filled_by(60, at => samples.guest("G{at}", ages[at % 10]))
+  expect find(World { party: Party { guests }, rooms }, :any_fit, 100_000).best is not none
 }
 
 type LittleEffort = Int where 0 <= it <= 200
