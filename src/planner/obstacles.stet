@@ -2,6 +2,7 @@
 import json { Json }
 import /src/floor_plan { Room }
 import /src/party { Group, Guest, GuestName, Party }
+import ./beds { Space }
 import ./search
 import ./units { Units }
 
@@ -96,6 +97,12 @@ fn Inquiry.units_with(self, requests: [Request]) -> Units {
 // Returns none if the effort ran out.
 fn Inquiry.fits(edit self, units: Units) -> Bool? {
   if @effort <= 0 { return none }
+
+  // This is the usual obstacle, and in a large hotel it's far cheaper to see than to search for.
+  if units.all.any(unit => not @rooms.any(room => unit.fits(Space.of(room), room.is_step_free))) {
+    return false
+  }
+
   allowed = min(@effort, @effort_for_each)
   var left = allowed
   finding = search.run(units, @rooms, :any_fit, edit left)
