@@ -25,8 +25,13 @@ fn add_routes(edit router: http.Router<Text>) {
   rooms.add_routes(edit router)
   doors.add_routes(edit router)
   holds.add_routes(edit router)
-  searches.add_routes(edit router)
-  bookings.add_routes(edit router)
+
+  // The largest party, with the longest names and the most requests, takes about 1.5 MB.
+  router.with(http.Options { max_body: 2_000_000 }, group => {
+    searches.add_routes(edit group)
+    bookings.add_routes(edit group)
+  })
+
   router.health("/healthz", () => true)
 }
 

@@ -16,7 +16,10 @@ import ./planner/offers { Offer }
 import ./rooms
 import ./stay { Stay }
 
-pub fn add_routes(edit router: http.Router<Text>) { router.read("POST /searches", search) }
+pub fn add_routes(edit router: http.Router<Text>) {
+  // A hard search runs past the usual CPU limit, behind other work.
+  router.with(http.Options { slow: :finish }, group => group.read("POST /searches", search))
+}
 
 // The most work for one of the planner's searches, which is about a tenth of a second. A hotel
 // takes at most four of those, and a page has at most ten hotels.
