@@ -21,3 +21,30 @@
 5. We keep the same rooms for every night, and nobody else is given them.
 6. We pay the price that we were quoted: each room's rate, once, for each night.
 7. We're never told that we don't fit when we do.
+
+Rules 1 to 6 hold until we check out, whatever the hotel changes after we've booked.
+
+## Other rules
+
+- A crib is for a child under 2, who may also be put in a bed. An upper bunk is for a guest of 6 or
+  more who can use stairs.
+- A baby counts toward a room's limit.
+- Others may be put in the room of a group that must share. Groups with a guest in common all share.
+- The service doesn't know whose child is whose, so any adult of the party will do.
+- Among the rooms that are chosen, the youngest children are kept with an adult where a simple trade
+  allows it. An offer has nobody share a bed while an ordinary one in their room is empty. Adults who
+  asked to share a room are the first to share a bed, and then children.
+- Where a request to share clashes with a need to avoid stairs, the sharing is blamed. Of two
+  requests of one kind, it's the later.
+- If no fit is possible even without the requests, only that is reported.
+- A search holds nothing. A booking keeps its price when rates change.
+- A room is free again on the day of check-out. A night has passed once it's midnight at UTC-8.
+- A booking can be canceled, as a whole, until its last night has passed. To change one, cancel it and
+  book again.
+- A door works both ways, and joins two rooms on one floor. A room's doors and holds go when it's
+  removed.
+- A guest's name is unique in the party, and is matched exactly. A city is matched with its accents,
+  ignoring case.
+- A room's number has up to 20 ASCII letters, digits and hyphens, and any other gets 404.
+- A party has at most 60 guests and 60 requests to share, and a stay or a hold at most 366 nights. A
+  hotel has at most 3,000 rooms, and a room at most 30 guests, 30 beds and 8 doors.

@@ -1,4 +1,102 @@
 # Rooms for the Whole Family
 
-An HTTP service on Postgres that divides a large family among a hotel's free rooms. SPEC.md says
-what it's for.
+An HTTP service for a hotel chain's booking office, with its data in Postgres. Managers record rooms,
+beds and connecting doors. An agent enters a family, and each hotel answers with priced arrangements
+that show who sleeps where, or with the request that prevents a fit. The agent can then book one.
+NOTES.md has the decisions that SPEC.md left open.
+
+## Running it
+
+It needs Postgres 14 or later, and creates its own tables. `HOST` and `PORT` default to
+127.0.0.1:8080, and any number of copies may share a database.
+
+    stet build
+    export ADMIN_TOKEN=$(openssl rand -hex 16)
+    DATABASE_URL=postgres://user:password@localhost/rooms tmp/main
+
+For a trial, `kit/bin/with-database tmp/main` runs it on a database of its own. Then, in a shell that
+has the same `ADMIN_TOKEN`:
+
+    api() { curl -s -X "$1" "127.0.0.1:8080$2" -H "Authorization: Bearer $ADMIN_TOKEN" ${3:+--json "$3"}; echo; }
+
+    api POST /hotels '{"name": "Playa Azul", "city": "Cancún", "step_free_floors": [0]}'
+    api PUT /hotels/1/rooms/1 '{"floor": 0, "max_guests": 1, "beds": ["single"], "nightly_rate": 1200}'
+    api PUT /hotels/1/rooms/11 '{"floor": 1, "max_guests": 2, "beds": ["king", "crib"], "nightly_rate": 1700}'
+    api PUT /hotels/1/rooms/12 '{"floor": 1, "max_guests": 2, "beds": ["lower_bunk", "upper_bunk"], "nightly_rate": 1100}'
+    api PUT /hotels/1/rooms/11/doors/12
+
+    trip='"check_in": "2030-07-06", "check_out": "2030-07-13", "party": {
+      "guests": [{"name": "Abuela", "age": 81, "cannot_use_stairs": true}, {"name": "Ana", "age": 40},
+                 {"name": "Cris", "age": 12}, {"name": "Luz", "age": 1}],
+      "must_share": [["Ana", "Luz"]]}'
+    api POST /searches "{$trip}"
+
+    places='[{"guest": "Abuela", "room": "1", "bed": "single", "bed_number": 1},
+             {"guest": "Luz", "room": "11", "bed": "crib", "bed_number": 1},
+             {"guest": "Ana", "room": "11", "bed": "king", "bed_number": 1},
+             {"guest": "Cris", "room": "12", "bed": "upper_bunk", "bed_number": 1}]'
+    api POST /bookings "{\"hotel_id\": 1, $trip, \"places\": $places, \"total\": 28000}"
+
+The search returns those `places` and that `total`. Cris is alone in room 12, which connects to Ana's.
+
+## Routes
+
+Each takes a bearer token, and an admin may call them all. A list comes as `items`, with a `next` to
+pass as `?after=` if there are more. A refusal is `{"error": "…"}`, often with a `code` and a `field`.
+
+| Route | Who | What |
+|-|-|-|
+| `POST /accounts`, `GET /accounts` | admin | `name`, `role` (`agent`, `manager` or `admin`), and a manager's `hotel_id` |
+| `POST`, `DELETE /accounts/:id/token` | admin | Replaces or revokes the account's token |
+| `POST /hotels` | admin | `name`, `city`, and the `step_free_floors` that need no stairs |
+| `GET /hotels`, `GET /hotels/:id/rooms` | any role | |
+| `PUT /hotels/:id` | its manager | The same fields as to add one |
+| `PUT`, `DELETE /hotels/:id/rooms/:number` | its manager | `floor`, `max_guests`, `beds`, `nightly_rate` |
+| `PUT`, `DELETE /hotels/:id/rooms/:number/doors/:other` | its manager | A connecting door |
+| `POST`, `GET /hotels/:id/holds`, `DELETE /hotels/:id/holds/:hold` | its manager | Takes a `room` off sale from `check_in` to `check_out` |
+| `POST /searches` | agent | `check_in`, `check_out`, `party`, and optionally `city` or `hotel_id` |
+| `POST /bookings` | agent | `hotel_id`, the dates, `party`, `places`, `total`. It's safe to retry with an `idempotency-key` header |
+| `GET /bookings`, `GET /bookings/:id` | agent, or the hotel's manager | The list takes `?hotel_id=` |
+| `POST /bookings/:id/cancel` | agent | Frees the rooms |
+
+A `king`, `queen`, `double` or `sofa_bed` sleeps two. A `single`, `lower_bunk`, `upper_bunk` or `crib`
+sleeps one. `bed_number` tells apart a room's beds of one kind.
+
+A search answers for ten hotels at a time, each with an `outcome`:
+
+- **`fits`** has up to three `arrangements`. Each is `best_for` some of `cheapest`, `fewest_rooms` and
+  `adult_in_every_room`.
+- **`no_fit`** has an `obstacle`, with a `message` and a `reason`: `no_free_rooms`, `too_few_places`,
+  `too_few_adults`, `requests` or `unknown`. Dropping the `requests` that it lists, such as
+  `{"cannot_use_stairs": "Abuela"}` or `{"must_share": ["Ana", "Luz"]}`, makes the party fit.
+  `fits_if_every_room_were_free` says whether other dates could help, unless that couldn't be told.
+- **`undecided`** means that the search reached its limit on work before it could tell.
+
+If that limit cut anything short, `is_certain` is false. There may then be a better arrangement, or
+a shorter list of requests. From about 30 guests, in a hotel with hundreds of free rooms, that's common.
+
+A booking gets 422 with the rule's name if it breaks one, and 409 for `room_taken` or `price_changed`.
+A manager's change gets 409 `breaks_booking` if it would break a rule for a family that's booked.
+
+## What's proved, checked and tested
+
+**Proved.** The check in src/rules.stet accepts an arrangement if and only if it keeps rules 1 to 4 of
+NOTES.md: one suitable sleeping place each, no room over its limit, each child with an adult or one
+door from one, and every request met. An arrangement's total is each occupied room's rate for each
+night. The route that books passes on for saving only places that the check has accepted, with the
+party, dates and total that the agent sent. These proofs take the rooms as they're given, so reading
+and writing the database is only tested.
+
+**Checked on every call.** The search in src/planner isn't proved. Each arrangement that it finds goes
+through that check before it's offered. A database constraint refuses two holds on one room for one
+night, and a booking has a hold on each of its rooms for the whole stay.
+
+**Only tested.**
+
+- That an offer is the best, that `no_fit` is true, and that the right requests are blamed. These are
+  compared with a model that tries every room for each of up to six guests. Larger parties are fitted
+  into hotels that have no place to spare.
+- That only free rooms are offered, that a manager's changes can't break a booking, and who may see
+  and change what.
+- Agents who race through two real servers (test/race.py), and 60 guests in a hotel of 3,000 rooms
+  (test/largest.py).
