@@ -18,7 +18,8 @@
 2. No room holds more guests than its limit.
 3. Each child is in a room with one of our adults, or in one with a door straight into such a room.
 4. Those who must share are in one room, and whoever can't use stairs doesn't have to.
-5. We keep the same rooms for every night, and nobody else is given them.
+5. We keep the same rooms for every night, and nobody else is given them. So a confirmed booking has a
+   hold on each of its rooms for its whole stay, whatever happens to other bookings.
 6. We pay the price that we were quoted: each room's rate, once, for each night.
 7. We're never told that we don't fit when we do.
 

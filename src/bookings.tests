@@ -3,7 +3,8 @@ import tasks
 import server/scenarios { day, kill, start, wait }
 import server/test_db
 import ./scenes {
-  beach_hotel, family, new_agent, offered_booking, room_json, search_for, test_keys, with_server,
+  beach_hotel, booking_of, family, new_agent, offered_booking, room_json, search_for, test_keys,
+  with_server,
 }
 
 with scenarios
@@ -122,6 +123,27 @@ test "canceling frees that booking's rooms, and no others" {
     expect ana.post("/bookings", body).text_at("status") == "confirmed"
     expect ana.post("/bookings/1/cancel", "").status() == 200
     expect ana.post("/bookings", body).text_at("code") == "room_taken"
+  })
+}
+
+test "other families keep their rooms when one cancels" {
+  with_server(() => {
+    (own, other, ana) = (beach_hotel(), beach_hotel("Sierra"), new_agent("ana"))
+    neighbors = [
+      booking_of(own, "101", "2027-07-17", "2027-07-18", 1_500),
+      booking_of(other, "101", "2027-07-10", "2027-07-11", 1_500),
+    ]
+
+    id = ana.post("/bookings", offered_booking(ana)).int_at("id")
+    for body in neighbors { expect ana.post("/bookings", body).status() == 201 }
+    repair = own.hold("201", "2027-07-09", "2027-07-10").int_at("id")
+
+    expect ana.post("/bookings/{id}/cancel", "").status() == 200
+    for body in neighbors {
+      expect ana.post("/bookings", body).text_at("code") == "room_taken"
+    }
+
+    expect own.manager.delete("{own.path}/holds/{repair}").status() == 204
   })
 }
 

@@ -1,5 +1,6 @@
 // The tables. Every statement in the program is checked against them when it's tested.
 import server/db
+import server/db_rules
 import server/idempotency_sql
 
 pub type Migrations {}
@@ -100,6 +101,75 @@ pub Migrations is db.Schema {
     db.step(
       "add_booking_status",
       "alter table booking add status text not null default 'confirmed'",
+    ),
+
+    // Between them, the next six steps give each confirmed booking a hold on each of its rooms for
+    // its whole stay, and a canceled one none. It isn't one `always`, since that can't read the
+    // date, and a room may be removed, along with its holds, once its stays are over.
+    //
+    // The first is a plain trigger, since a rule that read both tables would have all of the
+    // chain's bookings take turns to commit.
+    db.step(
+      "hold_matches_its_booking",
+      """
+        create function check_booked_hold() returns trigger language plpgsql as $$
+        begin
+          if not exists (
+            select 1 from booking, room
+            where booking.id = new.booking_id and room.id = new.room_id
+              and booking.status = 'confirmed' and booking.hotel_id = room.hotel_id
+              and booking.check_in = new.check_in and booking.check_out = new.check_out
+              and booking.arrangement -> 'places'
+                @> jsonb_build_array(jsonb_build_object('room', room.number))
+          ) then
+            raise 'the hold does not match its booking';
+          end if;
+          return null;
+        end $$;
+        create trigger hold_matches_its_booking after insert on hold
+          for each row when (new.booking_id is not null) execute function check_booked_hold()
+        """,
+    ),
+    // Counting is enough, as each hold is on one of the booking's rooms, and no room is held twice.
+    db_rules.on_insert(
+      "booking_holds_its_rooms",
+      "booking",
+      """
+        (select count(*) from hold where hold.booking_id = new.id) = (
+          select count(distinct place.value ->> 'room')
+          from jsonb_array_elements(new.arrangement -> 'places') place)
+        """,
+    ),
+    db_rules.on_update(
+      "booking_is_only_canceled",
+      "booking",
+      """
+        new.status = 'canceled'
+          and not exists (select 1 from hold where hold.booking_id = new.id)
+          and (new.id, new.hotel_id, new.check_in, new.check_out, new.party, new.arrangement)
+            = (old.id, old.hotel_id, old.check_in, old.check_out, old.party, old.arrangement)
+        """,
+    ),
+    // The date is `stay.today`'s. The routes wait a day longer, so the two clocks needn't agree.
+    db_rules.on_delete(
+      "hold_lasts_for_the_stay",
+      "hold",
+      """
+        old.booking_id is null
+          or old.check_out <= (now() at time zone 'UTC' - interval '8 hours')::date
+          or exists (
+            select 1 from booking where booking.id = old.booking_id and booking.status = 'canceled')
+        """,
+    ),
+    db_rules.on_update(
+      "booked_hold_never_changes",
+      "hold",
+      "old.booking_id is null and new.booking_id is null",
+    ),
+    db_rules.on_update(
+      "room_keeps_its_number",
+      "room",
+      "new.hotel_id = old.hotel_id and new.number = old.number",
     ),
   ]
 }

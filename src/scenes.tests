@@ -108,3 +108,20 @@ pub fn offered_booking(agent: TestClient) -> Text {
      "total": {offer.json_at("items.0.arrangements.0.total")}}
     """
 }
+
+// The body that books a room's king bed for Abuela, who can't use stairs.
+pub fn booking_of(
+  hotel: TestHotel,
+  room: Str,
+  check_in: Str,
+  check_out: Str,
+  total: Int,
+  guest: Str = "Abuela",
+) -> Text {
+  name = json.quote(guest)
+  """
+    \{"hotel_id": {hotel.id}, "check_in": "{check_in}", "check_out": "{check_out}", "total": {total},
+     "party": \{"guests": [\{"name": {name}, "age": 81, "cannot_use_stairs": true}]},
+     "places": [\{"guest": {name}, "room": "{room}", "bed": "king", "bed_number": 1}]}
+    """
+}
