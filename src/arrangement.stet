@@ -13,38 +13,45 @@ pub data Arrangement is Json { total: Pesos, rooms: List<PricedRoom>, places: Li
 
 pub data Broken { rule: Rule }
 
+pub spec fn Arrangement.is_priced_for(self, rooms: [Room], nights: Int) -> Bool {
+  @charges_each_room_once(rooms, nights) and @is_itemized(rooms, nights) and @lists_its_rooms()
+}
+
+// The total is each occupied room's rate for each night.
+spec fn Arrangement.charges_each_room_once(self, rooms: [Room], nights: Int) -> Bool {
+  @total.units == rooms.sum(room => {
+    if @places.any(place => place.room == room.number) {
+      room.nightly_rate.units * nights
+    } else {
+      0
+    }
+  })
+}
+
+// Each room is listed at its own price, and those add up to the total.
+spec fn Arrangement.is_itemized(self, rooms: [Room], nights: Int) -> Bool {
+  @total.units == @rooms.sum(room => room.price.units) and every priced in @rooms {
+    any room in rooms {
+      room.number == priced.number and priced.price.units == room.nightly_rate.units * nights
+    }
+  }
+}
+
+// The family doesn't pay for an empty room, or sleep in one that isn't listed and so isn't held.
+spec fn Arrangement.lists_its_rooms(self) -> Bool {
+  (every room in @rooms {
+    any place in @places { place.room == room.number }
+  })
+    and (every place in @places {
+      any room in @rooms { room.number == place.room }
+    })
+}
+
 // Prices the places, or fails with the first rule that they break.
 pub fn arrange(party: Party, rooms: [Room], places: [Place], nights: Nights) -> Arrangement {
   claim succeeds == rules.keeps_every_rule(party, rooms, places)
   claim if succeeds { result.places == places }
-
-  // The total is each occupied room's rate for each night, and the rooms' prices add up to it.
-  claim if succeeds {
-    result.total.units == rooms.sum(room => {
-      if places.any(place => place.room == room.number) {
-        room.nightly_rate.units * nights
-      } else {
-        0
-      }
-    })
-  }
-
-  claim if succeeds {
-    result.total.units == result.rooms.sum(room => room.price.units)
-  }
-
-  // The family doesn't pay for an empty room, or sleep in one that isn't listed and so isn't held.
-  claim if succeeds {
-    every room in result.rooms {
-      any place in places { place.room == room.number }
-    }
-  }
-
-  claim if succeeds {
-    every place in places {
-      any room in result.rooms { room.number == place.room }
-    }
-  }
+  claim if succeeds { result.is_priced_for(rooms, nights) }
 
   if rules.broken_rule(party, rooms, places) is some(rule) { fail Broken { rule } }
 

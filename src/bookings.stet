@@ -61,17 +61,29 @@ data NewBooking is Json {
 }
 
 fn book(agent: Agent, edit tx: Tx, new: NewBooking) -> Created<Booking> {
-  // What's saved is what the agent sent, at the price they sent, and it has passed the rules.
-  claim before save(_, _, _, nights, party, arranged) {
-    party == new.party
+  // What's saved is what the agent sent, for the hotel and at the price that they sent.
+  claim before save(_, by, hotel_id, nights, party, arranged) {
+    by.id == agent.id
+      and hotel_id == new.hotel_id
+      and party == new.party
       and arranged.places == new.places
       and arranged.total == new.total
       and nights.check_in == new.check_in
       and nights.check_out == new.check_out
-      and any arrangement.arrange(checked_party, _, _, priced_nights) returned checked {
-        checked == arranged and checked_party == party and priced_nights == nights.nights
-      }
   }
+
+  // It keeps the rules in that hotel's rooms, as they were just read, and is priced at their rates.
+  claim before save(_, _, hotel_id, nights, party, arranged) {
+    any rooms.numbered(_, read_at, _) returned found {
+      read_at == hotel_id
+        and rules.keeps_every_rule(party, found, arranged.places)
+        and arranged.is_priced_for(found, nights.nights)
+    }
+  }
+
+  // The agent is only told of a booking that was saved, and it's saved once.
+  claim save.calls.size <= 1
+  claim if succeeds { save returned _ }
 
   new.party.check_names()
   nights = Stay(new.check_in, new.check_out, stay.today())

@@ -3,8 +3,8 @@ import tasks
 import server/scenarios { day, kill, start, wait }
 import server/test_db
 import ./scenes {
-  beach_hotel, booking_of, family, new_agent, offered_booking, room_json, search_for, test_keys,
-  with_server,
+  beach_hotel, booking_of, family, new_agent, new_hotel, offered_booking, room_json, search_for,
+  test_keys, with_server,
 }
 
 with scenarios
@@ -70,6 +70,24 @@ test "an agent may move guests about, within the rules" {
       "/bookings",
       body.replace(dani, `"guest":"Dani","room":"202","bed":"lower_bunk"`),
     ).status() == 201
+  })
+}
+
+test "a booking is checked, priced and held in the hotel that it names" {
+  with_server(() => {
+    (first, second, ana) = (new_hotel("Playa"), new_hotel("Sierra"), new_agent("ana"))
+    for number in ["1", "2"] { first.add_room(number, ["king"], 2, 1_000) }
+    second.add_room("1", ["king"], 2, 700)
+    second.add_room("2", ["queen"], 2, 1_000)
+    for (room, total, code) in [("2", 1_000, "bed_exists"), ("1", 1_000, "price_changed")] {
+      body = booking_of(second, room, "2027-07-10", "2027-07-11", total)
+      expect ana.post("/bookings", body).text_at("code") == code
+    }
+
+    booked = ana.post("/bookings", booking_of(second, "1", "2027-07-10", "2027-07-11", 700))
+    expect booked.int_at("hotel_id") == second.id
+    expect second.hold("1", "2027-07-10", "2027-07-11").text_at("code") == "room_taken"
+    expect first.hold("1", "2027-07-10", "2027-07-11").status() == 201
   })
 }
 

@@ -19,6 +19,11 @@ import ./hotels
 import ./rooms
 import ./searches
 
+// No other route saves a booking, so each one has been through the checks that `book` is proved to
+// make.
+claim never uses access.Agent.bookings except [bookings.save, bookings.cancel]
+claim never uses bookings.save except [bookings.book]
+
 fn add_routes(edit router: http.Router<Text>) {
   hotels.add_routes(edit router)
   accounts.add_routes(edit router)
