@@ -8,3 +8,8 @@ limits src/main.stet
   // One file says which rows a statement can reach. Plain SQL can reach any (stet doc POSTGRES).
   only src/access may use server/tables
   nobody may use db.unchecked
+
+  // No route can change a hotel, a room or a door without its bookings being checked.
+  only src/promises may use src/access.Manager.hotel_to_change
+  only src/promises may use src/access.Manager.rooms_to_change
+  only src/promises may use src/access.Manager.doors_to_change

@@ -11,6 +11,7 @@ import server/http { SignedIn, Staff }
 import server/row_ids
 import server/tables
 import server/verbs
+import ./floor_plan { Floor }
 
 // ## Callers
 // The library's Staff is the admin.
@@ -89,6 +90,9 @@ pub Employee is verbs.Caller<Text> {
 }
 
 // ## Tables
+// A change to a hotel, a room or a door could break a booking. So only src/promises may call the
+// functions that end in `_to_change` (package.stet). Those that begin with `new_` reach no row
+// that's there already, and so can only add one.
 
 pub type Accounts {}
 
@@ -112,10 +116,16 @@ pub Hotels is row_ids.Table {
 // Everyone who works for the chain may see its hotels.
 pub fn hotels() -> sql.Rows<Hotels> { Hotels.rows().read_only() }
 
-pub fn hotels_for_admin(_: Staff<Text>) -> sql.Writable<Hotels, sql.Everyone> { Hotels.rows() }
+pub fn new_hotels(_: Staff<Text>) -> sql.Writable<Hotels, sql.Everyone> {
+  Hotels.rows().restrict_to("false", after_write: "true")
+}
 
-pub fn Manager.hotel(self) -> sql.Writable<Hotels, sql.Everyone> {
-  Hotels.rows().restrict_to("id = {@hotel_id}")
+// A change has to leave these floors free of steps.
+pub fn Manager.hotel_to_change(self, floors: [Floor]) -> sql.Writable<Hotels, sql.Everyone> {
+  Hotels.rows().restrict_to(
+    "id = {@hotel_id}",
+    after_write: "id = {@hotel_id} and step_free_floors @> {floors}::int8[]",
+  )
 }
 
 pub type Rooms {}
@@ -127,8 +137,14 @@ Rooms is tables.Shared {
 
 pub fn rooms() -> sql.Rows<Rooms> { Rooms.rows().read_only() }
 
-pub fn Manager.rooms(self) -> sql.Writable<Rooms, sql.Everyone> {
-  Rooms.rows().restrict_to("hotel_id = {@hotel_id}")
+pub fn Manager.rooms(self) -> sql.Rows<Rooms> { rooms().where("hotel_id = {@hotel_id}") }
+
+pub fn Manager.new_rooms(self) -> sql.Writable<Rooms, sql.Everyone> {
+  Rooms.rows().restrict_to("false", after_write: "hotel_id = {@hotel_id}")
+}
+
+pub fn Manager.rooms_to_change(self, numbers: [Text]) -> sql.Writable<Rooms, sql.Everyone> {
+  Rooms.rows().restrict_to("hotel_id = {@hotel_id} and number = any({numbers})")
 }
 
 pub type Doors {}
@@ -140,8 +156,13 @@ Doors is tables.Shared {
 
 pub fn doors() -> sql.Rows<Doors> { Doors.rows().read_only() }
 
-pub fn Manager.doors(self) -> sql.Writable<Doors, sql.Everyone> {
-  Doors.rows().restrict_to("hotel_id = {@hotel_id}")
+pub fn Manager.new_doors(self) -> sql.Writable<Doors, sql.Everyone> {
+  Doors.rows().restrict_to("false", after_write: "hotel_id = {@hotel_id}")
+}
+
+pub fn Manager.doors_to_change(self, numbers: [Text]) -> sql.Writable<Doors, sql.Everyone> {
+  Doors.rows()
+    .restrict_to("hotel_id = {@hotel_id} and low = any({numbers}) and high = any({numbers})")
 }
 
 pub type Holds {}

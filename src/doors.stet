@@ -37,14 +37,14 @@ fn add_door(manager: Manager, edit tx: Tx, number: RoomNumber, other: RoomNumber
   }
 
   tx.execute("""
-    insert into {manager.doors()} (hotel_id, floor, low, high)
+    insert into {manager.new_doors()} (hotel_id, floor, low, high)
     values ({manager.hotel_id}, {first.floor}, {low}, {high})
     """)
 }
 
 fn remove_door(manager: Manager, edit tx: Tx, number: RoomNumber, other: RoomNumber) {
   (low, high) = in_order(number, other)
-  promises.keep(edit tx, manager, [low, high], same => {
-    same.must_change("delete from {manager.doors()} where low = {low} and high = {high}")
+  promises.change_doors(edit tx, manager, [low, high], (same, rows) => {
+    same.must_change("delete from {rows} where low = {low} and high = {high}")
   })
 }

@@ -40,7 +40,7 @@ fn name_taken() -> error.Error {
 fn add_hotel(admin: Staff<Text>, edit tx: Tx, new: Details) -> Created<Hotel> {
   Created(
     tx.execute_one<Hotel>("""
-      insert into {access.hotels_for_admin(admin)} (name, city, step_free_floors)
+      insert into {access.new_hotels(admin)} (name, city, step_free_floors)
       values ({new.name}, {new.city}, {new.step_free_floors.keys().sorted()}::int8[])
       on conflict (name) do nothing returning *
       """)
@@ -52,13 +52,9 @@ fn change_hotel(manager: Manager, edit tx: Tx, new: Details) -> Hotel {
   namesake = tx.one<Int>("select id from {access.hotels()} where name = {new.name}")
   if namesake is some(id) and id != manager.hotel_id { fail name_taken() }
 
-  before = find(edit tx, manager.hotel_id)
-  lost_floors = before.step_free_floors.filter(floor => not new.step_free_floors.has(floor))
-  cut_off = tx.all<Text>("select number from {manager.rooms()} where floor = any({lost_floors})")
-  promises.keep(edit tx, manager, cut_off, same => same.must_change("""
-    update {manager.hotel()}
-    set name = {new.name}, city = {new.city},
-      step_free_floors = {new.step_free_floors.keys().sorted()}::int8[]
+  floors = new.step_free_floors.keys().sorted()
+  promises.change_hotel(edit tx, manager, floors, (same, rows) => same.must_change("""
+    update {rows} set name = {new.name}, city = {new.city}, step_free_floors = {floors}::int8[]
     where id = {manager.hotel_id}
     """))
   find(edit tx, manager.hotel_id)

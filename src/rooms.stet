@@ -79,13 +79,13 @@ fn put_room(manager: Manager, edit tx: Tx, number: RoomNumber, new: Details) -> 
     }
 
     tx.execute("""
-      insert into {manager.rooms()} (hotel_id, number, floor, max_guests, beds, nightly_rate)
+      insert into {manager.new_rooms()} (hotel_id, number, floor, max_guests, beds, nightly_rate)
       values ({manager.hotel_id}, {number}, {new.floor}, {new.max_guests}, {bed_names}::text[],
         {new.nightly_rate})
       """)
   } else {
-    promises.keep(edit tx, manager, [number], same => same.must_change("""
-      update {manager.rooms()}
+    promises.change_rooms(edit tx, manager, [number], (same, rows) => same.must_change("""
+      update {rows}
       set floor = {new.floor}, max_guests = {new.max_guests}, beds = {bed_names}::text[],
         nightly_rate = {new.nightly_rate}
       where number = {number}
@@ -96,7 +96,7 @@ fn put_room(manager: Manager, edit tx: Tx, number: RoomNumber, new: Details) -> 
 }
 
 fn remove_room(manager: Manager, edit tx: Tx, number: RoomNumber) {
-  promises.keep(edit tx, manager, [number], same => {
-    same.must_change("delete from {manager.rooms()} where number = {number}")
+  promises.change_rooms(edit tx, manager, [number], (same, rows) => {
+    same.must_change("delete from {rows} where number = {number}")
   })
 }
