@@ -7,7 +7,7 @@ import sql { Row }
 import server/db { Tx }
 import ./access { Doors, Hotels, Manager, Rooms }
 import ./arrangement { Arrangement }
-import ./floor_plan { Floor }
+import ./floor_plan { Floor, Room }
 import ./party { Party }
 import ./rooms
 import ./rules
@@ -63,31 +63,90 @@ const batch_size = 50
 
 // Makes a change that affects the numbered rooms, and then checks the bookings that hold them.
 fn keep(edit tx: Tx, manager: Manager, numbers: [Text], change: fn(edit Tx) fails error.Error) {
-  // These are found first, since a room's holds are deleted along with it.
-  ids = tx.all<Int>("""
+  // No booking that was found is skipped.
+  claim if succeeds {
+    any bookings_in(_, owner, asked) returned found {
+      owner.hotel_id == manager.hotel_id
+        and asked == numbers
+        and every id in found { was_checked(manager, id) }
+    }
+  }
+
+  // They're found before the change, since a room's holds go with it, and checked after it.
+  claim before make(_, _) { bookings_in returned _ }
+  claim before check_batch(_, _, _) { make returned _ }
+
+  ids = bookings_in(edit tx, manager, numbers)
+  make(edit tx, change)
+  for batch in ids.chunks(batch_size) {
+    invariant every id in ids {
+      was_checked(manager, id) or any later in _rest.remaining() { later.has(id) }
+    }
+
+    check_batch(edit tx, manager, batch)
+  }
+}
+
+spec fn was_checked(manager: Manager, id: Int) -> Bool {
+  any check_batch(_, by, ids) returned _ { by.hotel_id == manager.hotel_id and ids.has(id) }
+}
+
+// A claim can name this call, but not the closure's.
+fn make(edit tx: Tx, change: fn(edit Tx) fails error.Error) { change(edit tx) }
+
+// Returns the bookings that hold any of the numbered rooms, and haven't checked out before today.
+fn bookings_in(edit tx: Tx, manager: Manager, numbers: [Text]) -> List<Int> {
+  tx.all<Int>("""
     select distinct hold.booking_id
     from {access.holds()} join {manager.rooms()} on room.id = hold.room_id
     where room.number = any({numbers}) and hold.booking_id is not null
       and hold.check_out >= {stay.today()}
     order by 1
     """)
+}
 
-  change(edit tx)
+fn check_batch(edit tx: Tx, manager: Manager, ids: [Int]) {
+  // Each of the bookings keeps the rules in the hotel's rooms, as they are now.
+  claim if succeeds {
+    any load(_, _, _) returned promises {
+      promises.map(promise => promise.id) == ids
+        and any rooms.numbered(_, read_at, _) returned changed {
+          read_at == manager.hotel_id and all_are_kept(promises, changed)
+        }
+    }
+  }
 
-  for batch in ids.chunks(batch_size) {
-    promises =
-      tx.all<Promise>("select * from {manager.bookings()} where id = any({batch}) order by id")
-    booked = promises.flat_map(promise => promise.arrangement.value.rooms.map(room => room.number))
-    changed = rooms.numbered(edit tx, manager.hotel_id, booked)
-    for promise in promises {
-      places = promise.arrangement.value.places
-      used = changed.filter(room => places.any(place => place.room == room.number))
-      if rules.broken_rule(promise.party.value, used, places) is some(rule) {
-        fail error.conflict(
-          "Booking {promise.id} would then break a rule. {rule.sentence}",
-          code: "breaks_booking",
-        )
-      }
+  promises = load(edit tx, manager, ids)
+  booked = promises.flat_map(promise => promise.arrangement.value.rooms.map(room => room.number))
+  refuse_if_broken(promises, rooms.numbered(edit tx, manager.hotel_id, booked))
+}
+
+// The ids have to be in order.
+fn load(edit tx: Tx, manager: Manager, ids: [Int]) -> List<Promise> {
+  claim if succeeds { result.map(promise => promise.id) == ids }
+
+  promises = tx.all<Promise>("select * from {manager.bookings()} where id = any({ids}) order by id")
+  if promises.map(promise => promise.id) != ids { panic("a hold's booking is at its room's hotel") }
+  promises
+}
+
+spec fn all_are_kept(promises: [Promise], changed: [Room]) -> Bool {
+  every promise in promises {
+    rules.keeps_every_rule(promise.party.value, changed, promise.arrangement.value.places)
+  }
+}
+
+fn refuse_if_broken(promises: [Promise], changed: [Room]) {
+  claim succeeds == all_are_kept(promises, changed)
+
+  for promise in promises {
+    places = promise.arrangement.value.places
+    if rules.broken_rule(promise.party.value, rules.occupied(changed, places), places)
+        is some(rule) {
+      fail error.conflict(
+        "Booking {promise.id} would then break a rule. {rule.sentence}",
+        code: "breaks_booking",
+      )
     }
   }
 }

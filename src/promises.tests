@@ -1,5 +1,6 @@
 import keys { KeyChecks }
 import tasks
+import time
 import server/scenarios { Reply, day, kill, start, wait }
 import ./scenes {
   TestHotel, beach_hotel, new_agent, offered_booking, room_json, test_keys, with_server,
@@ -9,6 +10,7 @@ with scenarios
 with Keys, KeyChecks = test_keys()
 
 const harmful_changes = 6
+const removes_a_room = 4
 
 // Each takes away something that the family's booking relies on.
 fn harm(hotel: TestHotel, which: Int) -> Reply {
@@ -36,6 +38,44 @@ test "a manager can't take away what a booking relies on, until it's canceled" {
 
     _ = ana.post("/bookings/1/cancel", "")
     for which in 0..harmful_changes { expect harm(hotel, which).status() < 300 }
+  })
+}
+
+// Three adults in the family's rooms, for one night. Only the loss of a room would harm them.
+fn easy_booking(days_ahead: Int) -> Text {
+  night = Clock.now() + day * (200 + days_ahead)
+  (check_in, check_out) = (time.date(night), time.date(night + day))
+  """
+    \{"hotel_id": 1, "check_in": "{check_in}", "check_out": "{check_out}", "total": 4300,
+     "party": \{"guests": [
+       \{"name": "A", "age": 30}, \{"name": "B", "age": 30}, \{"name": "C", "age": 30}]},
+     "places": [
+       \{"guest": "A", "room": "101", "bed": "king", "bed_number": 1},
+       \{"guest": "B", "room": "201", "bed": "king", "bed_number": 1},
+       \{"guest": "C", "room": "202", "bed": "lower_bunk", "bed_number": 1}]}
+    """
+}
+
+test "the one booking that a change would harm is found among many, wherever it comes" {
+  set_time_limit(120s)
+  last = 2 * batch_size + 1
+  familys_id = each(1, batch_size, batch_size + 1, last)
+  with_server(() => {
+    (hotel, ana) = (beach_hotel(), new_agent("ana"))
+    for id in 1..=last {
+      body = if id == familys_id { offered_booking(ana) } else { easy_booking(id) }
+      expect ana.post("/bookings", body).int_at("id") == id
+    }
+
+    changes =
+      List.filled_by(harmful_changes, which => which).filter(which => which != removes_a_room)
+    for which in changes {
+      expect harm(hotel, which).text_at("error").starts_with("Booking {familys_id} would")
+    }
+
+    _ = ana.post("/bookings/{familys_id}/cancel", "")
+    for which in changes { expect harm(hotel, which).status() < 300 }
+    expect harm(hotel, removes_a_room).text_at("code") == "breaks_booking"
   })
 }
 

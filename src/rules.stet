@@ -127,6 +127,15 @@ pub fn broken_rule(party: Party, rooms: [Room], places: [Place]) -> Rule? {
   none
 }
 
+// Leaving out the empty rooms makes the check quicker, and doesn't change its verdict.
+pub fn occupied(rooms: [Room], places: [Place]) -> List<Room> {
+  claim every party: Party {
+    keeps_every_rule(party, result, places) == keeps_every_rule(party, rooms, places)
+  }
+
+  rooms.filter(room => places.any(place => place.room == room.number))
+}
+
 fn has_one_place_each(party: Party, places: [Place]) -> Bool {
   claim result == one_place_each(party, places)
 
