@@ -66,7 +66,7 @@ fn place_from(world: World, next: Int, edit inside: List<List<Guest>>, edit fits
   }
 
   for at, room in world.rooms {
-    if inside[at].size == room.max_guests or (guest.cannot_use_stairs and room.floor != 0) {
+    if inside[at].size == room.max_guests or (guest.cannot_use_stairs and not room.is_step_free) {
       continue
     }
 
