@@ -66,18 +66,20 @@ fn place_from(world: World, next: Int, edit inside: List<List<Guest>>, edit fits
   }
 
   for at, room in world.rooms {
-    if inside[at].size == room.max_guests or (guest.cannot_use_stairs and not room.is_step_free) {
-      continue
-    }
-
     inside[at].push(guest)
-    spots = room.beds.flat_map(bed => {
-      List.filled(if bed is :king | :queen | :double | :sofa_bed { 2 } else { 1 }, bed)
-    })
-
-    if can_seat(inside[at], spots) { place_from(world, next + 1, edit inside, edit fits) }
+    if can_take(room, inside[at]) { place_from(world, next + 1, edit inside, edit fits) }
     _ = inside[at].pop()
   }
+}
+
+pub fn can_take(room: Room, guests: [Guest]) -> Bool {
+  if guests.size > room.max_guests { return false }
+  if not room.is_step_free and guests.any(guest => guest.cannot_use_stairs) { return false }
+  spots = room.beds.flat_map(bed => {
+    List.filled(if bed is :king | :queen | :double | :sofa_bed { 2 } else { 1 }, bed)
+  })
+
+  guests.size <= spots.size and can_seat(guests, spots)
 }
 
 fn can_seat(guests: [Guest], spots: [Bed]) -> Bool {

@@ -1,0 +1,176 @@
+// A second model, for parties of up to 20, where trying every room for every guest would never end.
+// Guests who are alike can trade places, so it only counts how many of each kind have been housed.
+// Room by room, it works out the least cost of every such tally. It has no bounds or shortcuts, and
+// calls nothing of the planner's or of the rules'.
+import ./floor_plan { Room }
+import ./model { World }
+import ./party { Guest, Party }
+
+// Each is none if there's no such fit. The prices are centavos a night.
+pub data Best { cheapest: Int?, fewest_rooms: (Int, Int)?, adult_in_every_room: Int? }
+
+pub fn best(world: World) -> Best {
+  var family = Family.of(world.party)
+  cheapest = family.least_cost(world.rooms, room => room.nightly_rate.units)
+    else return Best { cheapest: none, fewest_rooms: none, adult_in_every_room: none }
+
+  per_room = 1 + world.rooms.sum(room => room.nightly_rate.units)
+  fewest = family.least_cost(world.rooms, room => per_room + room.nightly_rate.units)
+  without_doors = world.rooms.map(room => Room { ..copy room, connects_to: [] })
+  Best {
+    cheapest,
+    fewest_rooms: fewest.map(cost => (cost / per_room, cost % per_room)),
+    adult_in_every_room: family.least_cost(without_doors, room => room.nightly_rate.units),
+  }
+}
+
+pub fn fits(world: World) -> Bool {
+  var family = Family.of(world.party)
+  family.least_cost(world.rooms, _ => 0) is not none
+}
+
+// ## Tallies
+
+// `guests` is one guest, or some who must share, and the party has `count` lots just like it. A
+// tally is a number with a digit for each kind, and `worth` is that digit's place value.
+data Kind { guests: List<Guest>, count: Int, worth: Int }
+
+// One way to fill a room. `after` has the tallies that leave enough guests to do that.
+data Filling { tally: Int, has_adult: Bool, after: Frozen<List<Int>> }
+
+// `known` saves working out the fillings again for each room of the same design.
+type Family { kinds: List<Kind>, tally_count: Int, known: Map<Text, List<Filling>> = Map() }
+
+fn Family.of(party: Party) -> Family {
+  var lots = party.guests.map(guest => List.filled(1, copy guest))
+  for group in party.must_share {
+    joined = lots.filter(lot => is_named(lot, group)).flat_map(lot => lot)
+    lots = lots.filter(lot => not is_named(lot, group)) + [joined]
+  }
+
+  var family = Family { kinds: [], tally_count: 1 }
+  for _, alike in lots.group_by(lot => lot.map(sort_of).sorted()) {
+    family.kinds.push(Kind { guests: alike[0], count: alike.size, worth: family.tally_count })
+    family.tally_count *= alike.size + 1
+  }
+
+  family
+}
+
+fn is_named(lot: [Guest], names: [Text]) -> Bool { lot.any(guest => names.has(guest.name)) }
+
+// All that the rules ask about a guest.
+fn sort_of(guest: Guest) -> (Int, Bool) {
+  ([2, 6, 18].count(age => guest.age >= age), guest.cannot_use_stairs)
+}
+
+fn Family.fillings(edit self, room: Room) -> List<Filling> {
+  design = "{room.beds} {room.max_guests} {room.is_step_free}"
+  if not @known.has(design) { @known[design] = @find_fillings(room) }
+  @known[design]
+}
+
+fn Family.find_fillings(self, room: Room) -> List<Filling> {
+  var ways: List<(Int, List<Guest>)> = [(0, [])]
+  for kind in @kinds {
+    for (tally, guests) in copy ways {
+      var inside = copy guests
+      for count in 1..=kind.count {
+        inside.extend(kind.guests)
+        if not model.can_take(room, inside) { break }
+        ways.push((tally + count * kind.worth, inside))
+      }
+    }
+  }
+
+  ways.map(((tally, guests)) => Filling {
+    tally,
+    has_adult: guests.any(guest => guest.age >= 18),
+    after: Frozen.of(@tallies_without(tally)),
+  })
+}
+
+fn Family.tallies_without(self, taken: Int) -> List<Int> {
+  var tallies: List<Int> = [0]
+  for kind in @kinds {
+    left = kind.count - taken / kind.worth % (kind.count + 1)
+    for at in 0..tallies.size * left { tallies.push(tallies[at] + kind.worth) }
+  }
+
+  tallies
+}
+
+// ## Costs
+
+const impossible = Int.max_value()
+
+fn Family.least_cost(edit self, rooms: [Room], cost_of: fn(Room) -> Int) -> Int? {
+  var costs = List.filled(@tally_count, impossible)
+  costs[0] = 0
+  for suite in suites(rooms) {
+    before = copy costs
+
+    // Each choice of the rooms that have an adult. Those next door may have children, or be empty.
+    for choice in 1..1 << suite.size {
+      with_adult = suite.filter(room => ((choice >> (suite.find(room) else 0)) & 1) == 1)
+      var after = copy before
+      for room in suite {
+        has_adult = with_adult.has(room)
+        if has_adult or with_adult.any(other => room.connects_to.has(other.number)) {
+          after = fill(after, @fillings(room), has_adult, cost_of(room))
+        }
+      }
+
+      for tally, cost in after { costs[tally] = min(costs[tally], cost) }
+    }
+  }
+
+  everyone = costs[@tally_count - 1]
+  if everyone == impossible { none } else { everyone }
+}
+
+fn fill(before: [Int], fillings: [Filling], has_adult: Bool, cost: Int) -> List<Int> {
+  var after = if has_adult { List.filled(before.size, impossible) } else { copy before }
+  for filling in fillings {
+    if filling.has_adult != has_adult { continue }
+    for tally in filling.after {
+      if before[tally] < after[tally + filling.tally] - cost and before[tally] != impossible {
+        after[tally + filling.tally] = before[tally] + cost
+      }
+    }
+  }
+
+  after
+}
+
+// Divides the rooms so that no door leads from one part into another.
+fn suites(rooms: [Room]) -> List<List<Room>> {
+  var parts = List<List<Room>>()
+  for room in rooms {
+    joined = parts.filter(part => leads_into(room, part)).flat_map(part => part) + [copy room]
+    parts = parts.filter(part => not leads_into(room, part)) + [joined]
+  }
+
+  parts
+}
+
+fn leads_into(room: Room, part: [Room]) -> Bool {
+  part.any(other => room.connects_to.has(other.number))
+}
+
+test "it agrees with the model that tries every room for every guest" {
+  set_time_limit(120s)
+  for seed in 0..1_000 {
+    world = model.small_world(seed)
+    all = model.all_fits(world)
+    expect fits(world) == not all.is_empty()
+    expect best(world) == Best {
+      cheapest: all.map(fit => fit.centavos_a_night).min(),
+      fewest_rooms: all.map(fit => (fit.room_count, fit.centavos_a_night)).min(),
+      adult_in_every_room: all
+        .filter(fit => fit.has_adult_in_every_room)
+        .map(fit => fit.centavos_a_night)
+        .min(),
+    }
+  }
+}
