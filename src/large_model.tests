@@ -2,9 +2,11 @@
 // Guests who are alike can trade places, so it only counts how many of each kind have been housed.
 // Room by room, it works out the least cost of every such tally. It has no bounds or shortcuts, and
 // calls nothing of the planner's or of the rules'.
-import ./floor_plan { Room }
+import random { Rng }
+import ./floor_plan { Bed, Pesos, Room }
 import ./model { World }
-import ./party { Guest, Party }
+import ./party { Group, Guest, Party }
+import ./samples
 
 // Each is none if there's no such fit. The prices are centavos a night.
 pub data Best { cheapest: Int?, fewest_rooms: (Int, Int)?, adult_in_every_room: Int? }
@@ -156,6 +158,89 @@ fn suites(rooms: [Room]) -> List<List<Room>> {
 
 fn leads_into(room: Room, part: [Room]) -> Bool {
   part.any(other => room.connects_to.has(other.number))
+}
+
+// ## Ordinary families
+
+// Three generations, 10 to 20 guests in all, and a hotel with 6 to 60 free rooms.
+pub fn family_world(seed: Int) -> World {
+  var rng = random.new(seed)
+  party = random_family(edit rng)
+  room_count = if rng.below(3) == 0 { 6 + rng.below(8) } else { 14 + rng.below(47) }
+  World { party, rooms: random_hotel(edit rng, room_count) }
+}
+
+fn random_family(edit rng: Rng) -> Party {
+  (size, child_ages) = (10 + rng.below(11), [0, 1, 2, 5, 6, 9, 12, 17])
+  adults = 2 + rng.below(size * 2 / 3)
+  var guests = List.filled_by(size, at => if at < adults {
+    samples.guest("G{at}", [18, 40, 75][rng.below(3)], rng.below(6) == 0)
+  } else {
+    samples.guest("G{at}", child_ages[rng.below(child_ages.size)], rng.below(25) == 0)
+  })
+
+  // Couples, and then any two or three, who may overlap with others.
+  var must_share = List<Group>()
+  for at in 0..rng.below(adults / 2 + 1) { must_share.push(["G{2 * at}", "G{2 * at + 1}"]) }
+  for _ in 0..rng.below(3) {
+    must_share.push(List.filled_by(2 + rng.below(2), _ => "G{rng.below(size)}"))
+  }
+
+  rng.shuffle(edit guests)
+  Party { guests, must_share }
+}
+
+const bed_sets: List<List<Bed>> = [
+  [:single],
+  [:king],
+  [:king, :crib],
+  [:double, :single],
+  [:lower_bunk, :upper_bunk],
+  [:queen, :upper_bunk, :crib],
+  [:queen, :queen],
+  [:king, :lower_bunk, :upper_bunk],
+  [:king, :sofa_bed, :single, :crib],
+]
+
+// A hotel repeats a few designs of suite. In some, the copies cost the same, so that ties abound.
+fn random_hotel(edit rng: Rng, room_count: Int) -> List<Room> {
+  designs = List.filled_by(2 + rng.below(5), _ => random_suite(edit rng))
+  surcharges = [1, 3, 40][rng.below(3)]
+  var rooms = List<Room>()
+  while rooms.size < room_count {
+    (suite, floor) = (rooms.size, rng.below(3))
+    for room in designs[rng.below(designs.size)] {
+      rooms.push(Room {
+        ..copy room,
+        number: "{suite}-{room.number}",
+        floor,
+        is_step_free: floor == 0,
+        nightly_rate: room.nightly_rate + Pesos.units(1_025 * rng.below(surcharges)),
+        connects_to: room.connects_to.map(other => "{suite}-{other}"),
+      })
+    }
+  }
+
+  // Someone else has booked the rest, so a door may lead to a room that isn't free.
+  rng.shuffle(edit rooms)
+  rooms.first_items(room_count)
+}
+
+// Up to four rooms, in a row, a star or a ring. A larger room costs more, but not in proportion.
+fn random_suite(edit rng: Rng) -> List<Room> {
+  var rooms = List<Room>()
+  for at in 0..[1, 1, 1, 2, 2, 2, 3, 4][rng.below(8)] {
+    beds = bed_sets[rng.below(bed_sets.size)]
+    limit = max(1, beds.sum(bed => bed.sleeps) - Int(rng.below(4) == 0))
+    rooms.push(samples.room("{at}", beds, limit, 300 * limit + 100 * rng.below(8)))
+    if at == 0 { continue }
+    for other in Set.of([rng.below(at), rng.below(at)]) {
+      rooms[at].connects_to.push("{other}")
+      rooms[other].connects_to.push("{at}")
+    }
+  }
+
+  rooms
 }
 
 test "it agrees with the model that tries every room for every guest" {

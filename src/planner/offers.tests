@@ -1,5 +1,6 @@
 import random
-import /src/floor_plan { Bed }
+import /src/floor_plan { Bed, Pesos }
+import /src/large_model { Best }
 import /src/model
 import /src/party { Group }
 import /src/samples
@@ -86,8 +87,68 @@ test "the offers are the model's best, and keep every rule" {
   expect 300 < fitted < 700
 }
 
-// The model is too slow for a large party, so this fills some rooms to the brim, and then hides who
-// was where. Every second room has a door to the one before, and may hold only children.
+// Offers that say they're certain have to be the best. With less effort, fewer say so.
+fn expect_best_if_certain(world: model.World, best: Best, effort: Int) -> Offers {
+  offers = find(world.party, world.rooms, 1, effort)
+  if offers.is_certain {
+    fewest = offers.all.first_where(offer => offer.best_for.has(:fewest_rooms))?.arrangement
+    expect best == Best {
+      cheapest: offers.total_for(:cheapest),
+      fewest_rooms: fewest.map(it => (Int(it.value.rooms.size), it.value.total.units)),
+      adult_in_every_room: offers.total_for(:adult_in_every_room),
+    }
+  }
+
+  for offer in offers.all {
+    places = offer.arrangement.value.places
+    expect rules.broken_rule(world.party, world.rooms, places) is none
+    if offer.best_for.has(:adult_in_every_room) {
+      expect rules.broken_rule(world.party, without_doors(world.rooms), places) is none
+    }
+  }
+
+  offers
+}
+
+fn without_doors(rooms: [Room]) -> List<Room> {
+  rooms.map(room => Room { ..copy room, connects_to: [] })
+}
+
+const hurried: List<Int> = [100, 1_000, 10_000]
+
+test "for 10 to 20 guests and many rooms, the offers are the model's best" {
+  set_time_limit(120s)
+  first_seed = 150 * each(0..4)
+  var fitted = 0, saved_by_doors = 0, uncertain = 0
+  for seed in first_seed..first_seed + 150 {
+    world = large_model.family_world(seed)
+    best = large_model.best(world)
+    for effort in hurried { _ = expect_best_if_certain(world, best, effort) }
+
+    // Where it can't be sure, it still finds a fit if there is one, and effort is all that it
+    // lacks.
+    offers = expect_best_if_certain(world, best, ample)
+    expect offers.all.is_empty() == (best.cheapest is none)
+    if not offers.is_certain {
+      expect find(world.party, world.rooms, 1, 10 * ample).total_for(:cheapest) == best.cheapest
+    }
+
+    fitted += Int(best.cheapest is not none)
+    saved_by_doors += Int(best.cheapest != best.adult_in_every_room)
+    uncertain += Int(not offers.is_certain)
+  }
+
+  expect 75 < fitted < 130 and saved_by_doors > 25 and uncertain <= 4
+}
+
+test "so they are for families that it hasn't met" (seed: u32) {
+  world = large_model.family_world(seed)
+  best = large_model.best(world)
+  for effort in hurried + [ample] { _ = expect_best_if_certain(world, best, effort) }
+}
+
+// The models are too slow for a larger party, so this fills some rooms to the brim, and then hides
+// who was where. Every second room has a door to the one before, and may hold only children.
 fn full_hotel(seed: Int, room_count: Int) -> model.World {
   var rng = random.new(seed), rooms = List<Room>(), guests = List<Guest>(), groups = List<Group>()
   for at in 0..room_count {
@@ -126,4 +187,31 @@ test "a large party is fitted into a hotel that has not one place to spare" {
     offers = find(world.party, world.rooms, 1, ample)
     expect offers.total_for(:cheapest) == world.rooms.sum(room => room.nightly_rate.units)
   }
+}
+
+// Every place in the full hotel costs 300 pesos, and every other room's places cost more. So
+// nothing beats the full hotel, though many of the other rooms are cheaper than its own.
+test "a party of about 20 to 40 gets the best value among five times the rooms that it needs" {
+  set_time_limit(120s)
+  for seed in 0..20 {
+    var rng = random.new(seed), world = full_hotel(seed, 6 + seed % 5 * 2)
+    for edit room in world.rooms { room.nightly_rate = Pesos.units(30_000 * room.max_guests) }
+    for at in 0..4 * world.rooms.size {
+      beds = List.filled_by(1 + rng.below(3), _ => Bed.all[rng.below(Bed.all.size)])
+      places = beds.sum(bed => bed.sleeps)
+      world.rooms.push(samples.room("x{at}", beds, places, 300 * places + 1 + rng.below(100)))
+    }
+
+    rng.shuffle(edit world.rooms)
+    offers = find(world.party, world.rooms, 1, ample)
+    expect offers.total_for(:cheapest) == 30_000 * world.party.guests.size
+  }
+}
+
+test "a party that needs a room for each guest gets the cheapest of many that are alike" {
+  count = each(1, 7, 20, 60)
+  guests = List.filled_by(count, at => samples.guest("G{at}", 40))
+  rooms = List.filled_by(100, at => samples.room("{at}", [:single], 1, pesos: 1 + at * 37 % 100))
+  offers = find(Party { guests }, rooms, 1, ample)
+  expect offers.is_certain and offers.total_for(:cheapest) == 100 * count * (count + 1) / 2
 }

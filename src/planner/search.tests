@@ -1,7 +1,7 @@
 import random
 import /src/floor_plan { Bed }
 import /src/model { World }
-import /src/party { Party }
+import /src/party { Group, Guest, Party }
 import /src/samples
 
 fn find(world: World, goal: Goal, effort: Int = 1_000_000) -> Finding {
@@ -49,6 +49,24 @@ test "it finds a fit for many children among rooms that are full of doors" {
   ages = [75, 40, 0, 38, 4, 9, 45, 15, 1, 12]
   guests = List.filled_by(60, at => samples.guest("G{at}", ages[at % 10]))
   expect find(World { party: Party { guests }, rooms }, :any_fit, 100_000).best is not none
+}
+
+// The first pass runs out of tries while it has the group of 11 in the room for 30. That leaves a
+// place empty, since the other groups' sizes are even, and there's none to spare.
+test "having too many ways to fill a dormitory isn't taken for a refusal" {
+  var guests = List<Guest>(), must_share = List<Group>()
+  for at, size in [11, 6, 6, 6, 6, 4, 4, 4, 4, 2, 2, 2, 2] {
+    toddlers = at % min(size, 4)
+    group = List.filled_by(size, n => samples.guest("{at}-{n}", if n < toddlers { 3 } else { 40 }))
+    must_share.push(group.map(guest => guest.name))
+    guests.append(group)
+  }
+
+  rooms: List<Room> = [
+    samples.room("30", List.filled(15, Bed.queen), 30, pesos: 1),
+    samples.room("29", List.filled(14, Bed.queen) + [:upper_bunk], 29),
+  ]
+  expect find(World { party: Party { guests, must_share }, rooms }, :any_fit).best is not none
 }
 
 type LittleEffort = Int where 0 <= it <= 200
