@@ -31,6 +31,18 @@ pub fn fits(world: World) -> Bool {
   family.least_cost(world.rooms, _ => 0) is not none
 }
 
+// Says whether the party would fit if children needed no adult near them.
+pub fn has_enough_places(world: World) -> Bool {
+  var family = Family.of(world.party)
+  var costs = family.nobody_housed()
+  for room in world.rooms {
+    fillings = family.fillings(room).map(filling => Filling { ..copy filling, has_adult: false })
+    costs = fill(costs, fillings, false, 0)
+  }
+
+  costs.last() != impossible
+}
+
 // ## Tallies
 
 // `guests` is one guest, or some who must share, and the party has `count` lots just like it. A
@@ -106,9 +118,12 @@ fn Family.tallies_without(self, taken: Int) -> List<Int> {
 
 const impossible = Int.max_value()
 
+fn Family.nobody_housed(self) -> List<Int> {
+  List.filled_by(@tally_count, tally => if tally == 0 { 0 } else { impossible })
+}
+
 fn Family.least_cost(edit self, rooms: [Room], cost_of: fn(Room) -> Int) -> Int? {
-  var costs = List.filled(@tally_count, impossible)
-  costs[0] = 0
+  var costs = @nobody_housed()
   for suite in suites(rooms) {
     before = copy costs
 

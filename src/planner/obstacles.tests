@@ -1,3 +1,4 @@
+import /src/large_model
 import /src/model { World }
 import /src/samples
 
@@ -45,7 +46,7 @@ test "with no effort, no reason is made up" {
     == Obstacle { reason: :unknown, is_certain: false }
 }
 
-fn fits_without(world: World, dropped: [Request]) -> Bool {
+fn without(world: World, dropped: [Request]) -> World {
   var eased = copy world
   for request in dropped {
     match request {
@@ -57,7 +58,11 @@ fn fits_without(world: World, dropped: [Request]) -> Bool {
     }
   }
 
-  not model.all_fits(eased).is_empty()
+  eased
+}
+
+fn fits_without(world: World, dropped: [Request]) -> Bool {
+  not model.all_fits(without(world, dropped)).is_empty()
 }
 
 test "the model agrees that the named requests are enough to drop, and that each has to go" {
@@ -79,4 +84,50 @@ test "the model agrees that the named requests are enough to drop, and that each
   }
 
   expect reasons.size == 4
+}
+
+// It lists the requests by itself, so that it would notice one that the planner forgot.
+fn true_reason(world: World) -> Reason {
+  guests = world.party.guests.map(guest => Guest { ..copy guest, cannot_use_stairs: false })
+  eased = World { party: Party { guests }, rooms: world.rooms }
+  if large_model.fits(eased) { return :requests }
+  if large_model.has_enough_places(eased) { :too_few_adults } else { :too_few_places }
+}
+
+// Whatever is said has to be true, even by a search that was cut short.
+fn expect_true(world: World, reason: Reason, obstacle: Obstacle) {
+  if obstacle.reason == :unknown and not obstacle.is_certain { return }
+  expect obstacle.reason == reason
+  if reason != :requests { return }
+
+  expect large_model.fits(without(world, obstacle.requests))
+  if not obstacle.is_certain { return }
+  for request in obstacle.requests {
+    expect not large_model.fits(without(world, obstacle.requests.filter(other => other != request)))
+  }
+}
+
+test "for 10 to 20 guests, the model agrees with the reason and with the requests that are named" {
+  set_time_limit(120s)
+  var reasons = Set<Reason>()
+  for seed in 0..500 {
+    world = large_model.family_world(seed)
+    fits = large_model.fits(world)
+    expect would_fit(world.party, world.rooms, ample) == fits
+    for effort in [100, 1_000] {
+      expect would_fit(world.party, world.rooms, effort) != not fits
+    }
+
+    if fits { continue }
+
+    (reason, obstacle) = (true_reason(world), explain(world.party, world.rooms, ample))
+    reasons.add(reason)
+    expect obstacle.is_certain
+    expect_true(world, reason, obstacle)
+    for effort in [300, 3_000, 30_000] {
+      expect_true(world, reason, explain(world.party, world.rooms, effort))
+    }
+  }
+
+  expect reasons.size == 3
 }
