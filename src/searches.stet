@@ -76,6 +76,26 @@ fn search(_: Agent, request: http.Request, paging: Paging, query: Query) -> Page
 }
 
 fn answer(hotel: Hotel, all_rooms: [Room], taken: Set<Text>, party: Party, nights: Stay) -> Answer {
+  // The planner is given this party and these nights, and all of the free rooms but no others.
+  claim before offers.find(asked, offered, night_count, _) {
+    asked == party
+      and night_count == nights.nights
+      and (every room in offered { all_rooms.has(room) and not taken.has(room.number) })
+      and (every room in all_rooms { offered.has(room) or taken.has(room.number) })
+  }
+
+  // A search that gave up is never passed off as a refusal, or as certain.
+  claim any offers.find(_, _, _, _) returned found {
+    result.arrangements == found.all
+      and (result.outcome == :fits) == (not found.all.is_empty())
+      and (result.outcome == :no_fit) == (found.all.is_empty() and found.is_certain)
+      and (found.is_certain or not result.is_certain)
+  }
+
+  claim every obstacles.explain(_, _, _) returned explained {
+    result.is_certain == explained.is_certain
+  }
+
   free = all_rooms.filter(room => not taken.has(room.number))
   found = offers.find(party, free, nights.nights, effort)
   if not found.all.is_empty() {

@@ -22,6 +22,18 @@ pub data Offers { all: List<Offer>, is_certain: Bool }
 
 // `effort` is the limit for each search, of which there are at most four.
 pub fn find(party: Party, rooms: [Room], nights: Nights, effort: Int) -> Offers {
+  // Nothing is offered that hasn't passed the rules and been priced, for this party and stay.
+  claim every offer in result.all {
+    any arrangement.arrange(checked_party, _, _, priced_nights) returned checked {
+      checked == offer.arrangement.value and checked_party == party and priced_nights == nights
+    }
+  }
+
+  // The offers are only certain if every search was.
+  claim if result.is_certain {
+    every search.run(_, _, _, _) returned finding { finding.is_certain }
+  }
+
   var finder = Finder { party, units: Units.of(party, rooms), nights, effort }
   finder.look(rooms, :any_fit)
   if finder.found.is_empty() { return Offers { all: [], is_certain: finder.is_certain } }
@@ -39,6 +51,10 @@ data Candidate { arrangement: Arrangement, relies_on_doors: Bool }
 
 // A search that was cut short may lose to another, so each merit goes to the best of them all.
 fn best_of(candidates: [Candidate]) -> List<Offer> {
+  claim every offer in result {
+    any candidate in candidates { candidate.arrangement == offer.arrangement.value }
+  }
+
   var merits = Map<Int, List<Merit>>()
   for merit in Merit.all {
     at = candidates.find_min_by(candidate => rank(candidate, merit)) else break
