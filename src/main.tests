@@ -2,7 +2,10 @@ import json
 import keys { KeyChecks }
 import server/access_test { Customer }
 import server/scenarios
-import ./scenes { admin, beach_hotel, new_agent, room_json, test_keys, with_server }
+import server/two_worlds
+import ./scenes {
+  admin, beach_hotel, booking_of, new_agent, new_hotel, room_json, test_keys, with_server,
+}
 
 with scenarios
 with Keys, KeyChecks = test_keys()
@@ -39,4 +42,32 @@ test "no route lets a manager change another hotel, or see its guests" {
     :shared("GET /hotels"),
     :shared("GET /hotels/:hotel_id/rooms"),
   ])
+}
+
+// Ids come from counters, so the manager can tell that some booking was made.
+test "nothing that a manager is sent depends on who stays at another hotel, or when" {
+  set_time_limit(5m)
+  two_worlds.run(with_server, worlds => {
+    (own, other, ana) = (new_hotel("Playa"), new_hotel("Sierra"), new_agent("ana"))
+    for hotel in [own, other] { hotel.add_room("101", ["king"], 2, 1_500) }
+    _ = ana.post("/bookings", booking_of(other, "101", "2027-07-10", "2027-07-11", 1_500))
+    _ = worlds.secretly_either(
+      owner: own.manager,
+      outsiders: [other.manager],
+      () => ana.post(
+        "/bookings",
+        booking_of(own, "101", "2027-07-10", "2027-07-11", 1_500, "Frida"),
+      ),
+      () => ana.post(
+        "/bookings",
+        booking_of(own, "101", "2027-08-01", "2027-08-03", 3_000, "Diego"),
+      ),
+    )
+
+    worlds.also_get(["/bookings?hotel_id={own.id}", "/bookings?limit=1"])
+    for hotel in [own, other] {
+      _ = other.manager.delete("{hotel.path}/rooms/101")
+      _ = other.manager.put("{hotel.path}/rooms/101/doors/102", "")
+    }
+  })
 }
