@@ -165,6 +165,22 @@ test "other families keep their rooms when one cancels" {
   })
 }
 
+test "when two agents cancel while a third books the same rooms, the holds follow the bookings" {
+  with_server(() => {
+    (_, ana) = (beach_hotel(), new_agent("ana"))
+    body = offered_booking(ana)
+    _ = ana.post("/bookings", body)
+    statuses = simulate(only: [], () => tasks.map_index(3, at => {
+      reply = if at == 1 { ana.post("/bookings", body) } else { ana.post("/bookings/1/cancel", "") }
+      reply.status()
+    }))
+
+    expect statuses == [200, 201, 200] or statuses == [200, 409, 200]
+    expect test_db.rows("select 1 from hold where booking_id = 1").is_empty()
+    expect test_db.rows("select 1 from hold").size == if statuses[1] == 201 { 3 } else { 0 }
+  })
+}
+
 test "a booking outlasts a restart, and can't be canceled once it's over" {
   with_server(() => {
     (_, ana) = (beach_hotel(), new_agent("ana"))
