@@ -74,29 +74,61 @@ A search answers for ten hotels at a time, each with an `outcome`:
 
 If that limit cut anything short, `is_certain` is false. There may then be a better arrangement, or
 a shorter list of requests. From about 30 guests, in a hotel with hundreds of free rooms, that's common.
+With 10 to 20 guests and up to 60 rooms, it happened to 22 of 10,000 generated families. All who could
+fit got an offer, and 8 got one that was up to 6% above the cheapest.
 
 A booking gets 422 with the rule's name if it breaks one, and 409 for `room_taken` or `price_changed`.
 A manager's change gets 409 `breaks_booking` if it would break a rule for a family that's booked.
 
 ## What's proved, checked and tested
 
-**Proved.** The check in src/rules.stet accepts an arrangement if and only if it keeps rules 1 to 4 of
-NOTES.md: one suitable sleeping place each, no room over its limit, each child with an adult or one
-door from one, and every request met. An arrangement's total is each occupied room's rate for each
-night. The route that books passes on for saving only places that the check has accepted, with the
-party, dates and total that the agent sent. These proofs take the rooms as they're given, so reading
-and writing the database is only tested.
+The rules are numbered as in NOTES.md.
+
+**Proved.** A proof can't see what a SQL statement does, so each of these takes the rooms, holds and
+bookings as the queries returned them.
+
+- The check in src/rules.stet accepts an arrangement if and only if it keeps rules 1 to 4: one suitable
+  sleeping place each, no room over its limit, each child with an adult or one door from one, and every
+  request met.
+- Each occupied room is priced at its rate for each night, and the total is the sum of those prices.
+- A booking is passed on for saving only with the hotel, party, dates, places and total that the agent
+  sent. The places keep rules 1 to 4 in the rooms that were just read for that hotel, and the total
+  comes from those rooms' rates. No other route can reach the code that saves one.
+- A change to a hotel, a room or a door only goes through if every booking that was found for its rooms
+  still keeps rules 1 to 4, in the rooms as they're read afterward. Finding those bookings is only
+  tested.
+- The planner is given exactly the rooms that weren't found to be taken. `no_fit` and `is_certain` are
+  only reported if none of the searches for offers says that it was cut short. That a search is right
+  to say so is only tested.
+
+**Checked by the compiler.** Only src/promises.stet can hand out a hotel, a room or a door to be changed
+or removed, so a new route can't forget to check the bookings.
 
 **Checked on every call.** The search in src/planner isn't proved. Each arrangement that it finds goes
-through that check before it's offered. A database constraint refuses two holds on one room for one
-night, and a booking has a hold on each of its rooms for the whole stay.
+through the proved check before it's offered.
+
+**Checked by the database, on every write,** whichever route or program makes it (src/database.stet).
+
+- No room has two holds for one night.
+- A confirmed booking has a hold on each of its rooms for its whole stay, until its last night has
+  passed. A canceled one has none. Bookings that were saved before these checks were added weren't
+  looked at again, but they can't lose a hold now.
+- A booking's hotel, dates, party, places and price never change, and a canceled one stays canceled.
+
+The database doesn't check rules 1 to 4, so someone who edits a room with their own SQL can break them.
 
 **Only tested.**
 
-- That an offer is the best, that `no_fit` is true, and that the right requests are blamed. These are
-  compared with a model that tries every room for each of up to six guests. Larger parties are fitted
-  into hotels that have no place to spare.
-- That only free rooms are offered, that a manager's changes can't break a booking, and who may see
-  and change what.
+- That an offer is the best, that `no_fit` and `is_certain` are true, and that the right reason and
+  requests are given. For up to six guests, these are compared with a model that tries every room for
+  every guest. For 10 to 20 guests in up to 60 rooms, with up to four joined by doors, they're compared
+  with a second model (src/large_model.tests), as are searches that were cut short. Larger parties
+  only get hotels whose best price or fit is known in advance.
+- The queries: that the right rooms are read, that only free ones are offered, that a booking is stored
+  as it was passed on, and that a change finds every booking that it could harm. Random days of
+  searches, bookings, cancels and changes are compared with plain lists (src/history.tests), which
+  also shows that valid requests are accepted.
+- Who may see and change what, and that a manager learns nothing of another hotel's guests or dates.
+  The ids do show how many bookings the chain has.
 - Agents who race through two real servers (test/race.py), and 60 guests in a hotel of 3,000 rooms
   (test/largest.py).
