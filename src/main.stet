@@ -16,6 +16,7 @@ import ./database
 import ./doors
 import ./holds
 import ./hotels
+import ./promises
 import ./rooms
 import ./searches
 
@@ -23,6 +24,13 @@ import ./searches
 // make.
 claim never uses access.Agent.bookings except [bookings.save, bookings.cancel]
 claim never uses bookings.save except [bookings.book]
+
+// The rows that a booking relies on are only handed out between finding the bookings and checking
+// them.
+claim before access.Manager.hotel_to_change(_, _) inside promises.make { true }
+claim before access.Manager.rooms_to_change(_, _) inside promises.make { true }
+claim before access.Manager.doors_to_change(_, _) inside promises.make { true }
+claim never uses promises.make except [promises.keep]
 
 fn add_routes(edit router: http.Router<Text>) {
   hotels.add_routes(edit router)

@@ -23,6 +23,8 @@ pub fn change_rooms(
   numbers: [Text],
   change: fn(edit Tx, sql.Writable<Rooms, sql.Everyone>) fails error.Error,
 ) {
+  claim if succeeds { were_kept(manager, numbers) }
+
   keep(edit tx, manager, numbers, same => change(edit same, manager.rooms_to_change(numbers)))
 }
 
@@ -33,6 +35,8 @@ pub fn change_doors(
   numbers: [Text],
   change: fn(edit Tx, sql.Writable<Doors, sql.Everyone>) fails error.Error,
 ) {
+  claim if succeeds { were_kept(manager, numbers) }
+
   keep(edit tx, manager, numbers, same => change(edit same, manager.doors_to_change(numbers)))
 }
 
@@ -43,6 +47,8 @@ pub fn change_hotel(
   step_free_floors: [Floor],
   change: fn(edit Tx, sql.Writable<Hotels, sql.Everyone>) fails error.Error,
 ) {
+  claim if succeeds { keep returned _ }
+
   cut_off = tx.all<Text>("""
     select room.number from {manager.rooms()} join {access.hotels()} on hotel.id = room.hotel_id
     where room.floor = any(hotel.step_free_floors) and room.floor <> all({step_free_floors})
@@ -54,6 +60,10 @@ pub fn change_hotel(
     cut_off,
     same => change(edit same, manager.hotel_to_change(step_free_floors)),
   )
+}
+
+spec fn were_kept(manager: Manager, numbers: [Text]) -> Bool {
+  any keep(_, by, checked, _) returned _ { by.hotel_id == manager.hotel_id and checked == numbers }
 }
 
 data Promise is Row { id: Int, party: AsText<Party>, arrangement: AsText<Arrangement> }
