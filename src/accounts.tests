@@ -1,5 +1,6 @@
 import keys { KeyChecks }
-import server/scenarios { anonymous }
+import tasks
+import server/scenarios { anonymous, wait }
 import ./scenes { new_agent, new_hotel, admin, test_keys, with_server, with_token }
 
 with scenarios
@@ -24,6 +25,22 @@ test "a revoked token stops working" {
     expect ana.delete("/accounts/2/token").status() == 403
     expect admin().delete("/accounts/2/token").status() == 204
     expect ana.get("/hotels").status() == 401
+  })
+}
+
+test "an admin who loses their token can't get another by a request that they had begun" {
+  with_server(() => {
+    id = admin().post("/accounts", `{"name":"eve","role":"admin"}`).int_at("id")
+    path = "/accounts/{id}/token"
+    eve = with_token("eve", admin().post(path, "").text_at("token"))
+    statuses = tasks.map_index(2, at => if at == 0 {
+      eve.with_slow_body(800ms).post(path, `{"padding":true}`).status()
+    } else {
+      wait(200ms)
+      admin().delete(path).status()
+    })
+
+    expect statuses == [401, 204]
   })
 }
 
