@@ -13,3 +13,7 @@ limits src/main.stet
   only src/promises may use src/access.Manager.hotel_to_change
   only src/promises may use src/access.Manager.rooms_to_change
   only src/promises may use src/access.Manager.doors_to_change
+
+  // The library's callers were looked up when the request began, and may have lost their token since.
+  // So a route has to take one of src/access's, which look again.
+  nobody may use http.SignedIn.admit, http.Staff.admit, http.MaybeStaff.admit

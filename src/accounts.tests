@@ -1,7 +1,10 @@
 import keys { KeyChecks }
 import tasks
 import server/scenarios { anonymous, wait }
-import ./scenes { new_agent, new_hotel, admin, test_keys, with_server, with_token }
+import ./scenes {
+  TestHotel, admin, beach_hotel, booking_of, new_agent, new_hotel, room_json, test_keys,
+  with_server, with_token,
+}
 
 with scenarios
 with Keys, KeyChecks = test_keys()
@@ -41,6 +44,60 @@ test "an admin who loses their token can't get another by a request that they ha
     })
 
     expect statuses == [401, 204]
+  })
+}
+
+// Each of these works for an admin, in this order. One that needs no body has one to be slow with.
+fn a_request_to_each_route(hotel: TestHotel) -> List<(Text, Text, Text)> {
+  (path, padding) = (hotel.path, `{"padding":true}`)
+  stay = `"check_in":"2027-07-10","check_out":"2027-07-11"`
+  [
+    ("GET", "/accounts", padding),
+    ("POST", "/accounts", `{"name":"Mo","role":"admin"}`),
+    ("POST", "/accounts/2/token", padding),
+    ("DELETE", "/accounts/2/token", padding),
+    ("GET", "/hotels", padding),
+    ("POST", "/hotels", `{"name":"Sierra","city":"Taxco","step_free_floors":[]}`),
+    ("PUT", path, `{"name":"Playa","city":"Tulum","step_free_floors":[0]}`),
+    ("GET", "{path}/rooms", padding),
+    ("PUT", "{path}/rooms/102", room_json(["king"], 2, 1_000)),
+    ("PUT", "{path}/rooms/102/doors/101", padding),
+    ("DELETE", "{path}/rooms/102/doors/101", padding),
+    ("DELETE", "{path}/rooms/102", padding),
+    ("POST", "{path}/holds", `{"room":"301",` + stay + "}"),
+    ("GET", "{path}/holds", padding),
+    ("DELETE", "{path}/holds/1", padding),
+    ("POST", "/searches", `{"party":{"guests":[{"name":"Ana","age":40}]},` + stay + "}"),
+    ("POST", "/bookings", booking_of(hotel, "101", "2027-07-10", "2027-07-11", 1_500)),
+    ("GET", "/bookings", padding),
+    ("GET", "/bookings/1", padding),
+    ("POST", "/bookings/1/cancel", padding),
+  ]
+}
+
+test "no route serves a token that was revoked or replaced while the request was on its way" {
+  ending = each("DELETE", "POST")
+  with_server(() => {
+    hotel = beach_hotel()
+    id = admin().post("/accounts", `{"name":"eve","role":"admin"}`).int_at("id")
+    var served = List<Text>()
+    for (method, path, body) in a_request_to_each_route(hotel) {
+      eve = with_token("eve", admin().post("/accounts/{id}/token", "").text_at("token"))
+      statuses = tasks.map_index(2, at => if at == 0 {
+        eve.with_slow_body(800ms).call(method, path, body).status()
+      } else {
+        wait(200ms)
+        admin().call(ending, "/accounts/{id}/token", "").status()
+      })
+
+      if statuses[0] == 401 {
+        expect admin().call(method, path, body).status() < 300
+      } else {
+        served.push("{method} {path}")
+      }
+    }
+
+    expect served.is_empty()
   })
 }
 
