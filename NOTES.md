@@ -44,6 +44,7 @@ Rules 1 to 6 hold until we check out, whatever the hotel changes after we've boo
   book again.
 - A door works both ways, and joins two rooms on one floor. A room's doors and holds go when it's
   removed.
+- A token that's revoked or replaced stops working at once, even for a request that's still arriving.
 - A guest's name is unique in the party, and is matched exactly. A city is matched with its accents,
   ignoring case.
 - A room's number has up to 20 ASCII letters, digits and hyphens, and any other gets 404.

@@ -27,25 +27,48 @@ const admin_id: Str = "1"
 // Only a manager has a hotel.
 data Account is Row { id: Int, role: Role, hotel_id: Int? }
 
+// Who a request's token stood for when it began. ADMIN_TOKEN has no hash.
+pub type Login { account_id: Text, token_hash: [u8; 32]? }
+
 // The first admin's token is a setting. Every other is stored, as its hash.
-pub fn sign_in(request: http.SignInRequest, admin_token: keys.Key) -> auth.SignIn<Text> {
+pub fn sign_in(request: http.SignInRequest, admin_token: keys.Key) -> auth.SignIn<Login> {
   proof = auth.verify_key("ADMIN_TOKEN", request.bearer(), admin_token) catch e {
     return auth.key_unavailable(e)
   }
 
   if proof is not none {
-    return auth.by_proof_lookup(proof, _ => :found(copy admin_id, Int(Role.admin)))
+    return auth.by_proof_lookup_with_id(
+      proof,
+      _ => :found(Login { account_id: admin_id, token_hash: none }, Int(Role.admin)),
+      login => login.account_id,
+    )
   }
 
-  auth.by_hash(request.bearer(), hash => {
-    account = Accounts.whole().find_by_token<Account>("token_hash", hash) else return :unknown
-    :found("{account.id}", Int(account.role))
-  })
+  auth.by_hash_with_id(request.bearer(), find_login, login => login.account_id)
 }
 
-fn account_of(edit tx: Tx, caller: SignedIn<Text>) -> Account {
-  tx.one<Account>("select * from {Accounts.readable(caller.owner())}")
-    else panic("an account is never deleted")
+fn find_login(take hash: [u8; 32]) -> auth.LookupResult<Login> {
+  account = Accounts.whole().find_by_token<Account>("token_hash", hash) else return :unknown
+  :found(Login { account_id: "{account.id}", token_hash: hash }, Int(account.role))
+}
+
+// Fails with 401 if the token has been revoked or replaced since the request began. Each caller
+// below is admitted through this, in the same transaction as a route's change.
+fn account_of(edit tx: Tx, caller: SignedIn<Login>) -> Account {
+  var rows = Accounts.readable(caller.owner())
+  if caller.id.token_hash is some(hash) { rows = rows.where("token_hash = {hash}") }
+  tx.one<Account>("select * from {rows}") else fail error.new(401, code: "token_revoked")
+}
+
+pub check Admin { staff: Staff<Login> }
+
+pub Admin is verbs.Caller<Login> {
+  checks = ["is an admin"]
+
+  fn admit(take by: Staff<Login>, _given: (), edit tx: Tx) -> Admin {
+    _ = account_of(edit tx, http.caller_of_staff(by))
+    Admin { staff: by }
+  }
 }
 
 // Someone who may change the hotel in the path: one of its managers, or an admin.
@@ -53,10 +76,10 @@ pub check Manager { pub readonly hotel_id: Int }
 
 data AtHotel { hotel_id: Int }
 
-pub Manager is verbs.Caller<Text> {
+pub Manager is verbs.Caller<Login> {
   checks = ["manages the hotel"]
 
-  fn admit(take by: SignedIn<Text>, given: AtHotel, edit tx: Tx) -> Manager {
+  fn admit(take by: SignedIn<Login>, given: AtHotel, edit tx: Tx) -> Manager {
     account = account_of(edit tx, by)
     if account.role != :admin and account.hotel_id != given.hotel_id { fail error.forbidden() }
     hotel_id = error.found(tx.one<Int>("select id from {hotels()} where id = {given.hotel_id}"))
@@ -67,10 +90,10 @@ pub Manager is verbs.Caller<Text> {
 // Someone who may search and book: an agent, or an admin.
 pub check Agent { pub readonly id: Int }
 
-pub Agent is verbs.Caller<Text> {
+pub Agent is verbs.Caller<Login> {
   checks = ["books rooms"]
 
-  fn admit(take by: SignedIn<Text>, _given: (), edit tx: Tx) -> Agent {
+  fn admit(take by: SignedIn<Login>, _given: (), edit tx: Tx) -> Agent {
     account = account_of(edit tx, by)
     if account.role is not :agent | :admin { fail error.forbidden() }
     Agent { id: account.id }
@@ -81,10 +104,10 @@ pub Agent is verbs.Caller<Text> {
 // limited.
 pub check Employee { hotel_id: Int? }
 
-pub Employee is verbs.Caller<Text> {
+pub Employee is verbs.Caller<Login> {
   checks = []
 
-  fn admit(take by: SignedIn<Text>, _given: (), edit tx: Tx) -> Employee {
+  fn admit(take by: SignedIn<Login>, _given: (), edit tx: Tx) -> Employee {
     Employee { hotel_id: account_of(edit tx, by).hotel_id }
   }
 }
@@ -101,8 +124,8 @@ Accounts is tables.OfMember {
   member_column = "id"
 }
 
-pub fn accounts_for_admin(admin: Staff<Text>) -> sql.Writable<Accounts, sql.Everyone> {
-  Accounts.whole().for_staff(admin)
+pub fn Admin.accounts(self) -> sql.Writable<Accounts, sql.Everyone> {
+  Accounts.whole().for_staff(@staff)
 }
 
 pub type Hotels {}
@@ -116,7 +139,7 @@ pub Hotels is row_ids.Table {
 // Everyone who works for the chain may see its hotels.
 pub fn hotels() -> sql.Rows<Hotels> { Hotels.rows().read_only() }
 
-pub fn new_hotels(_: Staff<Text>) -> sql.Writable<Hotels, sql.Everyone> {
+pub fn Admin.new_hotels(self) -> sql.Writable<Hotels, sql.Everyone> {
   Hotels.rows().restrict_to("false", after_write: "true")
 }
 

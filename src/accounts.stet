@@ -4,14 +4,14 @@ import json { Json }
 import sql { Row }
 import server/auth
 import server/db { Page, Tx }
-import server/http { Created, Staff }
+import server/http { Created }
 import server/owned
 import server/row
 import server/verbs { Verbs }
-import ./access { Role }
+import ./access { Admin, Login, Role }
 import ./hotels
 
-pub fn add_routes(edit router: http.Router<Text>) {
+pub fn add_routes(edit router: http.Router<Login>) {
   router.read("GET /accounts", list_accounts)
   router.change("POST /accounts", add_account)
   router.change("DELETE /accounts/:id/token", revoke_token, key: :ignored)
@@ -22,35 +22,33 @@ pub fn add_routes(edit router: http.Router<Text>) {
 
 data Account is Json, Row { id: Int, name: Text, role: Role, hotel_id: Int? }
 
-fn list_accounts(admin: Staff<Text>, paging: owned.Wanted<100>) -> Page<Account> {
-  db.page<Account>(access.accounts_for_admin(admin), "id", paging.page())
+fn list_accounts(admin: Admin, paging: owned.Wanted<100>) -> Page<Account> {
+  db.page<Account>(admin.accounts(), "id", paging.page())
 }
 
 type Name = Text where not it.is_blank() and it.char_count() <= 100
 data NewAccount is Json { name: Name, role: Role, hotel_id: Int? = none }
 data Added is Json, Row { id: Int }
 
-fn add_account(admin: Staff<Text>, edit tx: Tx, new: NewAccount) -> Created<Added> {
+fn add_account(admin: Admin, edit tx: Tx, new: NewAccount) -> Created<Added> {
   if (new.role == :manager) != (new.hotel_id is not none) {
     fail error.bad_request("A manager needs a hotel_id, and nobody else has one.")
   }
 
   if new.hotel_id is some(hotel_id) { _ = hotels.find(edit tx, hotel_id) }
   Created(row.required(tx.execute_one<Added>("""
-    insert into {access.accounts_for_admin(admin)} (name, role, hotel_id)
+    insert into {admin.accounts()} (name, role, hotel_id)
     values ({new.name}, {new.role}, {new.hotel_id}) returning id
     """)))
 }
 
 // The account's last token stops working.
-fn replace_token(admin: Staff<Text>, edit tx: Tx, id: Int) -> http.Response {
+fn replace_token(admin: Admin, edit tx: Tx, id: Int) -> http.Response {
   token = auth.new_token()
-  tx.must_change(
-    "update {access.accounts_for_admin(admin)} set token_hash = {token.hash} where id = {id}"
-  )
+  tx.must_change("update {admin.accounts()} set token_hash = {token.hash} where id = {id}")
   http.json_with_token(201, "token", token)
 }
 
-fn revoke_token(admin: Staff<Text>, edit tx: Tx, id: Int) {
-  tx.must_change("update {access.accounts_for_admin(admin)} set token_hash = null where id = {id}")
+fn revoke_token(admin: Admin, edit tx: Tx, id: Int) {
+  tx.must_change("update {admin.accounts()} set token_hash = null where id = {id}")
 }

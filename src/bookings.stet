@@ -10,7 +10,7 @@ import server/owned
 import server/row
 import server/row_ids { Id }
 import server/verbs { Verbs }
-import ./access { Agent, Bookings, Employee }
+import ./access { Agent, Bookings, Employee, Login }
 import ./arrangement { Arrangement }
 import ./floor_plan { Pesos }
 import ./holds
@@ -20,7 +20,7 @@ import ./rooms
 import ./rules { Place }
 import ./stay { Stay }
 
-pub fn add_routes(edit router: http.Router<Text>) {
+pub fn add_routes(edit router: http.Router<Login>) {
   router.change("POST /bookings", book)
   router.query("GET /bookings", list_bookings)
   router.query("GET /bookings/:id", show_booking)

@@ -4,12 +4,12 @@ import error
 import server/db { Tx }
 import server/http
 import server/verbs { Verbs }
-import ./access { Manager }
+import ./access { Login, Manager }
 import ./floor_plan { RoomNumber }
 import ./promises
 import ./rooms
 
-pub fn add_routes(edit router: http.Router<Text>) {
+pub fn add_routes(edit router: http.Router<Login>) {
   router.change("PUT /hotels/:hotel_id/rooms/:number/doors/:other", add_door)
   router.change("DELETE /hotels/:hotel_id/rooms/:number/doors/:other", remove_door)
 }

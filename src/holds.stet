@@ -8,11 +8,11 @@ import server/db { Page, Tx }
 import server/http { Created }
 import server/owned
 import server/verbs { Verbs }
-import ./access { Manager }
+import ./access { Login, Manager }
 import ./floor_plan { RoomNumber }
 import ./stay { Stay }
 
-pub fn add_routes(edit router: http.Router<Text>) {
+pub fn add_routes(edit router: http.Router<Login>) {
   router.query("GET /hotels/:hotel_id/holds", list_holds)
   router.change("POST /hotels/:hotel_id/holds", add_hold)
   router.change("DELETE /hotels/:hotel_id/holds/:id", remove_hold)

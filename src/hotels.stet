@@ -3,15 +3,15 @@ import error
 import json { Json }
 import sql { Row }
 import server/db { Page, Tx }
-import server/http { Created, SignedIn, Staff }
+import server/http { Created }
 import server/owned
 import server/row_ids { Id }
 import server/verbs { Verbs }
-import ./access { Hotels, Manager }
+import ./access { Admin, Employee, Hotels, Login, Manager }
 import ./floor_plan { Floor }
 import ./promises
 
-pub fn add_routes(edit router: http.Router<Text>) {
+pub fn add_routes(edit router: http.Router<Login>) {
   router.read("GET /hotels", list_hotels)
   router.change("POST /hotels", add_hotel)
   router.change("PUT /hotels/:hotel_id", change_hotel)
@@ -27,7 +27,7 @@ pub Hotel is Row
 // Fails with 404 if there's no such hotel.
 pub fn find(edit tx: Tx, id: Int) -> Hotel { error.found(tx.find<Hotel>(access.hotels(), id)) }
 
-fn list_hotels(_: SignedIn<Text>, paging: owned.Wanted<100>) -> Page<Hotel> {
+fn list_hotels(_: Employee, paging: owned.Wanted<100>) -> Page<Hotel> {
   db.page<Hotel>(access.hotels(), "id", paging.page())
 }
 
@@ -37,10 +37,10 @@ fn name_taken() -> error.Error {
   error.conflict("Another hotel has that name.", code: "name_taken")
 }
 
-fn add_hotel(admin: Staff<Text>, edit tx: Tx, new: Details) -> Created<Hotel> {
+fn add_hotel(admin: Admin, edit tx: Tx, new: Details) -> Created<Hotel> {
   Created(
     tx.execute_one<Hotel>("""
-      insert into {access.new_hotels(admin)} (name, city, step_free_floors)
+      insert into {admin.new_hotels()} (name, city, step_free_floors)
       values ({new.name}, {new.city}, {new.step_free_floors.keys().sorted()}::int8[])
       on conflict (name) do nothing returning *
       """)

@@ -9,7 +9,7 @@ import system
 import server/config
 import server/db { Db, Tx }
 import server/http
-import ./access { Role }
+import ./access { Login, Role }
 import ./accounts
 import ./bookings
 import ./database
@@ -32,7 +32,7 @@ claim before access.Manager.rooms_to_change(_, _) inside promises.make { true }
 claim before access.Manager.doors_to_change(_, _) inside promises.make { true }
 claim never uses promises.make except [promises.keep]
 
-fn add_routes(edit router: http.Router<Text>) {
+fn add_routes(edit router: http.Router<Login>) {
   hotels.add_routes(edit router)
   accounts.add_routes(edit router)
   rooms.add_routes(edit router)

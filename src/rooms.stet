@@ -3,16 +3,16 @@ import error
 import json { Json }
 import sql
 import server/db { Page, Tx }
-import server/http { SignedIn }
+import server/http
 import server/owned
 import server/row
 import server/verbs { Verbs }
-import ./access { Manager }
+import ./access { Employee, Login, Manager }
 import ./floor_plan { Beds, Floor, GuestLimit, NightlyRate, Room, RoomNumber }
 import ./hotels
 import ./promises
 
-pub fn add_routes(edit router: http.Router<Text>) {
+pub fn add_routes(edit router: http.Router<Login>) {
   router.query("GET /hotels/:hotel_id/rooms", list_rooms)
   router.change("PUT /hotels/:hotel_id/rooms/:number", put_room, key: :ignored)
   router.change("DELETE /hotels/:hotel_id/rooms/:number", remove_room)
@@ -51,12 +51,7 @@ pub fn find(edit tx: Tx, hotel_id: Int, number: Text) -> Room {
   error.found(numbered(edit tx, hotel_id, [number]).first())
 }
 
-fn list_rooms(
-  _: SignedIn<Text>,
-  edit tx: Tx,
-  hotel_id: Int,
-  paging: owned.Wanted<500>,
-) -> Page<Room> {
+fn list_rooms(_: Employee, edit tx: Tx, hotel_id: Int, paging: owned.Wanted<500>) -> Page<Room> {
   _ = hotels.find(edit tx, hotel_id)
   tx.page<Room>(of_hotel(hotel_id), "number", paging.page())
 }

@@ -6,7 +6,7 @@ import server/db { Page }
 import server/http
 import server/owned
 import server/verbs { Verbs }
-import ./access { Agent }
+import ./access { Agent, Login }
 import ./floor_plan { Room }
 import ./holds
 import ./hotels { Hotel }
@@ -16,7 +16,7 @@ import ./planner/offers { Offer }
 import ./rooms
 import ./stay { Stay }
 
-pub fn add_routes(edit router: http.Router<Text>) {
+pub fn add_routes(edit router: http.Router<Login>) {
   // A hard search runs past the usual CPU limit, behind other work.
   router.with(http.Options { slow: :finish }, group => group.read("POST /searches", search))
 }
