@@ -31,6 +31,15 @@ test "a revoked token stops working" {
   })
 }
 
+test "the first admin's token is a setting, so the routes refuse to revoke or replace it" {
+  with_server(() => {
+    for method in ["DELETE", "POST"] {
+      refused = admin().call(method, "/accounts/1/token", "")
+      expect refused.status() == 409 and refused.text_at("code") == "token_is_a_setting"
+    }
+  })
+}
+
 test "an admin who loses their token can't get another by a request that they had begun" {
   with_server(() => {
     id = admin().post("/accounts", `{"name":"eve","role":"admin"}`).int_at("id")
