@@ -2,7 +2,7 @@ import keys { KeyChecks }
 import tasks
 import server/scenarios { anonymous, wait }
 import ./scenes {
-  TestHotel, admin, beach_hotel, booking_of, new_agent, new_hotel, room_json, test_keys,
+  TestHotel, admin, beach_hotel, booking_of, new_admin, new_agent, new_hotel, room_json, test_keys,
   with_server, with_token,
 }
 
@@ -36,6 +36,17 @@ test "the first admin's token is a setting, so the routes refuse to revoke or re
     for method in ["DELETE", "POST"] {
       refused = admin().call(method, "/accounts/1/token", "")
       expect refused.status() == 409 and refused.text_at("code") == "token_is_a_setting"
+    }
+  })
+}
+
+test "whoever's token it is, the reply says truly whether it has ended" {
+  (ending, id) = (each("DELETE", "POST"), each(1..=4))
+  with_server(() => {
+    holders = [admin(), new_agent("ana"), new_hotel("Playa").manager, new_admin("eve")]
+    has_ended = admin().call(ending, "/accounts/{id}/token", "").status() < 300
+    for at, holder in holders {
+      expect holder.get("/hotels").status() == if has_ended and at + 1 == id { 401 } else { 200 }
     }
   })
 }

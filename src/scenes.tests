@@ -32,6 +32,10 @@ pub fn new_agent(name: Str) -> TestClient {
   new_account(name, json.object().put("name", name).put("role", "agent").finish())
 }
 
+pub fn new_admin(name: Str) -> TestClient {
+  new_account(name, json.object().put("name", name).put("role", "admin").finish())
+}
+
 pub data TestHotel { id: Int, path: Text, manager: TestClient }
 
 // Only its floor 0 is free of steps.
