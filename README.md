@@ -47,7 +47,7 @@ pass as `?after=` if there are more. A refusal is `{"error": "…"}`, often with
 | Route | Who | What |
 |-|-|-|
 | `POST /accounts`, `GET /accounts` | admin | `name`, `role` (`agent`, `manager` or `admin`), and a manager's `hotel_id` |
-| `POST`, `DELETE /accounts/:id/token` | admin | Replaces or revokes the account's token |
+| `POST`, `DELETE /accounts/:id/token` | admin | Replaces or revokes the account's token. Account 1 gets 409, since its token is `ADMIN_TOKEN` |
 | `POST /hotels` | admin | `name`, `city`, and the `step_free_floors` that need no stairs |
 | `GET /hotels`, `GET /hotels/:id/rooms` | any role | |
 | `PUT /hotels/:id` | its manager | The same fields as to add one |

@@ -21,8 +21,8 @@ pub type Role = agent | manager | admin
 pub Role is Json
 pub Role is Row
 
-// A migration adds this account.
-const admin_id: Str = "1"
+// A migration adds this account, whose token is ADMIN_TOKEN.
+pub const first_admin_id = 1
 
 // Only a manager has a hotel.
 data Account is Row { id: Int, role: Role, hotel_id: Int? }
@@ -39,7 +39,7 @@ pub fn sign_in(request: http.SignInRequest, admin_token: keys.Key) -> auth.SignI
   if proof is not none {
     return auth.by_proof_lookup_with_id(
       proof,
-      _ => :found(Login { account_id: admin_id, token_hash: none }, Int(Role.admin)),
+      _ => :found(Login { account_id: "{first_admin_id}", token_hash: none }, Int(Role.admin)),
       login => login.account_id,
     )
   }

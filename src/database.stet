@@ -171,5 +171,14 @@ pub Migrations is db.Schema {
       "room",
       "new.hotel_id = old.hotel_id and new.number = old.number",
     ),
+    // A stored token would outlast a change of ADMIN_TOKEN, and no route would revoke it.
+    db.step(
+      "first_admin_has_no_stored_token",
+      """
+        update account set token_hash = null where id = 1;
+        alter table account add constraint first_admin_has_no_stored_token
+          check (id <> 1 or token_hash is null)
+        """,
+    ),
   ]
 }
