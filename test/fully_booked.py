@@ -1,5 +1,5 @@
 #!/usr/bin/env python3
-"""Changes a room that has many of the largest bookings, each of which has to be checked again."""
+"""Fills a hotel with the bookings that cost the most to check, and then uses each route that reads them."""
 import os
 import sys
 
@@ -8,21 +8,60 @@ sys.path.insert(0, os.path.join(os.path.dirname(os.path.abspath(__file__)), "sup
 from service import Client, day, server
 
 PORT = int(os.environ["PORT"])
-NAMES = ["🌴" * 98 + f"{n:02}" for n in range(60)]
+NIGHTS = 55
+NAMES = ["🌴" * 98 + f"{n:02}" for n in range(60)]  # They take the longest to tell apart.
 DORMITORY = {"floor": 0, "max_guests": 30, "beds": ["king"] * 15, "nightly_rate": 100}
 
-with server(PORT):
-    client = Client(PORT)
-    client.must("POST", "/hotels", {"name": "Hostel", "city": "Cancún", "step_free_floors": [0]})
-    for number in range(2):
-        client.must("PUT", f"/hotels/1/rooms/{number}", DORMITORY)
 
-    party = {"guests": [{"name": name, "age": 40} for name in NAMES], "must_share": [NAMES[:30] * 2] * 60}
+def in_two_dormitories():
+    """Has the most requests to share, and each is as long as it can be."""
+    guests = [{"name": name, "age": 40} for name in NAMES]
+    return {"guests": guests, "must_share": [NAMES[:30] * 2] * 60}, [n // 30 for n in range(60)]
+
+
+def a_room_each():
+    """Most of the guests are children, with several doors to try before one has an adult."""
+    guests = [{"name": name, "age": 40 if n % 5 == 4 else 9} for n, name in enumerate(NAMES)]
+    return {"guests": guests}, list(range(60))
+
+
+def add_hotel(client, details):
+    hotel_id = client.must("POST", "/hotels", details)["id"]
+    for number in range(60):
+        client.must("PUT", f"/hotels/{hotel_id}/rooms/{number}", DORMITORY)
+        for other in range(max(0, number - 4), number):
+            client.must("PUT", f"/hotels/{hotel_id}/rooms/{number}/doors/{other}")
+    return hotel_id
+
+
+def book_every_night(client, hotel_id, party, rooms):
     places = [
-        {"guest": name, "room": str(n // 30), "bed": "king", "bed_number": 1 + n % 15} for n, name in enumerate(NAMES)
+        {"guest": name, "room": str(rooms[n]), "bed": "king", "bed_number": 1 + n % 15} for n, name in enumerate(NAMES)
     ]
-    for night in range(1, 31):
-        stay = {"check_in": day(night), "check_out": day(night + 1)}
-        client.must("POST", "/bookings", dict(stay, hotel_id=1, party=party, places=places, total=200))
+    booking = {"hotel_id": hotel_id, "party": party, "places": places, "total": 100 * len(set(rooms))}
+    for night in range(1, NIGHTS + 1):
+        client.must("POST", "/bookings", dict(booking, check_in=day(night), check_out=day(night + 1)))
 
-    client.must("PUT", "/hotels/1/rooms/0", dict(DORMITORY, nightly_rate=120))
+
+with server(PORT):
+    client, wrong = Client(PORT), []
+    for costly in [in_two_dormitories, a_room_each]:
+        details = {"name": costly.__name__, "city": "Cancún", "step_free_floors": [0]}
+        hotel_id = add_hotel(client, details)
+        book_every_night(client, hotel_id, *costly())
+
+        path = f"/hotels/{hotel_id}"
+        for method, target, body, expected in [
+            ("PUT", f"{path}/rooms/0", dict(DORMITORY, nightly_rate=120), 200),
+            ("DELETE", f"{path}/rooms/0/doors/1", None, 204),
+            ("PUT", path, dict(details, step_free_floors=[]), 200),
+            ("DELETE", f"{path}/rooms/0", None, 409),
+            ("GET", f"/bookings?hotel_id={hotel_id}&limit=20", None, 200),
+            ("GET", f"{path}/holds?limit=500", None, 200),
+            ("POST", f"/bookings/{hotel_id * NIGHTS}/cancel", None, 200),
+        ]:
+            status, _ = client.call(method, target, body)
+            if status != expected:
+                wrong.append(f"{method} {target}: {status}")
+
+    assert not wrong, wrong
