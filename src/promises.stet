@@ -68,8 +68,9 @@ spec fn were_kept(manager: Manager, numbers: [Text]) -> Bool {
 
 data Promise is Row { id: Int, party: AsText<Party>, arrangement: AsText<Arrangement> }
 
-// A floor may have thousands of bookings, so only this many are in memory at once.
-const batch_size = 50
+// A floor may have thousands of bookings, and the largest take about 5 ms each to read and check.
+// A request is stopped if it computes for 250 ms without waiting, as it does for each batch's rows.
+const batch_size = 10
 
 // Makes a change that affects the numbered rooms, and then checks the bookings that hold them.
 fn keep(edit tx: Tx, manager: Manager, numbers: [Text], change: fn(edit Tx) fails error.Error) {

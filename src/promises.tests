@@ -58,7 +58,7 @@ fn easy_booking(days_ahead: Int) -> Text {
 
 test "the one booking that a change would harm is found among many, wherever it comes" {
   set_time_limit(120s)
-  last = 2 * batch_size + 1
+  last = 10 * batch_size + 1
   familys_id = each(1, batch_size, batch_size + 1, last)
   with_server(() => {
     (hotel, ana) = (beach_hotel(), new_agent("ana"))

@@ -219,10 +219,10 @@ fn avoids_stairs(party: Party, rooms: [Room], places: [Place]) -> Bool {
 fn has_groups_together(party: Party, places: [Place]) -> Bool {
   claim result == groups_are_together(party, places)
 
-  party.must_share.all(group => places.all(place => {
-    not group.has(place.guest)
-      or places.all(other => other.room == place.room or not group.has(other.guest))
-  }))
+  party.must_share.all(group => {
+    first = places.first_where(place => group.has(place.guest)) else return true
+    places.all(place => place.room == first.room or not group.has(place.guest))
+  })
 }
 
 // ## The harm that the rules are there to prevent
