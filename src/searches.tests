@@ -79,6 +79,14 @@ test "a search can be narrowed, and comes in pages" {
   })
 }
 
+test "a name that can't be stored is refused by the search, which says whose it is" {
+  with_server(() => {
+    _ = beach_hotel()
+    reply = search_for(new_agent("ana"), `{"guests":[{"name":"A\u0000na","age":40}]}`)
+    expect reply.status() == 400 and reply.text_at("field") == "party.guests[0].name"
+  })
+}
+
 test "only an agent searches, and for a party that makes sense" {
   with_server(() => {
     (hotel, ana) = (beach_hotel(), new_agent("ana"))
