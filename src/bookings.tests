@@ -34,6 +34,34 @@ test "an offer is booked as it stands, and its rooms are then taken" {
   })
 }
 
+// Every byte of ASCII, and the characters that Unicode or JSON treats specially.
+fn awkward_characters() -> List<Char> {
+  codes = List.filled_by(0xA1, code => code) + [0x301, 0x2028, 0xFEFF, 0xFFFF, 0x1F334, 0x10FFFF]
+  codes.filter_map(code => Char.of(u32(code)))
+}
+
+test "whatever name a search takes can be booked, and comes back as it was sent" {
+  with_server(() => {
+    (hotel, ana) = (beach_hotel(), new_agent("ana"))
+    var refused = List<Int>()
+    for character in awkward_characters() {
+      name = "A{character}na"
+      party = "\{\"guests\":[\{\"name\":{json.quote(name)},\"age\":81}]}"
+      if search_for(ana, party).status() == 400 {
+        refused.push(Int(character))
+        continue
+      }
+
+      body = booking_of(hotel, "101", "2027-07-10", "2027-07-17", 10_500, name)
+      booked = ana.post("/bookings", body)
+      expect booked.status() == 201 and booked.text_at("party.guests.0.name") == name
+      expect ana.post("/bookings/{booked.int_at("id")}/cancel", "").status() == 200
+    }
+
+    expect refused == [0]
+  })
+}
+
 test "an offer that has gone stale is refused, and holds nothing" {
   with_server(() => {
     (hotel, ana) = (beach_hotel(), new_agent("ana"))
