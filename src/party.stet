@@ -22,8 +22,12 @@ pub type Groups = List<Group> where it.size <= max_party_size
 
 pub data Party is Json { guests: Guests, must_share: Groups = [] }
 
-// Fails with 400 unless each name stands for exactly one guest.
+// Fails with 400 unless each name stands for exactly one guest, and can be stored.
 pub fn Party.check_names(self) {
+  if @guests.find_where(guest => guest.name.has('\0')) is some(at) {
+    fail error.with_field(error.bad_request("A name can't have a NUL."), "party.guests[{at}].name")
+  }
+
   names = Set.of(@guests.map(guest => guest.name))
   if names.size < @guests.size {
     fail error.bad_request("Two guests have the same name.", code: "duplicate_guest")
