@@ -79,6 +79,19 @@ test "a search can be narrowed, and comes in pages" {
   })
 }
 
+test "a city is found however its accents, case and outer spaces were typed" {
+  with_server(() => {
+    spellings = ["Cancún", "Cancu\u{301}n", "CANCÚN", " Cancún "]
+    for at, city in spellings[..] + ["Cancun", "Tulum"] { _ = new_hotel("{at}", city) }
+    ana = new_agent("ana")
+    body = `{"check_in":"2027-07-10","check_out":"2027-07-17","party":` + family
+    for city in spellings {
+      reply = ana.post("/searches", body + ",\"city\":{json.quote(city)}}")
+      expect reply.int_at("items.size") == spellings.size
+    }
+  })
+}
+
 test "a name that can't be stored is refused by the search, which says whose it is" {
   with_server(() => {
     _ = beach_hotel()
