@@ -46,7 +46,7 @@ Rules 1 to 6 hold until we check out, whatever the hotel changes after we've boo
   removed.
 - A token that's revoked or replaced stops working at once, even for a request that's still arriving.
 - A guest's name is unique in the party, and is matched exactly. A city is matched with its accents,
-  ignoring case.
+  however they were typed, and ignoring case and any spaces at its ends.
 - A room's number has up to 20 ASCII letters, digits and hyphens, and any other gets 404.
 - A party has at most 60 guests and 60 requests to share, and a stay or a hold at most 366 nights. A
   hotel has at most 3,000 rooms, and a room at most 30 guests, 30 beds and 8 doors.

@@ -2,6 +2,7 @@
 import error
 import json { Json }
 import sql { Row }
+import unicode
 import server/db { Page, Tx }
 import server/http { Created }
 import server/owned
@@ -26,6 +27,14 @@ pub Hotel is Row
 
 // Fails with 404 if there's no such hotel.
 pub fn find(edit tx: Tx, id: Int) -> Hotel { error.found(tx.find<Hotel>(access.hotels(), id)) }
+
+// Cities are compared here, since what the database's `lower` does depends on its locale.
+pub fn in_city(city: Str) -> sql.Rows<Hotels> {
+  key = unicode.name_key(city)
+  spellings = db.all<Text>("select distinct city from {access.hotels()}")
+    .filter(known => unicode.name_key(known) == key)
+  access.hotels().where("city = any({spellings})")
+}
 
 fn list_hotels(_: Employee, paging: owned.Wanted<100>) -> Page<Hotel> {
   db.page<Hotel>(access.hotels(), "id", paging.page())

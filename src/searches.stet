@@ -58,8 +58,7 @@ fn search(_: Agent, request: http.Request, paging: Paging, query: Query) -> Page
   query.party.check_names()
   nights = Stay(query.check_in, query.check_out, stay.today())
 
-  var wanted = access.hotels()
-  if query.city is some(city) { wanted = wanted.where("lower(city) = lower({city})") }
+  var wanted = if query.city is some(city) { hotels.in_city(city) } else { access.hotels() }
   if query.hotel_id is some(id) { wanted = wanted.where("id = {id}") }
   page = db.page<Hotel>(wanted, "id", paging.page())
 
