@@ -3,6 +3,7 @@ import /src/floor_plan { Bed, Pesos }
 import /src/large_model { Best }
 import /src/model
 import /src/party { Group }
+import /src/resorts
 import /src/samples
 
 const ample = 1_000_000
@@ -214,4 +215,12 @@ test "a party that needs a room for each guest gets the cheapest of many that ar
   rooms = List.filled_by(100, at => samples.room("{at}", [:single], 1, pesos: 1 + at * 37 % 100))
   offers = find(Party { guests }, rooms, 1, ample)
   expect offers.is_certain and offers.total_for(:cheapest) == 100 * count * (count + 1) / 2
+}
+
+test "a family of 47 with five couples who can't use stairs is found a place in a resort" {
+  var rng = random.new(90)
+  rooms = resorts.hotel(edit rng)
+  party = resorts.households(edit rng, 45)
+  expect party.guests.size == 47 and rooms.size == 300
+  expect not find(party, rooms, 1, ample).all.is_empty()
 }
