@@ -2,6 +2,7 @@ import random
 import /src/floor_plan { Bed }
 import /src/model { World }
 import /src/party { Group, Guest, Party }
+import /src/resorts
 import /src/samples
 
 fn find(world: World, goal: Goal, effort: Int = 1_000_000) -> Finding {
@@ -32,6 +33,22 @@ test "it finds what trying every room for every guest finds" {
 
 test "so it does in worlds that it hasn't met" (seed: u32) {
   expect_same_as_model(model.small_world(seed))
+}
+
+// It's given a tenth of a request's effort, so that a search that only just got there fails too.
+test "in a resort, it can tell whether a family of households fits, whatever its size" {
+  set_time_limit(120s)
+  var undecided = List<(Int, Int)>()
+  for size in [20, 30, 45, 55] {
+    for seed in 0..1_000 {
+      var rng = random.new(seed)
+      rooms = resorts.hotel(edit rng)
+      world = World { party: resorts.households(edit rng, size), rooms }
+      if not find(world, :any_fit, 100_000).is_certain { undecided.push((size, seed)) }
+    }
+  }
+
+  expect undecided.is_empty()
 }
 
 // Plans that used up the adults first once crowded out all the others here.
