@@ -16,6 +16,7 @@ pub data Stop {
   suite_start: Int,
   suite_end: Int,
   twin_start: Int?,  // Where the suite before this one starts, if the two are exactly alike.
+  twins_end: Int,  // Where the last of the twins that follow this suite ends, or else its own end.
 }
 
 // `doors` are positions in the room's suite.
@@ -47,7 +48,14 @@ pub fn through(rooms: [Room], units: Units, cost_of: fn(Room) -> Int) -> List<St
         suite_start,
         suite_end,
         twin_start: if is_twin { suite_start - suite.rooms.size } else { none },
+        twins_end: suite_end,
       })
+    }
+  }
+
+  for at in reverse 0..stops.size {
+    if stops.get(stops[at].suite_end) is some(next) and next.twin_start is not none {
+      stops[at].twins_end = next.twins_end
     }
   }
 

@@ -202,8 +202,18 @@ fn Search.make_pass(edit self, problem: Problem, width: Int) -> Bool {
 
 // A plan that passed over a suite has no use for its twin.
 fn Search.skipped_twin(self, stop: Stop, plan: Plan) -> Bool {
-  twin_start = stop.twin_start else return false
-  plan.trail is not some(step) or @steps[step].stop < twin_start
+  stop.twin_start is some(start) and @has_filled_none_since(start, plan)
+}
+
+// The first stop that a plan could still fill, if it leaves the room at `at` empty. A bound that
+// counted on twins that the plan has given up would let dead ends crowd out the plans that work.
+fn Search.next_usable(self, stop: Stop, at: Int, plan: Plan) -> Int {
+  skips_suite = at + 1 == stop.suite_end and @has_filled_none_since(stop.suite_start, plan)
+  if skips_suite or @skipped_twin(stop, plan) { stop.twins_end } else { at + 1 }
+}
+
+fn Search.has_filled_none_since(self, start: Int, plan: Plan) -> Bool {
+  plan.trail is not some(step) or @steps[step].stop < start
 }
 
 // Puts `guests` in the room at `at`, and adds the plan to `next` if it could still be the best.
@@ -219,7 +229,8 @@ fn Search.extend(
   @effort -= 1
   rest = task.after(problem, at, guests) else return
   cost = if guests == 0 { plan.cost } else { plan.cost + problem.stops[at].cost }
-  estimate = cost + (problem.bounds.least_cost(at + 1, rest.left, rest.watched) else return)
+  ahead = if guests == 0 { @next_usable(problem.stops[at], at, plan) } else { at + 1 }
+  estimate = cost + (problem.bounds.least_cost(ahead, rest.left, rest.watched) else return)
   if estimate >= @best_cost { return }
 
   extended = Plan { cost, estimate, trail: plan.trail, guests }
