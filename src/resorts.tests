@@ -55,3 +55,36 @@ pub fn households(edit rng: Rng, least_size: Int) -> Party {
 
   Party { guests, must_share }
 }
+
+// A few adults with many children, who are known to fit. The party is made by filling rows of
+// connected rooms, with one adult in the middle of each. One row is on the ground floor, and each
+// of its rooms has a child who can't use stairs. The others are the longest that there are.
+pub fn cousins_who_fit(edit rng: Rng, rooms: [Room], least_size: Int) -> Party {
+  var rows = rooms.map(middle => {
+    [copy middle] + rooms.filter(room => middle.connects_to.has(room.number))
+  })
+
+  rng.shuffle(edit rows)
+  rows.sort_by(row => (row[0].number == "0", row.size))
+  var guests = List<Guest>(), must_share = List<Group>()
+  while guests.size < least_size and rows.pop() is some(row) {
+    rows.retain(other => not other.any(room => row.has(room)))
+    for position, room in row {
+      first = guests.size
+      for at in 0..places_for_children(room) {
+        age = if position == 0 and at == 0 { 40 } else { 6 + rng.below(12) }
+        guests.push(samples.guest("G{guests.size}", age, room.is_step_free and at == 1))
+      }
+
+      sharing = guests[first..].last_items(rng.below(5))
+      if sharing.size > 1 { must_share.push(sharing.map(guest => guest.name)) }
+    }
+  }
+
+  rng.shuffle(edit guests)
+  Party { guests, must_share }
+}
+
+fn places_for_children(room: Room) -> Int {
+  min(room.max_guests, room.beds.filter(bed => bed != :crib).sum(bed => bed.sleeps))
+}

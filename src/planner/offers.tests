@@ -224,3 +224,9 @@ test "a family of 47 with five couples who can't use stairs is found a place in 
   expect party.guests.size == 47 and rooms.size == 300
   expect not find(party, rooms, 1, ample).all.is_empty()
 }
+
+test "a few adults with many children are found a place, though one child can't use stairs" {
+  var rng = random.new(7)
+  rooms = resorts.hotel(edit rng)
+  expect not find(resorts.cousins_who_fit(edit rng, rooms, 30), rooms, 1, ample).all.is_empty()
+}
