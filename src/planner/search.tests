@@ -51,6 +51,21 @@ test "in a resort, it can tell whether a family of households fits, whatever its
   expect undecided.is_empty()
 }
 
+test "in a resort, it finds the fit that a party of few adults was made from" {
+  set_time_limit(120s)
+  var missed = List<(Int, Int)>()
+  for size in [20, 30, 40] {
+    for seed in 0..200 {
+      var rng = random.new(seed)
+      rooms = resorts.hotel(edit rng)
+      world = World { party: resorts.cousins_who_fit(edit rng, rooms, size), rooms }
+      if find(world, :any_fit).best is none { missed.push((size, seed)) }
+    }
+  }
+
+  expect missed.is_empty()
+}
+
 // Plans that used up the adults first once crowded out all the others here.
 test "it finds a fit for many children among rooms that are full of doors" {
   var rng = random.new(1), rooms = List<Room>()
