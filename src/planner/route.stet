@@ -1,6 +1,8 @@
 // The order in which the search visits a hotel's free rooms. A suite is a room along with all that
 // can be reached from it through doors. Its rooms are visited together, and the suites that are the
-// best value come first.
+// best value come first. But if some guests can't use stairs, and the rooms that they can reach are
+// too few for the whole party, those come before the rest. The guests are then placed while there
+// are still adults to put with them.
 import /src/floor_plan { Room }
 import ./beds { Space }
 import ./units { Units }
@@ -28,9 +30,14 @@ data Suite { rooms: List<Int>, shapes: List<Shape>, costs: List<Int> }
 pub fn through(rooms: [Room], units: Units, cost_of: fn(Room) -> Int) -> List<Stop> {
   party_load = units.load_of(units.everyone())
   var suites = without_spares(find_suites(rooms, units, cost_of), units.all.size)
+  step_free_places =
+    rooms.sum(room => if room.is_step_free { Space.of(room).most_of(party_load) } else { 0 })
+  are_scarce =
+    step_free_places < party_load.guests and units.all.any(unit => unit.needs.avoids_stairs)
   suites.sort_by(suite => {
+    is_needed = are_scarce and suite.shapes.any(shape => shape.is_step_free)
     places = suite.shapes.sum(shape => shape.space.most_of(party_load))
-    (suite.costs.sum() / places, -places)
+    (not is_needed, suite.costs.sum() / places, -places)
   })
 
   var stops = List<Stop>()
