@@ -101,6 +101,17 @@ test "an agent may move guests about, within the rules" {
   })
 }
 
+test "a booking is refused unless each name stands for exactly one guest" {
+  with_server(() => {
+    (_, ana) = (beach_hotel(), new_agent("ana"))
+    body = offered_booking(ana)
+    namesake = body.replace(`"guests": [`, `"guests": [{"name": "Ana", "age": 70},`)
+    expect ana.post("/bookings", namesake).text_at("code") == "duplicate_guest"
+    misspelled = body.replace(`["Ana", "Beto", "Bebé"]`, `["Ana", "Beto", "Bebe"]`)
+    expect ana.post("/bookings", misspelled).text_at("code") == "unknown_guest"
+  })
+}
+
 test "a booking is checked, priced and held in the hotel that it names" {
   with_server(() => {
     (first, second, ana) = (new_hotel("Playa"), new_hotel("Sierra"), new_agent("ana"))

@@ -34,8 +34,10 @@ pub spec fn keeps_every_rule(party: Party, rooms: [Room], places: [Place]) -> Bo
     and groups_are_together(party, places)
 }
 
+// A place names its guest, so without the count, two guests with one name could have one place.
 spec fn one_place_each(party: Party, places: [Place]) -> Bool {
-  (every guest in party.guests { places.count(place => place.guest == guest.name) == 1 })
+  places.size == party.guests.size
+    and (every guest in party.guests { places.count(place => place.guest == guest.name) == 1 })
     and (every place in places {
       any guest in party.guests { guest.name == place.guest }
     })
@@ -100,13 +102,17 @@ spec fn nobody_faces_stairs(party: Party, rooms: [Room], places: [Place]) -> Boo
   }
 }
 
+// A request that names someone who has no place isn't met.
 spec fn groups_are_together(party: Party, places: [Place]) -> Bool {
   every group in party.must_share {
-    every place in places {
-      every other in places {
-        if group.has(place.guest) and group.has(other.guest) { place.room == other.room }
-      }
-    }
+    (every name in group {
+      any place in places { place.guest == name }
+    })
+      and (every place in places {
+        every other in places {
+          if group.has(place.guest) and group.has(other.guest) { place.room == other.room }
+        }
+      })
   }
 }
 
@@ -139,7 +145,8 @@ pub fn occupied(rooms: [Room], places: [Place]) -> List<Room> {
 fn has_one_place_each(party: Party, places: [Place]) -> Bool {
   claim result == one_place_each(party, places)
 
-  party.guests.all(guest => places.count(place => place.guest == guest.name) == 1)
+  places.size == party.guests.size
+    and party.guests.all(guest => places.count(place => place.guest == guest.name) == 1)
     and places.all(place => party.guests.any(guest => guest.name == place.guest))
 }
 
@@ -220,6 +227,7 @@ fn has_groups_together(party: Party, places: [Place]) -> Bool {
   claim result == groups_are_together(party, places)
 
   party.must_share.all(group => {
+    if not group.all(name => places.any(place => place.guest == name)) { return false }
     first = places.first_where(place => group.has(place.guest)) else return true
     places.all(place => place.room == first.room or not group.has(place.guest))
   })

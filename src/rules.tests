@@ -59,6 +59,16 @@ test "nobody is left out, placed twice or slipped in" {
   expect broken_rule(party, rooms_in_a_row(), [ana, place("Eve", "1", :king)]) == :one_place_each
 }
 
+test "a name that stands for two guests, or for none, doesn't get past the check" {
+  ana = place("Ana", "1", :king)
+  namesakes = Party { guests: [samples.guest("Ana", 40), samples.guest("Ana", 70)] }
+  expect broken_rule(namesakes, rooms_in_a_row(), [ana]) == :one_place_each
+  expect broken_rule(namesakes, rooms_in_a_row(), [ana, ana]) == :one_place_each
+
+  misspelled = Party { guests: [samples.guest("Ana", 40)], must_share: [["Ana", "Lus"]] }
+  expect broken_rule(misspelled, rooms_in_a_row(), [ana]) == :must_share
+}
+
 test "neither a bed nor a room is overfilled, and a baby counts" {
   adults = ["A", "B", "C"].map(name => samples.guest(name, 30))
   couple: List<Place> = [place("A", "1", :king), place("B", "1", :king)]
