@@ -53,15 +53,14 @@ pub fn arrange(party: Party, rooms: [Room], places: [Place], nights: Nights) -> 
   claim if succeeds { result.places == places }
   claim if succeeds { result.is_priced_for(rooms, nights) }
 
-  if rules.broken_rule(party, rooms, places) is some(rule) { fail Broken { rule } }
+  occupied = rules.occupied(rooms, places)
+  if rules.broken_rule(party, occupied, places) is some(rule) { fail Broken { rule } }
 
-  priced = rooms
-    .filter(room => places.any(place => place.room == room.number))
-    .map(room => PricedRoom {
-      number: room.number,
-      floor: room.floor,
-      price: room.nightly_rate * nights,
-    })
+  priced = occupied.map(room => PricedRoom {
+    number: room.number,
+    floor: room.floor,
+    price: room.nightly_rate * nights,
+  })
 
   Arrangement { total: priced.sum(room => room.price), rooms: priced, places }
 }

@@ -22,11 +22,10 @@ pub data Offers { all: List<Offer>, is_certain: Bool }
 
 // `effort` is the limit for each search, of which there are at most four.
 pub fn find(party: Party, rooms: [Room], nights: Nights, effort: Int) -> Offers {
-  // Nothing is offered that hasn't passed the rules and been priced, for this party and stay.
+  // Each offer keeps the rules in these rooms, and is priced at their rates.
   claim every offer in result.all {
-    any arrangement.arrange(checked_party, _, _, priced_nights) returned checked {
-      checked == offer.arrangement.value and checked_party == party and priced_nights == nights
-    }
+    rules.keeps_every_rule(party, rooms, offer.arrangement.value.places)
+      and offer.arrangement.value.is_priced_for(rooms, nights)
   }
 
   // The offers are only certain if every search was.
@@ -34,7 +33,7 @@ pub fn find(party: Party, rooms: [Room], nights: Nights, effort: Int) -> Offers 
     every search.run(_, _, _, _) returned finding { finding.is_certain }
   }
 
-  var finder = Finder { party, units: Units.of(party, rooms), nights, effort }
+  var finder = Finder { party, free_rooms: rooms, units: Units.of(party, rooms), nights, effort }
   finder.look(rooms, :any_fit)
   if finder.found.is_empty() { return Offers { all: [], is_certain: finder.is_certain } }
 
@@ -82,6 +81,7 @@ fn rank(candidate: Candidate, merit: Merit) -> (Int, Int, Int) {
 
 type Finder {
   party: read Party,
+  free_rooms: [Room],
   units: Units,
   nights: Nights,
   effort: Int,
@@ -89,6 +89,7 @@ type Finder {
   is_certain: Bool = true,
 }
 
+// `rooms` are the free rooms, perhaps without their doors.
 fn Finder.look(edit self, rooms: [Room], goal: Goal) {
   var effort = @effort
   finding = search.run(@units, rooms, goal, edit effort)
@@ -97,13 +98,12 @@ fn Finder.look(edit self, rooms: [Room], goal: Goal) {
   fillings.sort_by(filling => filling.room)
   childcare.keep_youngest_close(@party, @units, rooms, edit fillings)
 
-  var used = List<Room>(), places = List<Place>()
+  var places = List<Place>()
   for filling in fillings {
-    used.push(rooms[filling.room])
     places.append(beds.assign(rooms[filling.room], @guests_in(filling.guests), @party.must_share))
   }
 
-  arranged = arrangement.arrange(@party, used, places, @nights) catch broken {
+  arranged = arrangement.arrange(@party, @free_rooms, places, @nights) catch broken {
     panic("the search broke the rule {broken.rule}")
   }
 
