@@ -24,6 +24,7 @@ pub fn change_rooms(
   change: fn(edit Tx, sql.Writable<Rooms, sql.Everyone>) fails error.Error,
 ) {
   claim if succeeds { were_kept(manager, numbers) }
+  claim before Manager.rooms_to_change(by, handed_out) { by == manager and handed_out == numbers }
 
   keep(edit tx, manager, numbers, same => change(edit same, manager.rooms_to_change(numbers)))
 }
@@ -36,6 +37,7 @@ pub fn change_doors(
   change: fn(edit Tx, sql.Writable<Doors, sql.Everyone>) fails error.Error,
 ) {
   claim if succeeds { were_kept(manager, numbers) }
+  claim before Manager.doors_to_change(by, handed_out) { by == manager and handed_out == numbers }
 
   keep(edit tx, manager, numbers, same => change(edit same, manager.doors_to_change(numbers)))
 }
@@ -47,19 +49,29 @@ pub fn change_hotel(
   step_free_floors: [Floor],
   change: fn(edit Tx, sql.Writable<Hotels, sql.Everyone>) fails error.Error,
 ) {
-  claim if succeeds { keep returned _ }
+  claim if succeeds {
+    any rooms_cut_off(_, by, floors) returned numbers {
+      by == manager and floors == step_free_floors and were_kept(manager, numbers)
+    }
+  }
 
-  cut_off = tx.all<Text>("""
-    select room.number from {manager.rooms()} join {access.hotels()} on hotel.id = room.hotel_id
-    where room.floor = any(hotel.step_free_floors) and room.floor <> all({step_free_floors})
-    """)
+  claim before Manager.hotel_to_change(by, floors) { by == manager and floors == step_free_floors }
 
+  cut_off = rooms_cut_off(edit tx, manager, step_free_floors)
   keep(
     edit tx,
     manager,
     cut_off,
     same => change(edit same, manager.hotel_to_change(step_free_floors)),
   )
+}
+
+// Returns the rooms that need no stairs now, but would if only these floors were free of steps.
+fn rooms_cut_off(edit tx: Tx, manager: Manager, step_free_floors: [Floor]) -> List<Text> {
+  tx.all<Text>("""
+    select room.number from {manager.rooms()} join {access.hotels()} on hotel.id = room.hotel_id
+    where room.floor = any(hotel.step_free_floors) and room.floor <> all({step_free_floors})
+    """)
 }
 
 spec fn were_kept(manager: Manager, numbers: [Text]) -> Bool {
@@ -86,6 +98,7 @@ fn keep(edit tx: Tx, manager: Manager, numbers: [Text], change: fn(edit Tx) fail
   // They're found before the change, since a room's holds go with it, and checked after it.
   claim before make(_, _) { bookings_in returned _ }
   claim before check_batch(_, _, _) { make returned _ }
+  claim make.calls.size <= 1
 
   ids = bookings_in(edit tx, manager, numbers)
   make(edit tx, change)

@@ -55,6 +55,19 @@ data Explanation {
 }
 
 fn search(_: Agent, request: http.Request, paging: Paging, query: Query) -> Page<Answer> {
+  // Each hotel answers for the party and the dates that were sent, from its own rooms and holds.
+  claim before answer(hotel, all_rooms, taken, party, nights) {
+    party == query.party
+      and nights.check_in == query.check_in
+      and nights.check_out == query.check_out
+      and (any rooms.all(_, read_at) returned found {
+        read_at == hotel.id.value and found == all_rooms
+      })
+      and (any holds.taken_rooms(_, read_at, during) returned found {
+        read_at == hotel.id.value and during == nights and found == taken
+      })
+  }
+
   query.party.check_names()
   nights = Stay(query.check_in, query.check_out, stay.today())
 
