@@ -3,17 +3,17 @@ import keys { KeyChecks }
 import server/access_test { Customer }
 import server/scenarios
 import server/two_worlds
-import ./scenes {
-  admin, beach_hotel, booking_of, new_agent, new_hotel, room_json, test_keys, with_server,
-}
+import ./scenes { admin, booking_of, new_agent, new_hotel, test_keys, with_server }
 
 with scenarios
 with Keys, KeyChecks = test_keys()
 
 // A hotel, with a booking whose guest has its name.
 fn set_up_hotel(name: Str) -> Customer {
-  (hotel, agent) = (beach_hotel(name), new_agent("agent"))
-  _ = hotel.manager.put("{hotel.path}/rooms/302", room_json(["king"], 2, 1_000, floor: 2))
+  (hotel, agent) = (new_hotel(name), new_agent("agent"))
+
+  // No floor or limit is a number that could be taken for another customer's id.
+  for number in ["101", "301", "302"] { hotel.add_room(number, ["king"], 29, 1_500, floor: 77) }
   hotel.add_door("301", "302")
   _ = hotel.hold("301", "2027-08-01", "2027-08-02")
 
