@@ -11,6 +11,13 @@
   no seasons, and no charges for each guest.
 - **Does the service book, or only quote?** It books, since that's what makes a room unavailable.
   It takes no payment.
+- **May a search give up?** Here it stops after a fixed amount of work, and says so. The offer may then
+  not be the cheapest, and a hotel may be `undecided` (README.md). More work would make that rarer,
+  and those searches slower.
+- **May a manager know how many bookings the chain has?** Here the ids count up, and so show it.
+  Random ids would hide it, and be harder to read over the phone.
+- **Will anything but this service change rooms?** Here it's assumed not. SQL that's written by hand
+  can take away a bed or a door that a booking relies on.
 
 ## Rules that must always hold
 
@@ -22,6 +29,7 @@
    hold on each of its rooms for its whole stay, whatever happens to other bookings.
 6. We pay the price that we were quoted: each room's rate, once, for each night.
 7. We're never told that we don't fit when we do.
+8. A token that has been revoked or replaced lets no request in, even one that was still arriving.
 
 Rules 1 to 6 hold until we check out, whatever the hotel changes after we've booked.
 
@@ -44,9 +52,10 @@ Rules 1 to 6 hold until we check out, whatever the hotel changes after we've boo
   book again.
 - A door works both ways, and joins two rooms on one floor. A room's doors and holds go when it's
   removed.
-- A token that's revoked or replaced stops working at once, even for a request that's still arriving.
-- A guest's name is unique in the party, and is matched exactly. A city is matched with its accents,
-  however they were typed, and ignoring case and any spaces at its ends.
+- For a day, a booking that's sent again with its `idempotency-key` gets the first reply, even if it has
+  since been canceled. If that reply was over 1 MiB, it gets 409 `already_done`.
+- A guest's name is unique in the party, has no NUL, and is matched exactly.
+- A city is matched with its accents, however they were typed, ignoring case and spaces at its ends.
 - A room's number has up to 20 ASCII letters, digits and hyphens, and any other gets 404.
 - A party has at most 60 guests and 60 requests to share, and a stay or a hold at most 366 nights. A
   hotel has at most 3,000 rooms, and a room at most 30 guests, 30 beds and 8 doors.

@@ -72,8 +72,10 @@ A search answers for ten hotels at a time, each with an `outcome`:
   `fits_if_every_room_were_free` says whether other dates could help, unless that couldn't be told.
 - **`undecided`** means that the search reached its limit on work before it could tell.
 
-If that limit cut anything short, `is_certain` is false. There may then be a better arrangement, or
-a shorter list of requests. From about 30 guests, in a hotel with hundreds of free rooms, that's common.
+If that limit cut short the search for offers or for the obstacle, `is_certain` is false. There may then
+be a better arrangement, or a shorter list of requests. From about 30 guests, in a hotel with hundreds
+of free rooms, that's common. If few of them are adults, an offer can be 10% or more above the cheapest,
+and from about 40 such guests a hotel can be `undecided`.
 With 10 to 20 guests and up to 60 rooms, it happened to 22 of 10,000 generated families. All who could
 fit got an offer, and 8 got one that was up to 6% above the cheapest.
 
@@ -89,23 +91,25 @@ bookings as the queries returned them.
 
 - The check in src/rules.stet accepts an arrangement if and only if it keeps rules 1 to 4: one suitable
   sleeping place each, no room over its limit, each child with an adult or one door from one, and every
-  request met.
+  request met. It refuses two guests with one name, and a request that names someone who isn't there.
 - Each occupied room is priced at its rate for each night, and the total is the sum of those prices.
 - A booking is passed on for saving only with the hotel, party, dates, places and total that the agent
   sent. The places keep rules 1 to 4 in the rooms that were just read for that hotel, and the total
   comes from those rooms' rates. No other route can reach the code that saves one.
 - A change to a hotel, a room or a door only goes through if every booking that was found for its rooms
-  still keeps rules 1 to 4, in the rooms as they're read afterward. Finding those bookings is only
-  tested.
-- The planner is given exactly the rooms that weren't found to be taken. `no_fit` and `is_certain` are
-  only reported if none of the searches for offers says that it was cut short. That a search is right
-  to say so is only tested.
+  still keeps rules 1 to 4, in the rooms as they're read afterward. Finding those bookings, and the rooms
+  that a change to a hotel would leave behind stairs, is only tested.
+- For each hotel, the planner is given the agent's party, and exactly those of that hotel's rooms that
+  weren't found to be taken on the agent's dates. `no_fit` and `is_certain` are only reported if none of
+  the searches for offers says that it was cut short. That a search is right to say so is only tested.
 
 **Checked by the compiler.** Only src/promises.stet can hand out a hotel, a room or a door to be changed
-or removed, so a new route can't forget to check the bookings.
+or removed, so a new route can't forget to check the bookings. A route can't take the library's
+`SignedIn` or `Staff` in place of src/access.stet's callers, which look at the token again.
 
 **Checked on every call.** The search in src/planner isn't proved. Each arrangement that it finds goes
-through the proved check before it's offered.
+through the proved check, and the request fails if one breaks a rule. It's proved that none gets around
+that: each offer keeps rules 1 to 4 in the free rooms, and is priced at their rates.
 
 **Checked by the database, on every write,** whichever route or program makes it (src/database.stet).
 
@@ -123,12 +127,14 @@ The database doesn't check rules 1 to 4, so someone who edits a room with their 
   requests are given. For up to six guests, these are compared with a model that tries every room for
   every guest. For 10 to 20 guests in up to 60 rooms, with up to four joined by doors, they're compared
   with a second model (src/large_model.tests), as are searches that were cut short. Larger parties
-  only get hotels whose best price or fit is known in advance.
+  only get hotels whose best price or fit is known in advance, and resorts of up to 600 rooms
+  (src/resorts.tests), where the search has to reach an answer.
 - The queries: that the right rooms are read, that only free ones are offered, that a booking is stored
   as it was passed on, and that a change finds every booking that it could harm. Random days of
   searches, bookings, cancels and changes are compared with plain lists (src/history.tests), which
   also shows that valid requests are accepted.
 - Who may see and change what, and that a manager learns nothing of another hotel's guests or dates.
   The ids do show how many bookings the chain has.
-- Agents who race through two real servers (test/race.py), and 60 guests in a hotel of 3,000 rooms
-  (test/largest.py).
+- Rule 8, on each route that there is today.
+- Agents who race through two real servers (test/race.py), 60 guests in a hotel of 3,000 rooms
+  (test/largest.py), and changes to a hotel that's full of the largest bookings (test/fully_booked.py).
