@@ -2,22 +2,7 @@
 
 ## Open questions about the spec
 
-- **Who is a child?** Here it's anyone under 18 on the day of check-in.
-- **May a small child sleep in a connected room with no adult in it?** The spec allows that at any
-  age, so the service does too. An agent can rule it out with a request to share.
-- **Does "must share" mean a room or a bed?** Here it means a room. Any two guests may be put in a
-  bed for two, and nobody can ask for a bed of their own.
-- **How is a stay priced?** Here each room has one nightly rate in pesos, taxes included. There are
-  no seasons, and no charges for each guest.
-- **Does the service book, or only quote?** It books, since that's what makes a room unavailable.
-  It takes no payment.
-- **May a search give up?** Here it stops after a fixed amount of work, and says so. The offer may then
-  not be the cheapest, and a hotel may be `undecided` (README.md). More work would make that rarer,
-  and those searches slower.
-- **May a manager know how many bookings the chain has?** Here the ids count up, and so show it.
-  Random ids would hide it, and be harder to read over the phone.
-- **Will anything but this service change rooms?** Here it's assumed not. SQL that's written by hand
-  can take away a bed or a door that a booking relies on.
+None.
 
 ## Rules that must always hold
 
@@ -28,23 +13,43 @@
 5. We keep the same rooms for every night, and nobody else is given them. So a confirmed booking has a
    hold on each of its rooms for its whole stay, whatever happens to other bookings.
 6. We pay the price that we were quoted: each room's rate, once, for each night.
-7. We're never told that we don't fit when we do.
+7. We're never told that we don't fit when we do, and dropping the requests that are listed makes us fit.
 8. A token that has been revoked or replaced lets no request in, even one that was still arriving.
+9. Each child in a household is in a room with one of its adults, or in one with a door straight into
+   such a room.
+10. Nobody shares a bed outside their household, and those in none share only with each other.
+11. Whoever asked for their own bed has a bed alone, and whoever needs a crib is in one.
 
-Rules 1 to 6 hold until we check out, whatever the hotel changes after we've booked.
+Rules 1 to 6 and 9 to 11 hold until we check out, whatever the hotel changes after we've booked.
 
 ## Other rules
 
+- A child is anyone under 18 on the day of check-in, and may sleep next door at any age. An agent can
+  rule that out with a request to share.
+- "Must share" means a room, and not a bed.
+- Each room has one nightly rate in pesos, taxes included. There are no seasons, and no charges for each
+  guest. The service books, and takes no payment.
+- A search stops after a fixed amount of work, and says so if that cut it short.
+- Ids count up, so a manager can tell how many bookings the chain has.
+- Only this service changes rooms. SQL that's written by hand could take away a bed or a door that a
+  booking relies on.
 - A crib is for a child under 2, who may also be put in a bed. An upper bunk is for a guest of 6 or
   more who can use stairs.
 - A baby counts toward a room's limit.
 - Others may be put in the room of a group that must share. Groups with a guest in common all share.
-- The service doesn't know whose child is whose, so any adult of the party will do.
-- Among the rooms that are chosen, the youngest children are kept with an adult where a simple trade
-  allows it. An offer has nobody share a bed while an ordinary one in their room is empty. Adults who
-  asked to share a room are the first to share a bed, and then children.
-- Where a request to share clashes with a need to avoid stairs, the sharing is blamed. Of two
-  requests of one kind, it's the later.
+- A household has at least one adult, and a guest is in at most one. For a child in none, any adult of
+  the party will do. Households may share a room, and one may take several.
+- Only a child under 2 can need a crib.
+- A booking that breaks several rules is told of the first. Rules 1 to 4 come before
+  `child_near_own_adult`, `bed_in_household`, `own_bed` and `needs_crib`, in that order.
+- Among the rooms that are chosen, the youngest children are kept with an adult of their own where a
+  simple trade allows it. An offer has nobody share a bed while an ordinary one in their room is empty.
+  Of those who may share a bed, adults who asked to share a room are the first to, and then children.
+- Requests are tried in the order stairs, cribs, households, sharing, own beds, and each kind as it was
+  sent. One is listed if it doesn't fit along with those that were kept before it. Dropping a household
+  leaves its guests in none.
+- Up to 30 guests in up to eight households, at a resort of 300 rooms with plenty that suit them, get an
+  offer within about a second for each hotel.
 - If no fit is possible even without the requests, only that is reported.
 - A search holds nothing. A booking keeps its price when rates change.
 - A room is free again on the day of check-out. A night has passed once it's midnight at UTC-8.
@@ -57,5 +62,5 @@ Rules 1 to 6 hold until we check out, whatever the hotel changes after we've boo
 - A guest's name is unique in the party, has no NUL, and is matched exactly.
 - A city is matched with its accents, however they were typed, ignoring case and spaces at its ends.
 - A room's number has up to 20 ASCII letters, digits and hyphens, and any other gets 404.
-- A party has at most 60 guests and 60 requests to share, and a stay or a hold at most 366 nights. A
-  hotel has at most 3,000 rooms, and a room at most 30 guests, 30 beds and 8 doors.
+- A party has at most 60 guests, 60 households and 60 requests to share, and a stay or a hold at most
+  366 nights. A hotel has at most 3,000 rooms, and a room at most 30 guests, 30 beds and 8 doors.
