@@ -85,7 +85,7 @@ fn book(agent: Agent, edit tx: Tx, new: NewBooking) -> Created<Booking> {
   claim save.calls.size <= 1
   claim if succeeds { save returned _ }
 
-  new.party.check_names()
+  new.party.validate()
   nights = Stay(new.check_in, new.check_out, stay.today())
   _ = hotels.find(edit tx, new.hotel_id)
 

@@ -50,6 +50,18 @@ pub fn small_world(seed: Int) -> World {
   World { party: Party { guests, must_share }, rooms }
 }
 
+// The same, with a party that's particular about its beds.
+pub fn particular_world(seed: Int) -> World {
+  var rng = random.new(seed + 1), world = small_world(seed)
+  for at in 0..world.party.guests.size {
+    world.party.guests[at].needs_crib = world.party.guests[at].age < 2 and rng.below(3) == 0
+  }
+
+  world
+}
+
+pub fn small_worlds(seed: Int) -> List<World> { [small_world(seed), particular_world(seed)] }
+
 pub data Fit { room_count: Int, centavos_a_night: Int, has_adult_in_every_room: Bool }
 
 // Returns an entry for each way to give every guest a room.
@@ -86,6 +98,7 @@ fn can_seat(guests: [Guest], spots: [Bed]) -> Bool {
   guest = guests.first() else return true
   for at, spot in spots {
     if spot == :crib and guest.age >= 2 { continue }
+    if spot != :crib and guest.needs_crib { continue }
     if spot == :upper_bunk and (guest.age < 6 or guest.cannot_use_stairs) { continue }
     if can_seat(guests[1..], spots[..at] + spots[at + 1..]) { return true }
   }

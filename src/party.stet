@@ -8,7 +8,12 @@ pub type GuestName = Text where not it.is_blank() and it.char_count() <= 100
 pub type Age = Int where 0 <= it <= 130
 
 // A guest goes by a name that's unique in the party. The age is in years, on the day of check-in.
-pub data Guest is Json { name: GuestName, age: Age, cannot_use_stairs: Bool = false }
+pub data Guest is Json {
+  name: GuestName,
+  age: Age,
+  cannot_use_stairs: Bool = false,
+  needs_crib: Bool = false,
+}
 
 pub fn Guest.is_adult(self) -> Bool { @age >= 18 }
 pub fn Guest.fits_crib(self) -> Bool { @age < 2 }
@@ -22,10 +27,20 @@ pub type Groups = List<Group> where it.size <= max_party_size
 
 pub data Party is Json { guests: Guests, must_share: Groups = [] }
 
-// Fails with 400 unless each name stands for exactly one guest, and can be stored.
-pub fn Party.check_names(self) {
+// Fails with 400 unless the party makes sense.
+pub fn Party.validate(self) {
+  @check_names()
+  if @guests.find_where(guest => guest.needs_crib and not guest.fits_crib()) is some(at) {
+    refuse("A crib is for a child under 2.", "party.guests[{at}].needs_crib")
+  }
+}
+
+fn refuse(why: error.Sentence, field: Str) { fail error.with_field(error.bad_request(why), field) }
+
+// Each name has to stand for exactly one guest, and be one that can be stored.
+fn Party.check_names(self) {
   if @guests.find_where(guest => guest.name.has('\0')) is some(at) {
-    fail error.with_field(error.bad_request("A name can't have a NUL."), "party.guests[{at}].name")
+    refuse("A name can't have a NUL.", "party.guests[{at}].name")
   }
 
   names = Set.of(@guests.map(guest => guest.name))

@@ -19,6 +19,7 @@ pub table Rule     | sentence: Literal {
   child_near_adult | "Each child is in a room with an adult, or in one directly connected to it."
   no_stairs        | "A guest who cannot use stairs is on a floor that needs none."
   must_share       | "Guests who must share are in one room."
+  needs_crib       | "A guest who needs a crib is in one."
 }
 
 // ## What the rules say
@@ -32,6 +33,7 @@ pub spec fn keeps_every_rule(party: Party, rooms: [Room], places: [Place]) -> Bo
     and children_are_near_adults(party, rooms, places)
     and nobody_faces_stairs(party, rooms, places)
     and groups_are_together(party, places)
+    and cribs_are_given(party, places)
 }
 
 // A place names its guest, so without the count, two guests with one name could have one place.
@@ -116,6 +118,14 @@ spec fn groups_are_together(party: Party, places: [Place]) -> Bool {
   }
 }
 
+spec fn cribs_are_given(party: Party, places: [Place]) -> Bool {
+  every guest in party.guests {
+    every place in places {
+      if guest.needs_crib and place.guest == guest.name { place.bed is :crib }
+    }
+  }
+}
+
 // ## The check
 
 // Returns the first rule that the places break. `rooms` has to include those that they're in.
@@ -130,6 +140,7 @@ pub fn broken_rule(party: Party, rooms: [Room], places: [Place]) -> Rule? {
   if not has_adults_near_children(party, rooms, places) { return :child_near_adult }
   if not avoids_stairs(party, rooms, places) { return :no_stairs }
   if not has_groups_together(party, places) { return :must_share }
+  if not has_cribs(party, places) { return :needs_crib }
   none
 }
 
@@ -230,6 +241,14 @@ fn has_groups_together(party: Party, places: [Place]) -> Bool {
     if not group.all(name => places.any(place => place.guest == name)) { return false }
     first = places.first_where(place => group.has(place.guest)) else return true
     places.all(place => place.room == first.room or not group.has(place.guest))
+  })
+}
+
+fn has_cribs(party: Party, places: [Place]) -> Bool {
+  claim result == cribs_are_given(party, places)
+
+  party.guests.all(guest => {
+    not guest.needs_crib or places.all(place => place.guest != guest.name or place.bed == :crib)
   })
 }
 

@@ -68,7 +68,7 @@ fn search(_: Agent, request: http.Request, paging: Paging, query: Query) -> Page
       })
   }
 
-  query.party.check_names()
+  query.party.validate()
   nights = Stay(query.check_in, query.check_out, stay.today())
 
   var wanted = if query.city is some(city) { hotels.in_city(city) } else { access.hotels() }

@@ -4,14 +4,15 @@ import /src/party { Group, Guest }
 import /src/rules { Place }
 
 // All that matters about some guests' need for beds. Babies fit a crib and climbers may have an
-// upper bunk, and nobody is both.
-pub data Load { guests: Int = 0, babies: Int = 0, climbers: Int = 0 }
+// upper bunk, and nobody is both. `cribs` counts the babies who have to have one.
+pub data Load { guests: Int = 0, babies: Int = 0, climbers: Int = 0, cribs: Int = 0 }
 
 pub fn Load.of(guests: [Guest]) -> Load {
   Load {
     guests: guests.size,
     babies: guests.count(guest => guest.fits_crib()),
     climbers: guests.count(guest => guest.may_climb_to_bunk()),
+    cribs: guests.count(guest => guest.needs_crib),
   }
 }
 
@@ -20,6 +21,7 @@ pub fn Load.plus(self, other: Load) -> Load {
     guests: @guests + other.guests,
     babies: @babies + other.babies,
     climbers: @climbers + other.climbers,
+    cribs: @cribs + other.cribs,
   }
 }
 
@@ -42,7 +44,9 @@ pub fn Space.most_of(self, load: Load) -> Int {
   min(@limit, @for_anyone + min(@cribs, load.babies) + min(@upper_bunks, load.climbers))
 }
 
-pub fn Space.holds(self, load: Load) -> Bool { load.guests <= @most_of(load) }
+pub fn Space.holds(self, load: Load) -> Bool {
+  load.guests <= @most_of(load) and load.cribs <= @cribs
+}
 
 // Gives each guest a bed. Babies get the cribs and children the upper bunks, and a bed is only
 // shared if there aren't enough for one each.
@@ -52,7 +56,8 @@ pub fn assign(room: Room, guests: [Guest], must_share: [Group]) -> List<Place> {
   space = Space.of(room)
   var standing = guests.sorted_by(guest => guest.age), places = List<Place>()
   for bed_number in 1..=space.cribs {
-    baby = standing.remove(standing.find_where(guest => guest.fits_crib()) else break)
+    in_need = standing.find_where(guest => guest.needs_crib)
+    baby = standing.remove(in_need else standing.find_where(guest => guest.fits_crib()) else break)
     places.push(Place { guest: baby.name, room: room.number, bed: :crib, bed_number })
   }
 

@@ -29,6 +29,12 @@ test "nobody shares a bed while another is empty" {
     == "Ana:queen1 Leo:queen2"
 }
 
+test "a baby who needs the crib has it before a younger one" {
+  in_need = Guest { ..samples.guest("Leo", 1), needs_crib: true }
+  expect who_sleeps_where([:single, :crib], [samples.guest("Eva", 0), in_need])
+    == "Leo:crib1 Eva:single1"
+}
+
 // Tries every sleeping place for every guest.
 fn can_seat(ages: [Int], spots: [Bed]) -> Bool {
   age = ages.first() else return true

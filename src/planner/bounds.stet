@@ -37,7 +37,8 @@ pub fn Bounds.least_cost(self, at: Int, left: GuestSet, watched: [Int]) -> Int? 
 // ## Enough places
 
 // The sets of guests that may run short of places: everyone, those in large units and those who
-// avoid stairs, each with and without the guests who could use a crib or an upper bunk.
+// avoid stairs, each with and without the guests who could use a crib or an upper bunk. And
+// then there are those who need a crib.
 fn scarce_sets(units: Units) -> List<GuestSet> {
   var sets = Set<GuestSet>()
   for ignored in [0, units.babies, units.babies | units.climbers] {
@@ -54,6 +55,7 @@ fn scarce_sets(units: Units) -> List<GuestSet> {
     }
   }
 
+  if units.in_cribs != 0 { sets.add(units.in_cribs) }
   sets.keys()
 }
 
@@ -66,7 +68,8 @@ fn most_taken(stop: Stop, units: Units, guests: GuestSet) -> Int {
     }
   }
 
-  most = stop.space.most_of(units.load_of(guests))
+  load = units.load_of(guests)
+  most = min(stop.space.most_of(load), load.guests - load.cribs + stop.space.cribs)
   (totals & ((u64(2) << most) - 1)).bit_width() - 1
 }
 

@@ -6,7 +6,7 @@ import ./beds { Space }
 import ./search
 import ./units { Units }
 
-pub type Request = cannot_use_stairs(GuestName) | must_share(Group)
+pub type Request = cannot_use_stairs(GuestName) | needs_crib(GuestName) | must_share(Group)
 pub Request is Json
 
 // `unknown` means that the effort ran out before a reason was found.
@@ -54,6 +54,10 @@ fn requests_of(party: Party) -> List<Request> {
     if guest.cannot_use_stairs { requests.push(:cannot_use_stairs(guest.name)) }
   }
 
+  for guest in party.guests {
+    if guest.needs_crib { requests.push(:needs_crib(guest.name)) }
+  }
+
   for group in party.must_share { requests.push(:must_share(group)) }
   requests
 }
@@ -75,7 +79,7 @@ fn Inquiry.keep_what_fits(edit self, requests: [Request]) {
   if fits == some(true) {
     @kept.extend(requests)
   } else if requests.size > 1 {
-    // allow(may-not-terminate): each call has half as many requests, and a party has at most 120.
+    // allow(may-not-terminate): each call has half as many requests, and a party has a few hundred at most.
     @keep_what_fits(requests[..requests.size / 2])
     @keep_what_fits(requests[requests.size / 2..])
   } else {
@@ -88,6 +92,7 @@ fn Inquiry.units_with(self, requests: [Request]) -> Units {
   guests = @party.guests.map(guest => Guest {
     ..copy guest,
     cannot_use_stairs: requests.has(:cannot_use_stairs(guest.name)),
+    needs_crib: requests.has(:needs_crib(guest.name)),
   })
 
   must_share = @party.must_share.filter(group => requests.has(:must_share(group)))
@@ -126,6 +131,7 @@ pub fn Obstacle.message(self) -> Text {
 fn in_words(request: Request) -> Text {
   match request {
     :cannot_use_stairs(name) => "{name} cannot use stairs"
+    :needs_crib(name) => "{name} needs a crib"
     :must_share(names) =>
       "{names[..names.size - 1].join(", ")} and {names[names.size - 1]} must share a room"
   }

@@ -55,6 +55,9 @@ fn without(world: World, dropped: [Request]) -> World {
       :cannot_use_stairs(name) => for at in 0..eased.party.guests.size {
         if eased.party.guests[at].name == name { eased.party.guests[at].cannot_use_stairs = false }
       }
+      :needs_crib(name) => for at in 0..eased.party.guests.size {
+        if eased.party.guests[at].name == name { eased.party.guests[at].needs_crib = false }
+      }
     }
   }
 
@@ -65,11 +68,30 @@ fn fits_without(world: World, dropped: [Request]) -> Bool {
   not model.all_fits(without(world, dropped)).is_empty()
 }
 
+// Goes through the requests one at a time, and lists each that doesn't fit with those kept so far.
+fn blamed_in_turn(world: World) -> List<Request> {
+  guests = world.party.guests
+  requests = guests
+      .filter(guest => guest.cannot_use_stairs)
+      .map(guest => Request.cannot_use_stairs(guest.name))
+    + guests.filter(guest => guest.needs_crib).map(guest => Request.needs_crib(guest.name))
+    + world.party.must_share.map(group => Request.must_share(group))
+
+  var blamed = List<Request>()
+  for at, request in requests {
+    later = requests[at + 1..].filter(other => not requests[..at + 1].has(other))
+    if blamed.has(request) or not fits_without(world, blamed + later) { blamed.push(request) }
+  }
+
+  blamed
+}
+
 test "the model agrees that the named requests are enough to drop, and that each has to go" {
   set_time_limit(120s)
+  which = each(0, 1)
   var reasons = Set<Reason>()
   for seed in 0..1_500 {
-    world = model.small_world(seed)
+    world = model.small_worlds(seed)[which]
     if fits_without(world, []) { continue }
     obstacle = explain(world.party, world.rooms, ample)
     reasons.add(obstacle.reason)
@@ -77,6 +99,7 @@ test "the model agrees that the named requests are enough to drop, and that each
     expect (obstacle.reason == :requests) == fits_without(world, requests_of(world.party))
     if obstacle.reason != :requests { continue }
 
+    expect obstacle.requests == blamed_in_turn(world)
     expect fits_without(world, obstacle.requests)
     for request in obstacle.requests {
       expect not fits_without(world, obstacle.requests.filter(other => other != request))

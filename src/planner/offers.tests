@@ -69,9 +69,10 @@ fn Offers.total_for(self, merit: Merit) -> Int? {
 
 test "the offers are the model's best, and keep every rule" {
   set_time_limit(120s)
+  which = each(0, 1)
   var fitted = 0
   for seed in 0..1_000 {
-    world = model.small_world(seed)
+    world = model.small_worlds(seed)[which]
     (offers, fits) = (find(world.party, world.rooms, 1, ample), model.all_fits(world))
     fitted += Int(not fits.is_empty())
     expect offers.is_certain

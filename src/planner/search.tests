@@ -28,11 +28,13 @@ fn expect_same_as_model(world: World) {
 
 test "it finds what trying every room for every guest finds" {
   set_time_limit(120s)
-  for seed in 0..1_500 { expect_same_as_model(model.small_world(seed)) }
+  for seed in 0..1_500 {
+    for world in model.small_worlds(seed) { expect_same_as_model(world) }
+  }
 }
 
 test "so it does in worlds that it hasn't met" (seed: u32) {
-  expect_same_as_model(model.small_world(seed))
+  for world in model.small_worlds(seed) { expect_same_as_model(world) }
 }
 
 // It's given a tenth of a request's effort, so that a search that only just got there fails too.
@@ -107,7 +109,7 @@ test "a search that's cut short never claims to be certain of a wrong answer" (
   seed: u32,
   effort: LittleEffort,
 ) {
-  world = model.small_world(seed)
+  world = model.small_worlds(seed)[each(0, 1)]
   hurried = find(world, :cheapest, effort)
   if hurried.is_certain {
     expect hurried.best.map(best => centavos(world, best))

@@ -19,7 +19,7 @@ pub fn Unit.fits(self, space: Space, is_step_free: Bool) -> Bool {
 }
 
 // `all` has the hardest to place first, and those with the same needs side by side.
-pub data Units { all: List<Unit>, babies: GuestSet, climbers: GuestSet }
+pub data Units { all: List<Unit>, babies: GuestSet, climbers: GuestSet, in_cribs: GuestSet }
 
 // A need that makes no difference among `rooms` is left out, so that more units are alike.
 pub fn Units.of(party: Party, rooms: [Room]) -> Units {
@@ -33,6 +33,7 @@ pub fn Units.of(party: Party, rooms: [Room]) -> Units {
     all: [],
     babies: guests_where(party, guest => has_cribs and guest.fits_crib()),
     climbers: guests_where(party, guest => has_bunks and guest.may_climb_to_bunk()),
+    in_cribs: guests_where(party, guest => guest.needs_crib),
   }
 
   for guests in tied_together(party) {
@@ -47,7 +48,7 @@ pub fn Units.of(party: Party, rooms: [Room]) -> Units {
 
   units.all.sort_by(unit => {
     Needs { load, has_adult, avoids_stairs } = unit.needs
-    (not avoids_stairs, -load.guests, not has_adult, load.babies, load.climbers)
+    (not avoids_stairs, -load.guests, not has_adult, load.babies, load.climbers, load.cribs)
   })
 
   units
@@ -58,6 +59,7 @@ pub fn Units.load_of(self, guests: GuestSet) -> Load {
     guests: guests.count_ones(),
     babies: (guests & @babies).count_ones(),
     climbers: (guests & @climbers).count_ones(),
+    cribs: (guests & @in_cribs).count_ones(),
   }
 }
 
