@@ -57,6 +57,28 @@ fn expect_blamed(requests: Str, party: Party) -> Text {
 
 const all_three: Str = "cheapest+fewest_rooms+adult_in_every_room"
 
+fn hotel_b() {
+  hotel = new_hotel("B")
+  hotel.add_room("1", ["king"], 2, 900)
+  hotel.add_room("2", ["single", "single"], 2, 1_200)
+}
+
+fn both_in_the_king() -> List<Place> { [place(ana, "1", :king), place(beto, "1", :king)] }
+
+test "a guest who asks for their own bed has one" {
+  with_server(() => {
+    hotel_b()
+    party = Party { guests: [ana, Guest { ..beto, own_bed: true }] }
+    expect offers_for(party) == ["{all_three} 1200.00"]
+    expect_broken("own_bed", book(party, both_in_the_king(), 900))
+
+    booked = book(party, [place(ana, "2", :single), place(beto, "2", :single, 2)], 1_200)
+    expect booked.json_at("party.guests.1.own_bed") == "true"
+    expect expect_blamed(`[{"own_bed":"Beto"}]`, party)
+      == "The party would fit if not for this: Beto must have a bed alone."
+  })
+}
+
 test "a baby who needs a crib has one, or the crib is blamed" {
   with_server(() => {
     hotel = new_hotel("C")

@@ -52,12 +52,19 @@ pub fn small_world(seed: Int) -> World {
 
 // The same, with a party that's particular about its beds.
 pub fn particular_world(seed: Int) -> World {
-  var rng = random.new(seed + 1), world = small_world(seed)
-  for at in 0..world.party.guests.size {
-    world.party.guests[at].needs_crib = world.party.guests[at].age < 2 and rng.below(3) == 0
-  }
+  var rng = random.new(seed + 1)
+  world = small_world(seed)
+  World { party: made_particular(world.party, edit rng), rooms: world.rooms }
+}
 
-  world
+pub fn made_particular(party: Party, edit rng: random.Rng) -> Party {
+  guests = party.guests.map(guest => Guest {
+    ..copy guest,
+    own_bed: rng.below(5) == 0,
+    needs_crib: guest.age < 2 and rng.below(3) == 0,
+  })
+
+  Party { guests, must_share: party.must_share }
 }
 
 pub fn small_worlds(seed: Int) -> List<World> { [small_world(seed), particular_world(seed)] }
@@ -87,20 +94,31 @@ fn place_from(world: World, next: Int, edit inside: List<List<Guest>>, edit fits
 pub fn can_take(room: Room, guests: [Guest]) -> Bool {
   if guests.size > room.max_guests { return false }
   if not room.is_step_free and guests.any(guest => guest.cannot_use_stairs) { return false }
-  spots = room.beds.flat_map(bed => {
-    List.filled(if bed is :king | :queen | :double | :sofa_bed { 2 } else { 1 }, bed)
-  })
-
-  guests.size <= spots.size and can_seat(guests, spots)
+  guests.size <= room.beds.sum(sleeps)
+    and can_seat(guests, room.beds, List.filled(room.beds.size, none))
 }
 
-fn can_seat(guests: [Guest], spots: [Bed]) -> Bool {
+fn sleeps(bed: Bed) -> Int {
+  if bed is :king | :queen | :double | :sofa_bed { 2 } else { 1 }
+}
+
+// Tries every bed for the first guest. `sleepers` has whoever is alone in each bed so far.
+fn can_seat(guests: [Guest], beds: [Bed], sleepers: [Guest?]) -> Bool {
   guest = guests.first() else return true
-  for at, spot in spots {
-    if spot == :crib and guest.age >= 2 { continue }
-    if spot != :crib and guest.needs_crib { continue }
-    if spot == :upper_bunk and (guest.age < 6 or guest.cannot_use_stairs) { continue }
-    if can_seat(guests[1..], spots[..at] + spots[at + 1..]) { return true }
+  for at, bed in beds {
+    if bed == :crib and guest.age >= 2 { continue }
+    if bed != :crib and guest.needs_crib { continue }
+    if bed == :upper_bunk and (guest.age < 6 or guest.cannot_use_stairs) { continue }
+    if sleepers[at] is some(other) and (guest.own_bed or other.own_bed) { continue }
+
+    var open_beds = copy beds, alone = copy sleepers
+    if sleeps(bed) == 2 and sleepers[at] is none {
+      alone[at] = guest
+    } else {
+      _ = (open_beds.remove(at), alone.remove(at))
+    }
+
+    if can_seat(guests[1..], open_beds, alone) { return true }
   }
 
   false

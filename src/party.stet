@@ -12,6 +12,7 @@ pub data Guest is Json {
   name: GuestName,
   age: Age,
   cannot_use_stairs: Bool = false,
+  own_bed: Bool = false,
   needs_crib: Bool = false,
 }
 

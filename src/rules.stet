@@ -19,6 +19,7 @@ pub table Rule     | sentence: Literal {
   child_near_adult | "Each child is in a room with an adult, or in one directly connected to it."
   no_stairs        | "A guest who cannot use stairs is on a floor that needs none."
   must_share       | "Guests who must share are in one room."
+  own_bed          | "A guest who asked for their own bed has a bed alone."
   needs_crib       | "A guest who needs a crib is in one."
 }
 
@@ -33,6 +34,7 @@ pub spec fn keeps_every_rule(party: Party, rooms: [Room], places: [Place]) -> Bo
     and children_are_near_adults(party, rooms, places)
     and nobody_faces_stairs(party, rooms, places)
     and groups_are_together(party, places)
+    and own_beds_are_unshared(party, places)
     and cribs_are_given(party, places)
 }
 
@@ -118,6 +120,22 @@ spec fn groups_are_together(party: Party, places: [Place]) -> Bool {
   }
 }
 
+spec fn share_a_bed(place: Place, other: Place) -> Bool {
+  other.room == place.room and other.bed == place.bed and other.bed_number == place.bed_number
+}
+
+spec fn own_beds_are_unshared(party: Party, places: [Place]) -> Bool {
+  every guest in party.guests {
+    every place in places {
+      every other in places {
+        if guest.own_bed and place.guest == guest.name and share_a_bed(place, other) {
+          other.guest == guest.name
+        }
+      }
+    }
+  }
+}
+
 spec fn cribs_are_given(party: Party, places: [Place]) -> Bool {
   every guest in party.guests {
     every place in places {
@@ -140,6 +158,7 @@ pub fn broken_rule(party: Party, rooms: [Room], places: [Place]) -> Rule? {
   if not has_adults_near_children(party, rooms, places) { return :child_near_adult }
   if not avoids_stairs(party, rooms, places) { return :no_stairs }
   if not has_groups_together(party, places) { return :must_share }
+  if not has_own_beds(party, places) { return :own_bed }
   if not has_cribs(party, places) { return :needs_crib }
   none
 }
@@ -241,6 +260,17 @@ fn has_groups_together(party: Party, places: [Place]) -> Bool {
     if not group.all(name => places.any(place => place.guest == name)) { return false }
     first = places.first_where(place => group.has(place.guest)) else return true
     places.all(place => place.room == first.room or not group.has(place.guest))
+  })
+}
+
+fn has_own_beds(party: Party, places: [Place]) -> Bool {
+  claim result == own_beds_are_unshared(party, places)
+
+  party.guests.all(guest => {
+    not guest.own_bed or places.all(place => {
+      place.guest != guest.name
+        or places.all(other => not other.is_in_same_bed(place) or other.guest == guest.name)
+    })
   })
 }
 

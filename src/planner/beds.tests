@@ -1,8 +1,10 @@
-import /src/party { Party }
+import random
+import /src/model
+import /src/party { Group }
 import /src/samples
 
 fn who_sleeps_where(beds: [Bed], guests: [Guest], must_share: [Group] = []) -> Text {
-  assign(samples.room("1", beds, 30), guests, must_share)
+  assign(samples.room("1", beds, 30), guests, Party { guests, must_share })
     .map(place => "{place.guest}:{place.bed}{place.bed_number}")
     .join(" ")
 }
@@ -61,6 +63,37 @@ test "a room holds whoever can be given a bed, and each then gets one" (
   fits = Space.of(room).holds(Load.of(guests))
   expect fits == (guests.size <= 5 and can_seat(ages, spots))
   if fits {
-    expect rules.broken_rule(Party { guests }, [room], assign(room, guests, [])) is none
+    expect rules.broken_rule(Party { guests }, [room], assign(room, guests, Party { guests }))
+      is none
   }
+}
+
+test "an adult climbs, if that's what it takes to have a bed alone" {
+  guests = [
+    samples.guest("Ana", 35),
+    samples.guest("Cris", 9),
+    Guest { ..samples.guest("Tío", 50), own_bed: true },
+  ]
+  expect who_sleeps_where([:king, :upper_bunk], guests) == "Tío:upper_bunk1 Ana:king1 Cris:king1"
+}
+
+test "a room sleeps a particular party just if some choice of beds does, and each then gets one" {
+  set_time_limit(120s)
+  var slept = 0
+  for seed in 0..5_000 {
+    var rng = random.new(seed)
+    kinds = [Bed.king, :king, :single, :crib, :upper_bunk]
+    room = samples.room("1", List.filled_by(1 + rng.below(5), _ => kinds[rng.below(5)]), 7)
+    guests = [samples.guest("Ana", 40)]
+      + List.filled_by(rng.below(7), at => samples.guest("{at}", [0, 1, 4, 9, 40][rng.below(5)]))
+    party = model.made_particular(Party { guests }, edit rng)
+    fits = model.can_take(room, party.guests)
+    expect Space.of(room).sleeps(party.guests) == fits
+    if not fits { continue }
+
+    slept += 1
+    expect rules.broken_rule(party, [room], assign(room, party.guests, party)) is none
+  }
+
+  expect 1_500 < slept < 3_500
 }

@@ -74,7 +74,7 @@ fn Family.worry(self, guests: GuestSet) -> Int {
 
 fn Family.fits(self, filling: Filling) -> Bool {
   room = @rooms[filling.room]
-  Space.of(room).holds(@units.load_of(filling.guests))
+  @units.can_sleep(filling.guests, @units.load_of(filling.guests), Space.of(room))
     and (room.is_step_free
       or not @units.all.any(
         unit => unit.needs.avoids_stairs and (unit.guests & filling.guests) != 0

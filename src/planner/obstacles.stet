@@ -6,7 +6,12 @@ import ./beds { Space }
 import ./search
 import ./units { Units }
 
-pub type Request = cannot_use_stairs(GuestName) | needs_crib(GuestName) | must_share(Group)
+pub type Request =
+  | cannot_use_stairs(GuestName)
+  | needs_crib(GuestName)
+  | must_share(Group)
+  | own_bed(GuestName)
+
 pub Request is Json
 
 // `unknown` means that the effort ran out before a reason was found.
@@ -59,6 +64,10 @@ fn requests_of(party: Party) -> List<Request> {
   }
 
   for group in party.must_share { requests.push(:must_share(group)) }
+  for guest in party.guests {
+    if guest.own_bed { requests.push(:own_bed(guest.name)) }
+  }
+
   requests
 }
 
@@ -92,6 +101,7 @@ fn Inquiry.units_with(self, requests: [Request]) -> Units {
   guests = @party.guests.map(guest => Guest {
     ..copy guest,
     cannot_use_stairs: requests.has(:cannot_use_stairs(guest.name)),
+    own_bed: requests.has(:own_bed(guest.name)),
     needs_crib: requests.has(:needs_crib(guest.name)),
   })
 
@@ -104,7 +114,9 @@ fn Inquiry.fits(edit self, units: Units) -> Bool? {
   if @effort <= 0 { return none }
 
   // This is the usual obstacle, and in a large hotel it's far cheaper to see than to search for.
-  if units.all.any(unit => not @rooms.any(room => unit.fits(Space.of(room), room.is_step_free))) {
+  if units.all.any(
+    unit => not @rooms.any(room => units.fits(unit, Space.of(room), room.is_step_free))
+  ) {
     return false
   }
 
@@ -134,5 +146,6 @@ fn in_words(request: Request) -> Text {
     :needs_crib(name) => "{name} needs a crib"
     :must_share(names) =>
       "{names[..names.size - 1].join(", ")} and {names[names.size - 1]} must share a room"
+    :own_bed(name) => "{name} must have a bed alone"
   }
 }

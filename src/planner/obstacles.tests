@@ -58,6 +58,9 @@ fn without(world: World, dropped: [Request]) -> World {
       :needs_crib(name) => for at in 0..eased.party.guests.size {
         if eased.party.guests[at].name == name { eased.party.guests[at].needs_crib = false }
       }
+      :own_bed(name) => for at in 0..eased.party.guests.size {
+        if eased.party.guests[at].name == name { eased.party.guests[at].own_bed = false }
+      }
     }
   }
 
@@ -76,6 +79,7 @@ fn blamed_in_turn(world: World) -> List<Request> {
       .map(guest => Request.cannot_use_stairs(guest.name))
     + guests.filter(guest => guest.needs_crib).map(guest => Request.needs_crib(guest.name))
     + world.party.must_share.map(group => Request.must_share(group))
+    + guests.filter(guest => guest.own_bed).map(guest => Request.own_bed(guest.name))
 
   var blamed = List<Request>()
   for at, request in requests {

@@ -100,7 +100,7 @@ fn Finder.look(edit self, rooms: [Room], goal: Goal) {
 
   var places = List<Place>()
   for filling in fillings {
-    places.append(beds.assign(rooms[filling.room], @guests_in(filling.guests), @party.must_share))
+    places.append(beds.assign(rooms[filling.room], @guests_in(filling.guests), @party))
   }
 
   arranged = arrangement.arrange(@party, @free_rooms, places, @nights) catch broken {

@@ -71,10 +71,12 @@ pub fn through(rooms: [Room], units: Units, cost_of: fn(Room) -> Int) -> List<St
 
 // A room that none of the units fits is in no suite, and a door into it doesn't count.
 fn find_suites(rooms: [Room], units: Units, cost_of: fn(Room) -> Int) -> List<Suite> {
-  spaces = rooms.map(room => Space.of(room))
+  spaces = rooms.map(room => units.space_in(room))
   var usable = Map<Text, Int>()
   for at, room in rooms {
-    if units.all.any(unit => unit.fits(spaces[at], room.is_step_free)) { usable[room.number] = at }
+    if units.all.any(unit => units.fits(unit, spaces[at], room.is_step_free)) {
+      usable[room.number] = at
+    }
   }
 
   doors = rooms.map(room => room.connects_to.filter_map(number => usable.get(number)))

@@ -114,6 +114,7 @@ fn Fillings.is_cut_short(self) -> Bool { @tried > @most_tries }
 // left and fit the room on their own.
 fn Fillings.extend(
   edit self,
+  units: Units,
   stop: Stop,
   candidates: [Unit],
   first: Int,
@@ -126,16 +127,16 @@ fn Fillings.extend(
     unit = candidates[at]
     if at > first and unit.needs == candidates[at - 1].needs { continue }
     joined = load.plus(unit.needs.load)
-    if stop.space.holds(joined) {
+    if units.can_sleep(inside | unit.guests, joined, stop.space) {
       // allow(may-not-terminate): each call adds a later unit, and a party has at most 60.
-      @extend(stop, candidates, at + 1, inside | unit.guests, joined)
+      @extend(units, stop, candidates, at + 1, inside | unit.guests, joined)
     }
   }
 
   leaves_children_behind = candidates.any(unit => {
     not unit.needs.has_adult
       and (unit.guests & inside) == 0
-      and stop.space.holds(load.plus(unit.needs.load))
+      and units.can_sleep(inside | unit.guests, load.plus(unit.needs.load), stop.space)
   })
 
   if inside != 0 and not leaves_children_behind { @found.push(inside) }
@@ -177,10 +178,10 @@ fn Search.make_pass(edit self, problem: Problem, width: Int) -> Bool {
 
       var fillings = Fillings { most_tries: 128 * width }
       candidates = problem.units.all.filter(unit => {
-        (unit.guests & task.left) != 0 and unit.fits(stop.space, stop.is_step_free)
+        (unit.guests & task.left) != 0 and problem.units.fits(unit, stop.space, stop.is_step_free)
       })
 
-      fillings.extend(stop, candidates, 0, 0, Load {})
+      fillings.extend(problem.units, stop, candidates, 0, 0, Load {})
       @effort -= fillings.tried
       if fillings.is_cut_short() { is_complete = false }
       for guests in fillings.found { @extend(problem, at, task, plan, guests, edit next) }

@@ -2,24 +2,28 @@
 // tied together by requests to share.
 import /src/floor_plan { Room }
 import /src/party { Guest, Party }
-import ./beds { Load, Space }
+import ./beds { Circle, Load, Space }
 
 // A bit for each guest, by their position in the party.
 pub type GuestSet = u64
 
 pub fn only(position: Int) -> GuestSet { u64(1) << position }
 
-// Two units with the same needs can trade places.
-pub data Needs { load: Load, has_adult: Bool, avoids_stairs: Bool }
+// Two units with the same needs can trade places. They have the same `makeup` if their guests ask
+// the same of a bed, one for one.
+pub data Needs { load: Load, has_adult: Bool, avoids_stairs: Bool, makeup: Int }
 
 pub data Unit { guests: GuestSet, needs: Needs }
 
-pub fn Unit.fits(self, space: Space, is_step_free: Bool) -> Bool {
-  space.holds(@needs.load) and (is_step_free or not @needs.avoids_stairs)
+// `all` has the hardest to place first, and those with the same needs side by side. Two guests
+// may share a bed if they're in one of the `circles`.
+pub data Units {
+  all: List<Unit>,
+  babies: GuestSet,
+  climbers: GuestSet,
+  in_cribs: GuestSet,
+  circles: List<GuestSet>,
 }
-
-// `all` has the hardest to place first, and those with the same needs side by side.
-pub data Units { all: List<Unit>, babies: GuestSet, climbers: GuestSet, in_cribs: GuestSet }
 
 // A need that makes no difference among `rooms` is left out, so that more units are alike.
 pub fn Units.of(party: Party, rooms: [Room]) -> Units {
@@ -34,24 +38,71 @@ pub fn Units.of(party: Party, rooms: [Room]) -> Units {
     babies: guests_where(party, guest => has_cribs and guest.fits_crib()),
     climbers: guests_where(party, guest => has_bunks and guest.may_climb_to_bunk()),
     in_cribs: guests_where(party, guest => guest.needs_crib),
+    circles: circles_in(party),
   }
 
+  var makeups = Map<List<Traits>, Int>()
   for guests in tied_together(party) {
     needs = Needs {
       load: units.load_of(guests),
       has_adult: (guests & adults) != 0,
       avoids_stairs: (guests & stair_avoiders) != 0,
+      makeup: makeups.get_or_insert(units.traits_of(guests, party), makeups.size),
     }
 
     units.all.push(Unit { guests, needs })
   }
 
   units.all.sort_by(unit => {
-    Needs { load, has_adult, avoids_stairs } = unit.needs
-    (not avoids_stairs, -load.guests, not has_adult, load.babies, load.climbers, load.cribs)
+    Needs { load, has_adult, avoids_stairs, makeup } = unit.needs
+    (not avoids_stairs, -load.guests, not has_adult, load.babies, load.climbers, makeup)
   })
 
   units
+}
+
+data Traits { is_baby: Bool, may_climb: Bool, needs_crib: Bool, own_bed: Bool }
+Traits is Ordered
+
+fn Units.traits_of(self, guests: GuestSet, party: Party) -> List<Traits> {
+  var traits = List<Traits>()
+  for position, guest in party.guests {
+    if (guests & only(position)) == 0 { continue }
+    traits.push(Traits {
+      is_baby: (@babies & only(position)) != 0,
+      may_climb: (@climbers & only(position)) != 0,
+      needs_crib: guest.needs_crib,
+      own_bed: guest.own_bed,
+    })
+  }
+
+  traits.sorted()
+}
+
+// If anyone may share, a bed for two is as good as two for one, so that more rooms are alike.
+pub fn Units.space_in(self, room: Room) -> Space {
+  space = Space.of(room)
+  if @circles.size > 1 { space } else { Space { ..space, ordinary_beds: space.for_anyone } }
+}
+
+pub fn Units.fits(self, unit: Unit, space: Space, is_step_free: Bool) -> Bool {
+  (is_step_free or not unit.needs.avoids_stairs) and @can_sleep(unit.guests, unit.needs.load, space)
+}
+
+// `load` is that of `guests`.
+pub inline fn Units.can_sleep(self, guests: GuestSet, load: Load, space: Space) -> Bool {
+  space.holds(load) and (@circles.size == 1 or @have_beds(guests, load, space))
+}
+
+// Counting is usually enough to tell, and is far quicker than asking the space.
+fn Units.have_beds(self, guests: GuestSet, load: Load, space: Space) -> Bool {
+  beds = @circles.sum(circle => ((circle & guests).count_ones() + 1) / 2)
+  if beds <= space.ordinary_beds { return true }
+  most_saved = min(space.cribs, load.babies) + min(space.upper_bunks, load.climbers)
+  if beds - most_saved > space.ordinary_beds { return false }
+  space.has_beds_for(@circles.filter_map(circle => {
+    if (circle & guests) == 0 { none } else { @load_of(circle & guests) }
+  }))
 }
 
 pub fn Units.load_of(self, guests: GuestSet) -> Load {
@@ -82,6 +133,15 @@ fn guests_where(party: Party, is_wanted: fn(Guest) -> Bool) -> GuestSet {
   }
 
   guests
+}
+
+fn circles_in(party: Party) -> List<GuestSet> {
+  var circles = Map<Circle, GuestSet>()
+  for position, guest in party.guests {
+    circles.get_or_insert(Circle.of(guest), 0) |= only(position)
+  }
+
+  circles.values()
 }
 
 // If Ana must share with Beto, and Beto with Cris, all three are in one set.

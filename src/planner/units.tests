@@ -17,6 +17,7 @@ test "requests that overlap make one unit, which has all of its guests' needs" {
     load: Load { guests: 3, babies: 1, climbers: 1 },
     has_adult: true,
     avoids_stairs: true,
+    makeup: 1,
   }
 
   expect not units.all[1].needs.has_adult
