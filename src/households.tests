@@ -3,7 +3,7 @@ import json
 import keys { KeyChecks }
 import server/scenarios { Reply }
 import ./floor_plan { Bed }
-import ./party { Guest, Party }
+import ./party { Guest, Households, Party }
 import ./rules { Place }
 import ./scenes { TestHotel, admin, new_hotel, test_keys, with_server }
 
@@ -13,6 +13,7 @@ with Keys, KeyChecks = test_keys()
 const ana = Guest { name: "Ana", age: 40 }
 const beto = Guest { name: "Beto", age: 38 }
 const cris = Guest { name: "Cris", age: 9 }
+const dani = Guest { name: "Dani", age: 7 }
 const luz = Guest { name: "Luz", age: 0 }
 
 fn trip(party: Party) -> json.Writer {
@@ -68,7 +69,7 @@ fn both_in_the_king() -> List<Place> { [place(ana, "1", :king), place(beto, "1",
 test "a guest who asks for their own bed has one" {
   with_server(() => {
     hotel_b()
-    party = Party { guests: [ana, Guest { ..beto, own_bed: true }] }
+    party = Party { guests: [ana, Guest { ..beto, own_bed: true }], households: [["Ana", "Beto"]] }
     expect offers_for(party) == ["{all_three} 1200.00"]
     expect_broken("own_bed", book(party, both_in_the_king(), 900))
 
@@ -76,6 +77,57 @@ test "a guest who asks for their own bed has one" {
     expect booked.json_at("party.guests.1.own_bed") == "true"
     expect expect_blamed(`[{"own_bed":"Beto"}]`, party)
       == "The party would fit if not for this: Beto must have a bed alone."
+  })
+}
+
+test "a bed is only shared within a household" {
+  with_server(() => {
+    hotel_b()
+    expect offers_for(Party { guests: [ana, beto], households: [["Ana", "Beto"]] })
+      == ["{all_three} 900.00"]
+
+    party = Party { guests: [ana, beto], households: each([["Ana"], ["Beto"]], [["Beto"]]) }
+    expect offers_for(party) == ["{all_three} 1200.00"]
+    expect_broken("bed_in_household", book(party, both_in_the_king(), 900))
+  })
+}
+
+fn four_in(households: Households) -> Party {
+  Party { guests: [ana, beto, cris, dani], households }
+}
+
+// Who's in each place of an offer, as in "1 king1 Ana".
+fn places_for(party: Party, offer: Int = 0) -> List<Text> {
+  places = json.decode<List<Place>>(search(party).json_at("items.0.arrangements.{offer}.places"))
+  places.map(place => "{place.room} {place.bed}{place.bed_number} {place.guest}").sorted()
+}
+
+test "households share a room if each can have its own beds, and are blamed if not" {
+  with_server(() => {
+    new_hotel("D").add_room("1", ["double", "double"], 4, 1_500)
+    party = four_in([["Ana", "Cris"], ["Beto", "Dani"]])
+    expect offers_for(party) == ["{all_three} 1500.00"]
+    expect places_for(party)
+        == ["1 double1 Ana", "1 double1 Cris", "1 double2 Beto", "1 double2 Dani"]
+      or places_for(party)
+        == ["1 double1 Beto", "1 double1 Dani", "1 double2 Ana", "1 double2 Cris"]
+
+    expect expect_blamed(`[{"household":["Ana","Cris","Dani"]},{"household":["Beto"]}]`, four_in([
+      ["Ana", "Cris", "Dani"],
+      ["Beto"],
+    ]))
+      == "The party would fit if not for this: Ana, Cris and Dani are a household; Beto is a household of one."
+  })
+}
+
+test "an own bed is blamed before a household is" {
+  with_server(() => {
+    new_hotel("E").add_room("1", ["king", "single"], 3, 1_500)
+    guests: List<Guest> = [ana, beto, Guest { ..cris, own_bed: true }]
+    households: Households = [["Ana", "Cris"], ["Beto"]]
+    expect places_for(Party { guests }).has("1 single1 Cris")
+    _ = expect_blamed(`[{"own_bed":"Cris"}]`, Party { guests, households })
+    expect places_for(Party { guests: [ana, beto, cris], households }).has("1 single1 Beto")
   })
 }
 
@@ -107,5 +159,25 @@ test "a search and a booking both refuse a party that makes no sense" {
         expect reply.status() == 400 and reply.text_at("field") == "party.guests[2].needs_crib"
       }
     }
+
+    body = trip(Party { guests: [ana, beto, cris] }).finish()
+    booking =
+      trip(Party { guests: [ana, beto, cris] }).put("places", places).put("total", 900).finish()
+    for households in [
+      `[["Ana","Zoe"]]`,
+      `[["Cris"],["Zoe"]]`,
+      `[[]]`,
+      `[["Ana","Ana"]]`,
+      `[["Ana","Cris"],["Beto","Cris"]]`,
+      `[["Cris"]]`,
+    ] {
+      for (path, valid) in [("/searches", body), ("/bookings", booking)] {
+        reply = admin().post(path, valid.replace(`"households":[]`, `"households":` + households))
+        expect reply.status() == 400
+        expect reply.contains("unknown_guest") == households.contains("Zoe")
+      }
+    }
+
+    expect admin().post("/bookings", booking).status() == 201
   })
 }

@@ -53,7 +53,12 @@ data Kind { guests: List<Guest>, count: Int, worth: Int }
 data Filling { tally: Int, has_adult: Bool, after: Frozen<List<Int>> }
 
 // `known` saves working out the fillings again for each room of the same design.
-type Family { kinds: List<Kind>, tally_count: Int, known: Map<Text, List<Filling>> = Map() }
+type Family {
+  party: Party,
+  kinds: List<Kind>,
+  tally_count: Int,
+  known: Map<Text, List<Filling>> = Map(),
+}
 
 fn Family.of(party: Party) -> Family {
   var lots = party.guests.map(guest => List.filled(1, copy guest))
@@ -62,7 +67,7 @@ fn Family.of(party: Party) -> Family {
     lots = lots.filter(lot => not is_named(lot, group)) + [joined]
   }
 
-  var family = Family { kinds: [], tally_count: 1 }
+  var family = Family { party, kinds: [], tally_count: 1 }
   for _, alike in lots.group_by(lot => lot.map(sort_of).sorted()) {
     family.kinds.push(Kind { guests: alike[0], count: alike.size, worth: family.tally_count })
     family.tally_count *= alike.size + 1
@@ -91,7 +96,7 @@ fn Family.find_fillings(self, room: Room) -> List<Filling> {
       var inside = copy guests
       for count in 1..=kind.count {
         inside.extend(kind.guests)
-        if not model.can_take(room, inside) { break }
+        if not model.can_take(room, inside, @party) { break }
         ways.push((tally + count * kind.worth, inside))
       }
     }

@@ -2,7 +2,7 @@
 // planner's or of the rules'.
 import random
 import /src/floor_plan { Bed, Room }
-import /src/party { Group, Guest, Party }
+import /src/party { Group, Guest, Household, Party }
 import /src/samples
 
 pub data World { party: Party, rooms: List<Room> }
@@ -50,7 +50,7 @@ pub fn small_world(seed: Int) -> World {
   World { party: Party { guests, must_share }, rooms }
 }
 
-// The same, with a party that's particular about its beds.
+// The same, with a party that's particular about its beds and its households.
 pub fn particular_world(seed: Int) -> World {
   var rng = random.new(seed + 1)
   world = small_world(seed)
@@ -64,7 +64,19 @@ pub fn made_particular(party: Party, edit rng: random.Rng) -> Party {
     needs_crib: guest.age < 2 and rng.below(3) == 0,
   })
 
-  Party { guests, must_share: party.must_share }
+  // Each of the first few adults heads a household, which others may join.
+  heads = guests.filter(guest => guest.age >= 18).first_items(rng.below(4)).map(guest => guest.name)
+  var households = heads.map(name => List.filled(1, copy name))
+  for guest in guests {
+    at = rng.below(households.size + 1)
+    if at < households.size and not heads.has(guest.name) { households[at].push(guest.name) }
+  }
+
+  Party {
+    guests,
+    must_share: party.must_share,
+    households: households.map(names => Household(names)),
+  }
 }
 
 pub fn small_worlds(seed: Int) -> List<World> { [small_world(seed), particular_world(seed)] }
@@ -86,30 +98,46 @@ fn place_from(world: World, next: Int, edit inside: List<List<Guest>>, edit fits
 
   for at, room in world.rooms {
     inside[at].push(guest)
-    if can_take(room, inside[at]) { place_from(world, next + 1, edit inside, edit fits) }
+    if can_take(room, inside[at], world.party) {
+      place_from(world, next + 1, edit inside, edit fits)
+    }
+
     _ = inside[at].pop()
   }
 }
 
-pub fn can_take(room: Room, guests: [Guest]) -> Bool {
+pub fn can_take(room: Room, guests: [Guest], party: Party) -> Bool {
   if guests.size > room.max_guests { return false }
   if not room.is_step_free and guests.any(guest => guest.cannot_use_stairs) { return false }
   guests.size <= room.beds.sum(sleeps)
-    and can_seat(guests, room.beds, List.filled(room.beds.size, none))
+    and can_seat(guests, party, room.beds, List.filled(room.beds.size, none))
 }
 
 fn sleeps(bed: Bed) -> Int {
   if bed is :king | :queen | :double | :sofa_bed { 2 } else { 1 }
 }
 
+fn may_share(guest: Guest, other: Guest, party: Party) -> Bool {
+  not guest.own_bed and not other.own_bed and home_of(guest, party) == home_of(other, party)
+}
+
+// It's empty for a guest who's in no household.
+pub fn home_of(guest: Guest, party: Party) -> [Text] {
+  for household in party.households {
+    if household.has(guest.name) { return household }
+  }
+
+  []
+}
+
 // Tries every bed for the first guest. `sleepers` has whoever is alone in each bed so far.
-fn can_seat(guests: [Guest], beds: [Bed], sleepers: [Guest?]) -> Bool {
+fn can_seat(guests: [Guest], party: Party, beds: [Bed], sleepers: [Guest?]) -> Bool {
   guest = guests.first() else return true
   for at, bed in beds {
     if bed == :crib and guest.age >= 2 { continue }
     if bed != :crib and guest.needs_crib { continue }
     if bed == :upper_bunk and (guest.age < 6 or guest.cannot_use_stairs) { continue }
-    if sleepers[at] is some(other) and (guest.own_bed or other.own_bed) { continue }
+    if sleepers[at] is some(other) and not may_share(guest, other, party) { continue }
 
     var open_beds = copy beds, alone = copy sleepers
     if sleeps(bed) == 2 and sleepers[at] is none {
@@ -118,7 +146,7 @@ fn can_seat(guests: [Guest], beds: [Bed], sleepers: [Guest?]) -> Bool {
       _ = (open_beds.remove(at), alone.remove(at))
     }
 
-    if can_seat(guests[1..], open_beds, alone) { return true }
+    if can_seat(guests[1..], party, open_beds, alone) { return true }
   }
 
   false

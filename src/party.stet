@@ -26,11 +26,21 @@ pub type Guests = List<Guest> where 1 <= it.size <= max_party_size
 pub type Group = List<GuestName> where 2 <= it.size <= max_party_size
 pub type Groups = List<Group> where it.size <= max_party_size
 
-pub data Party is Json { guests: Guests, must_share: Groups = [] }
+// Guests who live together. A guest is in at most one household.
+pub type Household = List<GuestName> where 1 <= it.size <= max_party_size
+pub type Households = List<Household> where it.size <= max_party_size
+
+pub data Party is Json { guests: Guests, must_share: Groups = [], households: Households = [] }
+
+// Returns the household's position, where guests in none count as one more, at the end.
+pub fn Party.household_of(self, guest: Guest) -> Int {
+  @households.find_where(household => household.has(guest.name)) else @households.size
+}
 
 // Fails with 400 unless the party makes sense.
 pub fn Party.validate(self) {
   @check_names()
+  @check_households()
   if @guests.find_where(guest => guest.needs_crib and not guest.fits_crib()) is some(at) {
     refuse("A crib is for a child under 2.", "party.guests[{at}].needs_crib")
   }
@@ -49,12 +59,26 @@ fn Party.check_names(self) {
     fail error.bad_request("Two guests have the same name.", code: "duplicate_guest")
   }
 
-  for at, group in @must_share {
-    if not group.all(name => names.has(name)) {
-      fail error.bad_request(
-        "must_share[{at}] names someone who isn't a guest.",
-        code: "unknown_guest",
-      )
+  check_known(@must_share, names, "must_share")
+  check_known(@households, names, "households")
+}
+
+fn check_known(lists: [List<GuestName>], names: Set<GuestName>, field: Literal) {
+  if lists.find_where(list => not list.all(name => names.has(name))) is some(at) {
+    fail error.bad_request("{field}[{at}] names someone who isn't a guest.", code: "unknown_guest")
+  }
+}
+
+fn Party.check_households(self) {
+  var listed = Set<GuestName>()
+  for at, household in @households {
+    for name in household {
+      if listed.has(name) { refuse("A guest is listed twice.", "party.households[{at}]") }
+      listed.add(name)
+    }
+
+    if not @guests.any(guest => guest.is_adult() and household.has(guest.name)) {
+      refuse("A household needs an adult.", "party.households[{at}]")
     }
   }
 }

@@ -19,6 +19,7 @@ pub table Rule     | sentence: Literal {
   child_near_adult | "Each child is in a room with an adult, or in one directly connected to it."
   no_stairs        | "A guest who cannot use stairs is on a floor that needs none."
   must_share       | "Guests who must share are in one room."
+  bed_in_household | "Two guests share a bed only if they're in the same household, or both in none."
   own_bed          | "A guest who asked for their own bed has a bed alone."
   needs_crib       | "A guest who needs a crib is in one."
 }
@@ -34,6 +35,7 @@ pub spec fn keeps_every_rule(party: Party, rooms: [Room], places: [Place]) -> Bo
     and children_are_near_adults(party, rooms, places)
     and nobody_faces_stairs(party, rooms, places)
     and groups_are_together(party, places)
+    and beds_stay_in_households(party, places)
     and own_beds_are_unshared(party, places)
     and cribs_are_given(party, places)
 }
@@ -124,6 +126,16 @@ spec fn share_a_bed(place: Place, other: Place) -> Bool {
   other.room == place.room and other.bed == place.bed and other.bed_number == place.bed_number
 }
 
+spec fn beds_stay_in_households(party: Party, places: [Place]) -> Bool {
+  every place in places {
+    every other in places {
+      every household in party.households {
+        if share_a_bed(place, other) and household.has(place.guest) { household.has(other.guest) }
+      }
+    }
+  }
+}
+
 spec fn own_beds_are_unshared(party: Party, places: [Place]) -> Bool {
   every guest in party.guests {
     every place in places {
@@ -158,6 +170,7 @@ pub fn broken_rule(party: Party, rooms: [Room], places: [Place]) -> Rule? {
   if not has_adults_near_children(party, rooms, places) { return :child_near_adult }
   if not avoids_stairs(party, rooms, places) { return :no_stairs }
   if not has_groups_together(party, places) { return :must_share }
+  if not has_beds_in_households(party, places) { return :bed_in_household }
   if not has_own_beds(party, places) { return :own_bed }
   if not has_cribs(party, places) { return :needs_crib }
   none
@@ -261,6 +274,15 @@ fn has_groups_together(party: Party, places: [Place]) -> Bool {
     first = places.first_where(place => group.has(place.guest)) else return true
     places.all(place => place.room == first.room or not group.has(place.guest))
   })
+}
+
+fn has_beds_in_households(party: Party, places: [Place]) -> Bool {
+  claim result == beds_stay_in_households(party, places)
+
+  party.households.all(household => places.all(place => {
+    not household.has(place.guest)
+      or places.all(other => not other.is_in_same_bed(place) or household.has(other.guest))
+  }))
 }
 
 fn has_own_beds(party: Party, places: [Place]) -> Bool {

@@ -52,10 +52,10 @@ pub fn Space.holds(self, load: Load) -> Bool {
 }
 
 // Two guests may share a bed if they're in the same circle.
-pub type Circle = alone(Text) | others
+pub type Circle = alone(Text) | household(Int)
 
-pub fn Circle.of(guest: Guest) -> Circle {
-  if guest.own_bed { :alone(guest.name) } else { :others }
+pub fn Circle.of(guest: Guest, party: Party) -> Circle {
+  if guest.own_bed { :alone(guest.name) } else { :household(party.household_of(guest)) }
 }
 
 // For guests that the room `holds`, says whether it still does if each circle keeps to its own
@@ -87,17 +87,15 @@ pub fn Space.has_beds_for(self, circles: [Load]) -> Bool {
   fewest[fewest.size - 1] <= @ordinary_beds
 }
 
-fn Space.sleeps(self, guests: [Guest]) -> Bool {
-  @holds(Load.of(guests))
-    and @has_beds_for(
-      guests.group_by(guest => Circle.of(guest)).map((_, circle) => Load.of(circle))
-    )
+fn Space.sleeps(self, guests: [Guest], party: Party) -> Bool {
+  circles = guests.group_by(guest => Circle.of(guest, party)).map((_, circle) => Load.of(circle))
+  @holds(Load.of(guests)) and @has_beds_for(circles)
 }
 
 // Finds the first guest who suits a bed, and leaves the others able to sleep in this space.
-fn Space.find_sleeper(self, guests: [Guest], suits: fn(Guest) -> Bool) -> Int? {
+fn Space.find_sleeper(self, guests: [Guest], party: Party, suits: fn(Guest) -> Bool) -> Int? {
   for at, guest in guests {
-    if suits(guest) and @sleeps(guests[..at] + guests[at + 1..]) { return at }
+    if suits(guest) and @sleeps(guests[..at] + guests[at + 1..], party) { return at }
   }
 
   none
@@ -106,20 +104,24 @@ fn Space.find_sleeper(self, guests: [Guest], suits: fn(Guest) -> Bool) -> Int? {
 // Gives each guest a bed. Babies get the cribs and children the upper bunks, and a bed is only
 // shared if there aren't enough for one each.
 pub fn assign(room: Room, guests: [Guest], party: Party) -> List<Place> {
-  require Space.of(room).sleeps(guests)
+  require Space.of(room).sleeps(guests, party)
 
   space = Space.of(room)
   var spare = copy space, standing = guests.sorted_by(guest => guest.age), places = List<Place>()
   for bed_number in 1..=space.cribs {
     spare.cribs -= 1
-    baby = standing.remove(spare.find_sleeper(standing, guest => guest.fits_crib()) else break)
+    baby =
+      standing.remove(spare.find_sleeper(standing, party, guest => guest.fits_crib()) else break)
     places.push(Place { guest: baby.name, room: room.number, bed: :crib, bed_number })
   }
 
   for bed_number in 1..=space.upper_bunks {
     spare.upper_bunks -= 1
-    at = spare.find_sleeper(standing, guest => guest.may_climb_to_bunk()) else break
-    if standing[at].is_adult() and Space { ..spare, upper_bunks: 0 }.sleeps(standing) { break }
+    at = spare.find_sleeper(standing, party, guest => guest.may_climb_to_bunk()) else break
+    if standing[at].is_adult() and Space { ..spare, upper_bunks: 0 }.sleeps(standing, party) {
+      break
+    }
+
     climber = standing.remove(at)
     places.push(Place { guest: climber.name, room: room.number, bed: :upper_bunk, bed_number })
   }
@@ -146,7 +148,7 @@ pub fn assign(room: Room, guests: [Guest], party: Party) -> List<Place> {
 
 // Returns the positions, in order, of the two guests who'd least mind sharing a bed.
 fn best_bedfellows(guests: [Guest], party: Party) -> (Int, Int) {
-  circles = guests.map(guest => Circle.of(guest))
+  circles = guests.map(guest => Circle.of(guest, party))
   var pairs = List<(Int, Int)>()
   for second in 0..guests.size {
     for first in 0..second {

@@ -77,6 +77,14 @@ test "an adult climbs, if that's what it takes to have a bed alone" {
   expect who_sleeps_where([:king, :upper_bunk], guests) == "Tío:upper_bunk1 Ana:king1 Cris:king1"
 }
 
+test "the crib goes to the baby who would otherwise take up a bed for two" {
+  ages = [("Ana", 35), ("Eva", 0), ("Tío", 50), ("Tía", 48), ("Leo", 1)]
+  guests = ages.map(((name, age)) => samples.guest(name, age))
+  party = Party { guests, households: [["Ana", "Eva"], ["Tío", "Tía", "Leo"]] }
+  places = assign(samples.room("1", [:queen, :queen, :crib], 5), guests, party)
+  expect places.filter(place => place.bed == :crib).map(place => place.guest) == ["Leo"]
+}
+
 test "a room sleeps a particular party just if some choice of beds does, and each then gets one" {
   set_time_limit(120s)
   var slept = 0
@@ -87,8 +95,8 @@ test "a room sleeps a particular party just if some choice of beds does, and eac
     guests = [samples.guest("Ana", 40)]
       + List.filled_by(rng.below(7), at => samples.guest("{at}", [0, 1, 4, 9, 40][rng.below(5)]))
     party = model.made_particular(Party { guests }, edit rng)
-    fits = model.can_take(room, party.guests)
-    expect Space.of(room).sleeps(party.guests) == fits
+    fits = model.can_take(room, party.guests, party)
+    expect Space.of(room).sleeps(party.guests, party) == fits
     if not fits { continue }
 
     slept += 1

@@ -1,7 +1,7 @@
 // Why a party doesn't fit. The same search is asked easier questions, until one has an answer.
 import json { Json }
 import /src/floor_plan { Room }
-import /src/party { Group, Guest, GuestName, Party }
+import /src/party { Group, Guest, GuestName, Household, Party }
 import ./beds { Space }
 import ./search
 import ./units { Units }
@@ -9,6 +9,7 @@ import ./units { Units }
 pub type Request =
   | cannot_use_stairs(GuestName)
   | needs_crib(GuestName)
+  | household(Household)
   | must_share(Group)
   | own_bed(GuestName)
 
@@ -63,6 +64,7 @@ fn requests_of(party: Party) -> List<Request> {
     if guest.needs_crib { requests.push(:needs_crib(guest.name)) }
   }
 
+  for household in party.households { requests.push(:household(household)) }
   for group in party.must_share { requests.push(:must_share(group)) }
   for guest in party.guests {
     if guest.own_bed { requests.push(:own_bed(guest.name)) }
@@ -106,7 +108,8 @@ fn Inquiry.units_with(self, requests: [Request]) -> Units {
   })
 
   must_share = @party.must_share.filter(group => requests.has(:must_share(group)))
-  Units.of(Party { guests, must_share }, @rooms)
+  households = @party.households.filter(household => requests.has(:household(household)))
+  Units.of(Party { guests, must_share, households }, @rooms)
 }
 
 // Returns none if the effort ran out.
@@ -144,8 +147,13 @@ fn in_words(request: Request) -> Text {
   match request {
     :cannot_use_stairs(name) => "{name} cannot use stairs"
     :needs_crib(name) => "{name} needs a crib"
-    :must_share(names) =>
-      "{names[..names.size - 1].join(", ")} and {names[names.size - 1]} must share a room"
+    :household(names) if names.size == 1 => "{names[0]} is a household of one"
+    :household(names) => "{listed(names)} are a household"
+    :must_share(names) => "{listed(names)} must share a room"
     :own_bed(name) => "{name} must have a bed alone"
   }
+}
+
+fn listed(names: [GuestName]) -> Text {
+  "{names[..names.size - 1].join(", ")} and {names[names.size - 1]}"
 }

@@ -50,6 +50,8 @@ fn without(world: World, dropped: [Request]) -> World {
   var eased = copy world
   for request in dropped {
     match request {
+      :household(names) =>
+        eased.party.households = eased.party.households.filter(household => household != names)
       :must_share(names) =>
         eased.party.must_share = eased.party.must_share.filter(group => group != names)
       :cannot_use_stairs(name) => for at in 0..eased.party.guests.size {
@@ -78,6 +80,7 @@ fn blamed_in_turn(world: World) -> List<Request> {
       .filter(guest => guest.cannot_use_stairs)
       .map(guest => Request.cannot_use_stairs(guest.name))
     + guests.filter(guest => guest.needs_crib).map(guest => Request.needs_crib(guest.name))
+    + world.party.households.map(household => Request.household(household))
     + world.party.must_share.map(group => Request.must_share(group))
     + guests.filter(guest => guest.own_bed).map(guest => Request.own_bed(guest.name))
 

@@ -61,7 +61,7 @@ pub fn Units.of(party: Party, rooms: [Room]) -> Units {
   units
 }
 
-data Traits { is_baby: Bool, may_climb: Bool, needs_crib: Bool, own_bed: Bool }
+data Traits { household: Int, is_baby: Bool, may_climb: Bool, needs_crib: Bool, own_bed: Bool }
 Traits is Ordered
 
 fn Units.traits_of(self, guests: GuestSet, party: Party) -> List<Traits> {
@@ -69,6 +69,7 @@ fn Units.traits_of(self, guests: GuestSet, party: Party) -> List<Traits> {
   for position, guest in party.guests {
     if (guests & only(position)) == 0 { continue }
     traits.push(Traits {
+      household: party.household_of(guest),
       is_baby: (@babies & only(position)) != 0,
       may_climb: (@climbers & only(position)) != 0,
       needs_crib: guest.needs_crib,
@@ -138,7 +139,7 @@ fn guests_where(party: Party, is_wanted: fn(Guest) -> Bool) -> GuestSet {
 fn circles_in(party: Party) -> List<GuestSet> {
   var circles = Map<Circle, GuestSet>()
   for position, guest in party.guests {
-    circles.get_or_insert(Circle.of(guest), 0) |= only(position)
+    circles.get_or_insert(Circle.of(guest, party), 0) |= only(position)
   }
 
   circles.values()
