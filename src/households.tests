@@ -1,7 +1,7 @@
 // Households, own beds and cribs, as an agent and a manager meet them. Each stay is one night.
 import json
 import keys { KeyChecks }
-import server/scenarios { Reply }
+import server/scenarios { Reply, kill, start }
 import ./floor_plan { Bed }
 import ./party { Guest, Households, Party }
 import ./rules { Place }
@@ -100,6 +100,74 @@ fn four_in(households: Households) -> Party {
 fn places_for(party: Party, offer: Int = 0) -> List<Text> {
   places = json.decode<List<Place>>(search(party).json_at("items.0.arrangements.{offer}.places"))
   places.map(place => "{place.room} {place.bed}{place.bed_number} {place.guest}").sorted()
+}
+
+fn hotel_a() -> TestHotel {
+  hotel = new_hotel("A")
+  for number in ["1", "2"] { hotel.add_room(number, ["single", "single"], 2, 1_000) }
+  hotel.add_room("3", ["single", "single", "single"], 3, 1_800)
+  hotel.add_room("4", ["single"], 1, 700)
+  hotel
+}
+
+fn ana_with_both() -> Party { four_in([["Ana", "Cris", "Dani"], ["Beto"]]) }
+
+// Who's in each room of an offer, as in "Ana+Cris".
+fn roommates(party: Party, offer: Int = 0) -> List<Text> {
+  places = json.decode<List<Place>>(search(party).json_at("items.0.arrangements.{offer}.places"))
+  rooms = places.group_by(place => place.room)
+  rooms.map((_, inside) => inside.map(place => place.guest).sorted().join("+")).sorted()
+}
+
+test "with no doors, each child is in a room with an adult of their household" {
+  with_server(() => {
+    _ = hotel_a()
+    expect offers_for(four_in([])) == ["{all_three} 2000.00"]
+    expect offers_for(ana_with_both()) == ["{all_three} 2500.00"]
+    expect roommates(ana_with_both()) == ["Ana+Cris+Dani", "Beto"]
+    expect places_for(ana_with_both()).has("4 single1 Beto")
+    expect offers_for(four_in([["Ana", "Cris"]])) == ["{all_three} 2000.00"]
+    expect roommates(four_in([["Ana", "Cris"]])) == ["Ana+Cris", "Beto+Dani"]
+  })
+}
+
+test "with a door, it's the elder child who sleeps next door to their own adult" {
+  with_server(() => {
+    hotel_a().add_door("1", "2")
+    expect offers_for(ana_with_both())
+      == ["cheapest+fewest_rooms 2000.00", "adult_in_every_room 2500.00"]
+    expect roommates(ana_with_both()) == ["Ana+Dani", "Beto+Cris"]
+  })
+}
+
+test "a booking needs the door between a child and their own adult, until it's canceled" {
+  with_server(() => {
+    hotel = hotel_a()
+    places = [
+      place(ana, "1", :single),
+      place(dani, "1", :single, 2),
+      place(beto, "2", :single),
+      place(cris, "2", :single, 2),
+    ]
+
+    expect_broken("child_near_own_adult", book(ana_with_both(), places, 2_000))
+    hotel.add_door("1", "2")
+    booked = book(ana_with_both(), places, 2_000)
+    expect booked.status() == 201
+    expect booked.json_at("party.households") == `[["Ana","Cris","Dani"],["Beto"]]`
+
+    door = "{hotel.path}/rooms/1/doors/2"
+    for _ in 0..2 {
+      refused = hotel.manager.delete(door)
+      expect refused.status() == 409 and refused.text_at("code") == "breaks_booking"
+      expect admin().get("/bookings/1").body == booked.body
+      kill()
+      start([])
+    }
+
+    expect admin().post("/bookings/1/cancel", "").status() == 200
+    expect hotel.manager.delete(door).status() == 204
+  })
 }
 
 test "households share a room if each can have its own beds, and are blamed if not" {

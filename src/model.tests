@@ -157,22 +157,28 @@ fn judge(world: World, inside: [List<Guest>]) -> Fit? {
     if inside.count(guests => guests.any(guest => group.has(guest.name))) > 1 { return none }
   }
 
-  has_adult = inside.map(guests => guests.any(guest => guest.age >= 18))
   var fit = Fit { room_count: 0, centavos_a_night: 0, has_adult_in_every_room: true }
   for at, room in world.rooms {
     if inside[at].is_empty() { continue }
     fit.room_count += 1
     fit.centavos_a_night += room.nightly_rate.units
-    if has_adult[at] { continue }
+    for guest in inside[at] {
+      if guest.age >= 18 or has_adult_for(guest, inside[at], world.party) { continue }
 
-    fit.has_adult_in_every_room = false
-    var has_adult_next_door = false
-    for other_at, other in world.rooms {
-      if has_adult[other_at] and room.connects_to.has(other.number) { has_adult_next_door = true }
+      fit.has_adult_in_every_room = false
+      var next_door = List<Guest>()
+      for other_at, other in world.rooms {
+        if room.connects_to.has(other.number) { next_door.extend(inside[other_at]) }
+      }
+
+      if not has_adult_for(guest, next_door, world.party) { return none }
     }
-
-    if not has_adult_next_door { return none }
   }
 
   fit
+}
+
+pub fn has_adult_for(child: Guest, guests: [Guest], party: Party) -> Bool {
+  home = home_of(child, party)
+  guests.any(guest => guest.age >= 18 and (home.is_empty() or home.has(guest.name)))
 }

@@ -10,18 +10,19 @@ import ./party { Guest, GuestName, Party }
 // Where one guest sleeps. `bed_number` counts from 1 among the room's beds of that kind.
 pub data Place is Json { guest: GuestName, room: RoomNumber, bed: Bed, bed_number: Int }
 
-pub table Rule     | sentence: Literal {
-  one_place_each   | "Every guest has exactly one sleeping place, and nobody else has any."
-  bed_exists       | "Each place is in a bed that its room has."
-  bed_has_space    | "No bed holds more guests than it sleeps."
-  bed_suits_guest  | "A crib is for under 2s, and an upper bunk for those over 5 who can use stairs."
-  room_limit       | "No room exceeds its limit."
-  child_near_adult | "Each child is in a room with an adult, or in one directly connected to it."
-  no_stairs        | "A guest who cannot use stairs is on a floor that needs none."
-  must_share       | "Guests who must share are in one room."
-  bed_in_household | "Two guests share a bed only if they're in the same household, or both in none."
-  own_bed          | "A guest who asked for their own bed has a bed alone."
-  needs_crib       | "A guest who needs a crib is in one."
+pub table Rule         | sentence: Literal {
+  one_place_each       | "Every guest has exactly one sleeping place, and nobody else has any."
+  bed_exists           | "Each place is in a bed that its room has."
+  bed_has_space        | "No bed holds more guests than it sleeps."
+  bed_suits_guest      | "A crib is for under 2s, and an upper bunk for those over 5 who can use stairs."
+  room_limit           | "No room exceeds its limit."
+  child_near_adult     | "Each child is in a room with an adult, or in one directly connected to it."
+  no_stairs            | "A guest who cannot use stairs is on a floor that needs none."
+  must_share           | "Guests who must share are in one room."
+  child_near_own_adult | "A child in a household is with one of its adults, or one door from one."
+  bed_in_household     | "Two guests share a bed only if they're in one household, or both in none."
+  own_bed              | "A guest who asked for their own bed has a bed alone."
+  needs_crib           | "A guest who needs a crib is in one."
 }
 
 // ## What the rules say
@@ -35,6 +36,7 @@ pub spec fn keeps_every_rule(party: Party, rooms: [Room], places: [Place]) -> Bo
     and children_are_near_adults(party, rooms, places)
     and nobody_faces_stairs(party, rooms, places)
     and groups_are_together(party, places)
+    and children_are_near_their_own(party, rooms, places)
     and beds_stay_in_households(party, places)
     and own_beds_are_unshared(party, places)
     and cribs_are_given(party, places)
@@ -122,6 +124,27 @@ spec fn groups_are_together(party: Party, places: [Place]) -> Bool {
   }
 }
 
+spec fn holds_adult_of(household: [Text], number: Str, party: Party, places: [Place]) -> Bool {
+  any guest in party.guests {
+    household.has(guest.name) and guest.age > 17 and sleeps_in(guest, number, places)
+  }
+}
+
+spec fn children_are_near_their_own(party: Party, rooms: [Room], places: [Place]) -> Bool {
+  every household in party.households {
+    every guest in party.guests {
+      every room in rooms {
+        if household.has(guest.name) and guest.age <= 17 and sleeps_in(guest, room.number, places) {
+          holds_adult_of(household, room.number, party, places)
+            or any next_door in room.connects_to {
+              holds_adult_of(household, next_door, party, places)
+            }
+        }
+      }
+    }
+  }
+}
+
 spec fn share_a_bed(place: Place, other: Place) -> Bool {
   other.room == place.room and other.bed == place.bed and other.bed_number == place.bed_number
 }
@@ -170,6 +193,7 @@ pub fn broken_rule(party: Party, rooms: [Room], places: [Place]) -> Rule? {
   if not has_adults_near_children(party, rooms, places) { return :child_near_adult }
   if not avoids_stairs(party, rooms, places) { return :no_stairs }
   if not has_groups_together(party, places) { return :must_share }
+  if not has_own_adults_near(party, rooms, places) { return :child_near_own_adult }
   if not has_beds_in_households(party, places) { return :bed_in_household }
   if not has_own_beds(party, places) { return :own_bed }
   if not has_cribs(party, places) { return :needs_crib }
@@ -273,6 +297,24 @@ fn has_groups_together(party: Party, places: [Place]) -> Bool {
     if not group.all(name => places.any(place => place.guest == name)) { return false }
     first = places.first_where(place => group.has(place.guest)) else return true
     places.all(place => place.room == first.room or not group.has(place.guest))
+  })
+}
+
+fn has_own_adults_near(party: Party, rooms: [Room], places: [Place]) -> Bool {
+  claim result == children_are_near_their_own(party, rooms, places)
+
+  party.households.all(household => {
+    members = party.guests.filter(guest => household.has(guest.name))
+    adults = members.filter(guest => guest.is_adult())
+    members.all(
+      guest => guest.is_adult() or rooms.all(room => {
+        not is_in_room(guest, room.number, places)
+          or adults.any(adult => is_in_room(adult, room.number, places))
+          or room.connects_to.any(
+            next_door => adults.any(adult => is_in_room(adult, next_door, places))
+          )
+      })
+    )
   })
 }
 

@@ -87,3 +87,41 @@ test "a connecting door isn't sharing" {
   expect broken_rule(party, rooms_in_a_row(), [ana, place("Leo", "1", :single)]) is none
   expect broken_rule(party, rooms_in_a_row(), [ana, place("Leo", "2", :lower_bunk)]) == :must_share
 }
+
+test "a child may be one door from an adult of their household, and another's won't do" {
+  guests: List<Guest> = [
+    samples.guest("Ana", 18),
+    samples.guest("Tío", 50),
+    samples.guest("Leo", 17),
+  ]
+  adults: List<Place> = [place("Ana", "1", :king), place("Tío", "3", :queen)]
+  (next_door, with_tio) =
+    (adults + [place("Leo", "2", :lower_bunk)], adults + [place("Leo", "3", :queen, 2)])
+  party = Party { guests, households: [["Ana", "Leo"]] }
+  expect broken_rule(party, rooms_in_a_row(), next_door) is none
+  expect broken_rule(party, rooms_in_a_row(), with_tio) == :child_near_own_adult
+
+  // Leo is in no household here.
+  expect broken_rule(Party { guests, households: [["Ana"], ["Tío"]] }, rooms_in_a_row(), with_tio)
+    is none
+}
+
+test "of the rules that are broken, the first is named" {
+  leo = Guest { ..samples.guest("Leo", 1), own_bed: true, needs_crib: true }
+  var party = Party {
+    guests: [samples.guest("Ana", 40), samples.guest("Tío", 50), leo],
+    must_share: [["Ana", "Tío"]],
+    households: [["Ana", "Leo"]],
+  }
+
+  places = [place("Ana", "up", :king), place("Tío", "1", :king), place("Leo", "1", :king)]
+  expect broken_rule(party, rooms_in_a_row(), places) == :must_share
+  party.must_share = []
+  expect broken_rule(party, rooms_in_a_row(), places) == :child_near_own_adult
+  party.households = [["Tío"]]
+  expect broken_rule(party, rooms_in_a_row(), places) == :bed_in_household
+  party.households = []
+  expect broken_rule(party, rooms_in_a_row(), places) == :own_bed
+  party.guests[2].own_bed = false
+  expect broken_rule(party, rooms_in_a_row(), places) == :needs_crib
+}

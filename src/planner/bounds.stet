@@ -1,7 +1,7 @@
 // Lower bounds on what it costs to house the guests who are left, in the rooms from some stop on.
 // Each comes from an easier problem that forgets most of the rules, so it's never too high.
 import ./route { Stop }
-import ./units { GuestSet, Units, only }
+import ./units { GuestSet, Unit, Units, only }
 
 pub type Bounds { demands: List<Demand>, supervision: Supervision, pub readonly work: Int }
 
@@ -25,9 +25,11 @@ pub fn Bounds.of(units: Units, stops: [Stop]) -> Bounds {
   }
 }
 
-// Returns none if the guests can't be housed at all. `watched` are the stops that have an adult
-// next door already.
-pub fn Bounds.least_cost(self, at: Int, left: GuestSet, watched: [Int]) -> Int? {
+pub data Watch { stop: Int, children: GuestSet }
+
+// Returns none if the guests can't be housed at all. `watched` are the stops where some children
+// have an adult next door already.
+pub fn Bounds.least_cost(self, at: Int, left: GuestSet, watched: [Watch]) -> Int? {
   if not @supervision.allows(at, left, watched) { return none }
   var least = 0
   for demand in @demands { least = max(least, try demand.least_cost(at, left)) }
@@ -116,17 +118,33 @@ fn Demand.least_cost(self, at: Int, left: GuestSet) -> Int? {
 
 // ## Enough adults
 
-// `most_housed` is for each stop and each number of units with adults. `leaders` has one guest of
-// each such unit.
-type Supervision { leaders: GuestSet, places: List<Int>, most_housed: List<List<Int>> }
+// Each of `guests` has to be in the room of one of the `leaders`, or next door to it. A unit has at
+// most one leader.
+data Flock { guests: GuestSet, leaders: GuestSet }
+
+fn Flock.of(units: Units, guests: GuestSet, leads: fn(Unit) -> Bool) -> Flock {
+  var flock = Flock { guests, leaders: 0 }
+  for unit in units.all {
+    if not leads(unit) { continue }
+    flock.guests |= unit.guests
+    flock.leaders |= only(unit.guests.trailing_zeros())
+  }
+
+  flock
+}
+
+// `most_housed` is for each stop and each number of leaders.
+type Supervision { flocks: List<Flock>, places: List<Int>, most_housed: List<List<Int>> }
 
 // An adult makes their own room usable, and those next door to it.
 fn Supervision.of(units: Units, stops: [Stop], places: [Int]) -> Supervision {
-  var leaders: GuestSet = 0
-  for unit in units.all {
-    if unit.needs.has_adult { leaders |= only(unit.guests.trailing_zeros()) }
+  var flocks: List<Flock> = [Flock.of(units, units.everyone(), unit => unit.needs.has_adult)]
+  for home in units.homes {
+    if home.children == 0 { continue }
+    flocks.push_unique(Flock.of(units, home.children, unit => (unit.guests & home.adults) != 0))
   }
 
+  leaders = flocks[0].leaders
   var most_housed = List.filled(stops.size + 1, List.filled(leaders.count_ones() + 1, 0))
   var suite_places = 0, widest_reach = 0
   for at, stop in reverse stops {
@@ -143,10 +161,16 @@ fn Supervision.of(units: Units, stops: [Stop], places: [Int]) -> Supervision {
     }
   }
 
-  Supervision { leaders, places, most_housed }
+  Supervision { flocks, places, most_housed }
 }
 
-fn Supervision.allows(self, at: Int, left: GuestSet, watched: [Int]) -> Bool {
-  adults = (left & @leaders).count_ones()
-  left.count_ones() <= @most_housed[at][adults] + watched.sum(stop => @places[stop])
+fn Supervision.allows(self, at: Int, left: GuestSet, watched: [Watch]) -> Bool {
+  @flocks.all(flock => {
+    next_door = watched.sum(watch => {
+      if (watch.children & flock.guests) == 0 { 0 } else { @places[watch.stop] }
+    })
+
+    leaders = (left & flock.leaders).count_ones()
+    (left & flock.guests).count_ones() <= @most_housed[at][leaders] + next_door
+  })
 }

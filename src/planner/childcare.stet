@@ -1,4 +1,4 @@
-// The rules let a child of any age sleep next door to the adults, but a family would rather that
+// The rules let a child of any age sleep next door to their adults, but a family would rather that
 // were the eldest. So once the rooms are chosen, this moves guests among them. The price is the
 // same, and every rule still holds.
 import /src/floor_plan { Room }
@@ -16,7 +16,7 @@ pub fn keep_youngest_close(
   rooms: [Room],
   edit fillings: List<Filling>,
 ) {
-  family = Family { party, units, rooms, adults: units.guests_where(unit => unit.needs.has_adult) }
+  family = Family { party, units, rooms }
   var has_improved = true
   while has_improved {
     has_improved = false
@@ -28,8 +28,7 @@ pub fn keep_youngest_close(
   }
 }
 
-// `adults` includes the children who must share with one.
-type Family { party: read Party, units: read Units, rooms: [Room], adults: GuestSet }
+type Family { party: read Party, units: read Units, rooms: [Room] }
 
 // Returns whether it found a less worrying way to divide two rooms' guests between them.
 fn Family.divide_again(self, first: Int, second: Int, edit fillings: List<Filling>) -> Bool {
@@ -60,13 +59,14 @@ fn Family.divide_again(self, first: Int, second: Int, edit fillings: List<Fillin
   least_worry < worry_before
 }
 
-// It's 0 for a room with an adult. Otherwise each child adds to it, twice as much for each year
-// that they're younger.
+// Each child in the room who has no adult of their own in it adds to this, twice as much for each
+// year that they're younger.
 fn Family.worry(self, guests: GuestSet) -> Int {
-  if (guests & @adults) != 0 { return 0 }
+  unminded = @units.unminded_among(guests)
+  if unminded == 0 { return 0 }
   var worry = 0
   for position, guest in @party.guests {
-    if (guests & only(position)) != 0 { worry += 1 << (17 - guest.age) }
+    if (unminded & only(position)) != 0 { worry += 1 << (17 - guest.age) }
   }
 
   worry
@@ -82,9 +82,14 @@ fn Family.fits(self, filling: Filling) -> Bool {
 }
 
 fn Family.is_supervised(self, fillings: [Filling]) -> Bool {
-  fillings.all(filling => fillings.any(other => {
-    (other.guests & @adults) != 0
-      and (other.room == filling.room
-        or @rooms[filling.room].connects_to.has(@rooms[other.room].number))
-  }))
+  fillings.all(filling => {
+    var unminded = @units.unminded_among(filling.guests)
+    for other in fillings {
+      if unminded != 0 and @rooms[filling.room].connects_to.has(@rooms[other.room].number) {
+        unminded &= ~@units.minded_by(other.guests)
+      }
+    }
+
+    unminded == 0
+  })
 }

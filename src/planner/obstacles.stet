@@ -35,7 +35,7 @@ pub fn explain(party: Party, rooms: [Room], effort: Int) -> Obstacle {
       Obstacle { reason: :requests, requests: inquiry.dropped, is_certain: inquiry.is_certain }
     }
     some(false) => {
-      for edit unit in without_requests.all { unit.needs.has_adult = true }
+      without_requests.let_children_stay_alone()
       match inquiry.fits(without_requests) {
         some(true) => Obstacle { reason: :too_few_adults }
         some(false) => Obstacle { reason: :too_few_places }

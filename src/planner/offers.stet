@@ -12,7 +12,7 @@ import ./childcare
 import ./search { Goal }
 import ./units { GuestSet, Units, only }
 
-// `adult_in_every_room` is the cheapest that doesn't rely on a connecting door.
+// `adult_in_every_room` is the cheapest where no child relies on a connecting door.
 pub type Merit = cheapest | fewest_rooms | adult_in_every_room
 
 pub data Offer is Json { best_for: List<Merit>, arrangement: format.Flat<Arrangement> }
@@ -39,7 +39,7 @@ pub fn find(party: Party, rooms: [Room], nights: Nights, effort: Int) -> Offers 
 
   finder.look(rooms, :cheapest)
   finder.look(rooms, :fewest_rooms)
-  if finder.units.all.any(unit => not unit.needs.has_adult) {
+  if finder.units.children() != 0 {
     finder.look(rooms.map(room => Room { ..copy room, connects_to: [] }), :cheapest)
   }
 
@@ -107,7 +107,7 @@ fn Finder.look(edit self, rooms: [Room], goal: Goal) {
     panic("the search broke the rule {broken.rule}")
   }
 
-  relies_on_doors = fillings.any(filling => not @has_adult(filling.guests))
+  relies_on_doors = fillings.any(filling => @units.unminded_among(filling.guests) != 0)
   @found.push(Candidate { arrangement: arranged, relies_on_doors })
 }
 
@@ -119,5 +119,3 @@ fn Finder.guests_in(self, set: GuestSet) -> List<Guest> {
 
   guests
 }
-
-fn Finder.has_adult(self, set: GuestSet) -> Bool { @guests_in(set).any(guest => guest.is_adult()) }

@@ -9,7 +9,7 @@
 // effort runs out first, the answer is the best so far, and says that it isn't certain.
 import /src/floor_plan { Room }
 import ./beds { Load }
-import ./bounds { Bounds }
+import ./bounds { Bounds, Watch }
 import ./route { Stop }
 import ./units { GuestSet, Unit, Units }
 
@@ -27,8 +27,7 @@ pub data Finding { best: List<Filling>?, is_certain: Bool }
 pub fn run(units: Units, rooms: [Room], goal: Goal, edit effort: Int) -> Finding {
   stops = route.through(rooms, units, room => cost_of(room, goal))
   bounds = Bounds.of(units, stops)
-  children = units.guests_where(unit => not unit.needs.has_adult)
-  problem = Problem { units, stops, bounds, goal, children }
+  problem = Problem { units, stops, bounds, goal, children: units.children() }
 
   var search = Search { effort: effort - bounds.work - rooms.size }, width = 2, is_certain = false
   while not is_certain and not search.should_stop(problem) {
@@ -51,7 +50,6 @@ fn cost_of(room: Room, goal: Goal) -> Int {
   }
 }
 
-// `children` are those in units that have no adult.
 type Problem {
   units: read Units,
   stops: [Stop],
@@ -64,36 +62,56 @@ type Problem {
 
 data Task {
   left: GuestSet,
-  watched: List<Int> = [],  // Stops ahead that have an adult next door.
-  waiting: List<Int> = [],  // Stops behind that have only children, and no adult next door yet.
+  watched: List<Watch> = [],  // Stops ahead, and the children left who have an adult next door.
+  // Stops behind, and the kin of those there who have no adult near yet.
+  waiting: List<Watch> = [],
+}
+
+fn Task.watched_at(self, at: Int) -> GuestSet {
+  @watched.first_where(watch => watch.stop == at)?.children else 0
 }
 
 // Returns what's left after `guests` take the room at `at`, or none if that strands a child.
 fn Task.after(self, problem: Problem, at: Int, guests: GuestSet) -> Task? {
   doors = problem.stops[at].doors
-  has_adult = (guests & ~problem.children) != 0
+  minded = problem.units.minded_by(guests)
   var next = Task { left: @left & ~guests }
 
-  for stop in @waiting {
-    if not (has_adult and doors.has(stop)) { next.waiting.push(stop) }
+  for wait in @waiting {
+    children = if doors.has(wait.stop) { wait.children & ~minded } else { wait.children }
+    if children != 0 { next.waiting.push(Watch { stop: wait.stop, children }) }
   }
 
-  if guests != 0 and not has_adult and not @watched.has(at) { next.waiting.push(at) }
-  if next.waiting.any(stop => problem.stops[stop].doors.all(door => door <= at)) { return none }
+  alone = guests & problem.children & ~minded & ~@watched_at(at)
+  if alone != 0 {
+    next.waiting.push(Watch { stop: at, children: problem.units.kin_of(alone) })
+  }
 
-  if (next.left & problem.children) != 0 {
-    for stop in @watched {
-      if stop > at { next.watched.push(stop) }
-    }
+  if next.waiting.any(wait => problem.stops[wait.stop].doors.all(door => door <= at)) {
+    return none
+  }
 
-    for door in doors {
-      if has_adult and door > at { next.watched.push_unique(door) }
-    }
+  for watch in @watched {
+    if watch.stop > at { next.watch(watch.stop, watch.children) }
+  }
 
-    next.watched.sort()
+  for door in doors {
+    if door > at { next.watch(door, minded) }
   }
 
   next
+}
+
+// The stops are kept in order, so that the same task is always written the same way.
+fn Task.watch(edit self, stop: Int, minded: GuestSet) {
+  children = minded & @left
+  if children == 0 { return }
+  at = @watched.count(watch => watch.stop < stop)
+  if at < @watched.size and @watched[at].stop == stop {
+    @watched[at].children |= children
+  } else {
+    @watched.insert(at, Watch { stop, children })
+  }
 }
 
 // Decides between plans with the same estimate. It's children who make for dead ends, when the
@@ -105,8 +123,9 @@ fn Task.difficulty(self, problem: Problem) -> (Int, Int, Int) {
 // ## Ways to fill a room
 
 // Of units that are alike, only the first that are left get tried. And children are never left
-// behind if they'd fit too, since moving them here from a later room could do no harm.
-type Fillings { found: List<GuestSet> = [], tried: Int = 0, most_tries: Int }
+// behind if they'd fit too and be looked after, since moving them here from a later room could do
+// no harm. `watched` are those who have an adult next door.
+type Fillings { watched: GuestSet, found: List<GuestSet> = [], tried: Int = 0, most_tries: Int }
 
 fn Fillings.is_cut_short(self) -> Bool { @tried > @most_tries }
 
@@ -133,9 +152,10 @@ fn Fillings.extend(
     }
   }
 
+  welcome = (units.kin_of(inside) | @watched) & ~inside
   leaves_children_behind = candidates.any(unit => {
     not unit.needs.has_adult
-      and (unit.guests & inside) == 0
+      and (unit.guests & ~welcome) == 0
       and units.can_sleep(inside | unit.guests, load.plus(unit.needs.load), stop.space)
   })
 
@@ -176,7 +196,7 @@ fn Search.make_pass(edit self, problem: Problem, width: Int) -> Bool {
       @extend(problem, at, task, plan, 0, edit next)
       if @skipped_twin(stop, plan) { continue }
 
-      var fillings = Fillings { most_tries: 128 * width }
+      var fillings = Fillings { watched: task.watched_at(at), most_tries: 128 * width }
       candidates = problem.units.all.filter(unit => {
         (unit.guests & task.left) != 0 and problem.units.fits(unit, stop.space, stop.is_step_free)
       })

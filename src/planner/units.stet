@@ -9,11 +9,16 @@ pub type GuestSet = u64
 
 pub fn only(position: Int) -> GuestSet { u64(1) << position }
 
-// Two units with the same needs can trade places. They have the same `makeup` if their guests ask
-// the same of a bed, one for one.
+// Two units with the same needs can trade places. They have the same `makeup` if their guests are
+// in the same households and ask the same of a bed, one for one.
 pub data Needs { load: Load, has_adult: Bool, avoids_stairs: Bool, makeup: Int }
 
 pub data Unit { guests: GuestSet, needs: Needs }
+
+// A household, or the guests who are in none. Any of `adults` will do for its children, so for
+// those in none that's every adult. `children` leaves out any who must share with one of them
+// anyway.
+pub data Home { adults: GuestSet, children: GuestSet }
 
 // `all` has the hardest to place first, and those with the same needs side by side. Two guests
 // may share a bed if they're in one of the `circles`.
@@ -23,6 +28,7 @@ pub data Units {
   climbers: GuestSet,
   in_cribs: GuestSet,
   circles: List<GuestSet>,
+  homes: List<Home>,
 }
 
 // A need that makes no difference among `rooms` is left out, so that more units are alike.
@@ -33,16 +39,18 @@ pub fn Units.of(party: Party, rooms: [Room]) -> Units {
   adults = guests_where(party, guest => guest.is_adult())
   stair_avoiders = guests_where(party, guest => has_stairs and guest.cannot_use_stairs)
 
+  sets = tied_together(party)
   var units = Units {
     all: [],
     babies: guests_where(party, guest => has_cribs and guest.fits_crib()),
     climbers: guests_where(party, guest => has_bunks and guest.may_climb_to_bunk()),
     in_cribs: guests_where(party, guest => guest.needs_crib),
     circles: circles_in(party),
+    homes: homes_in(party, sets),
   }
 
   var makeups = Map<List<Traits>, Int>()
-  for guests in tied_together(party) {
+  for guests in sets {
     needs = Needs {
       load: units.load_of(guests),
       has_adult: (guests & adults) != 0,
@@ -61,15 +69,25 @@ pub fn Units.of(party: Party, rooms: [Room]) -> Units {
   units
 }
 
-data Traits { household: Int, is_baby: Bool, may_climb: Bool, needs_crib: Bool, own_bed: Bool }
+data Traits {
+  household: Int,
+  heads_household: Bool,
+  is_baby: Bool,
+  may_climb: Bool,
+  needs_crib: Bool,
+  own_bed: Bool,
+}
+
 Traits is Ordered
 
 fn Units.traits_of(self, guests: GuestSet, party: Party) -> List<Traits> {
   var traits = List<Traits>()
   for position, guest in party.guests {
     if (guests & only(position)) == 0 { continue }
+    household = party.household_of(guest)
     traits.push(Traits {
-      household: party.household_of(guest),
+      household,
+      heads_household: guest.is_adult() and household < party.households.size,
       is_baby: (@babies & only(position)) != 0,
       may_climb: (@climbers & only(position)) != 0,
       needs_crib: guest.needs_crib,
@@ -127,6 +145,38 @@ pub fn Units.guests_where(self, is_wanted: fn(Unit) -> Bool) -> GuestSet {
 
 pub fn Units.everyone(self) -> GuestSet { @guests_where(_ => true) }
 
+// The children who may be put in a room without an adult of theirs.
+pub fn Units.children(self) -> GuestSet { @children_where(_ => true) }
+
+// The children whom an adult among `guests` can look after.
+pub fn Units.minded_by(self, guests: GuestSet) -> GuestSet {
+  @children_where(home => (home.adults & guests) != 0)
+}
+
+// The children who are looked after wherever all of `guests` are.
+pub fn Units.kin_of(self, guests: GuestSet) -> GuestSet {
+  @children_where(home => ((home.adults | home.children) & guests) != 0)
+}
+
+// The children who'd rely on a door, if `guests` had a room to themselves.
+pub fn Units.unminded_among(self, guests: GuestSet) -> GuestSet {
+  guests & @children_where(home => (home.adults & guests) == 0)
+}
+
+fn Units.children_where(self, is_wanted: fn(Home) -> Bool) -> GuestSet {
+  var children: GuestSet = 0
+  for home in @homes {
+    if is_wanted(home) { children |= home.children }
+  }
+
+  children
+}
+
+pub fn Units.let_children_stay_alone(edit self) {
+  for edit unit in @all { unit.needs.has_adult = true }
+  for edit home in @homes { home.children = 0 }
+}
+
 fn guests_where(party: Party, is_wanted: fn(Guest) -> Bool) -> GuestSet {
   var guests: GuestSet = 0
   for position, guest in party.guests {
@@ -143,6 +193,26 @@ fn circles_in(party: Party) -> List<GuestSet> {
   }
 
   circles.values()
+}
+
+fn homes_in(party: Party, sets: [GuestSet]) -> List<Home> {
+  all_adults = guests_where(party, guest => guest.is_adult())
+  var members = List.filled(party.households.size + 1, u64(0))
+  for position, guest in party.guests { members[party.household_of(guest)] |= only(position) }
+
+  var homes = List<Home>()
+  for at, guests in members {
+    if guests == 0 { continue }
+    adults = if at < party.households.size { guests & all_adults } else { all_adults }
+    var children = guests
+    for set in sets {
+      if (set & adults) != 0 { children &= ~set }
+    }
+
+    homes.push(Home { adults, children })
+  }
+
+  homes
 }
 
 // If Ana must share with Beto, and Beto with Cris, all three are in one set.
