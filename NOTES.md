@@ -39,6 +39,8 @@ Rules 1 to 6 and 9 to 11 hold until we check out, whatever the hotel changes aft
 - Others may be put in the room of a group that must share. Groups with a guest in common all share.
 - A household has at least one adult, and a guest is in at most one. For a child in none, any adult of
   the party will do. Households may share a room, and one may take several.
+- Only a party that lists a household gets an offer for `households_apart`. Guests in none count as one
+  more household there, though a child among them may still rely on any adult next door.
 - Only a child under 2 can need a crib.
 - A booking that breaks several rules is told of the first. Rules 1 to 4 come before
   `child_near_own_adult`, `bed_in_household`, `own_bed` and `needs_crib`, in that order.

@@ -57,6 +57,7 @@ fn expect_blamed(requests: Str, party: Party) -> Text {
 }
 
 const all_three: Str = "cheapest+fewest_rooms+adult_in_every_room"
+const all_four: Str = "cheapest+fewest_rooms+adult_in_every_room+households_apart"
 
 fn hotel_b() {
   hotel = new_hotel("B")
@@ -70,7 +71,7 @@ test "a guest who asks for their own bed has one" {
   with_server(() => {
     hotel_b()
     party = Party { guests: [ana, Guest { ..beto, own_bed: true }], households: [["Ana", "Beto"]] }
-    expect offers_for(party) == ["{all_three} 1200.00"]
+    expect offers_for(party) == ["{all_four} 1200.00"]
     expect_broken("own_bed", book(party, both_in_the_king(), 900))
 
     booked = book(party, [place(ana, "2", :single), place(beto, "2", :single, 2)], 1_200)
@@ -84,10 +85,10 @@ test "a bed is only shared within a household" {
   with_server(() => {
     hotel_b()
     expect offers_for(Party { guests: [ana, beto], households: [["Ana", "Beto"]] })
-      == ["{all_three} 900.00"]
+      == ["{all_four} 900.00"]
 
     party = Party { guests: [ana, beto], households: each([["Ana"], ["Beto"]], [["Beto"]]) }
-    expect offers_for(party) == ["{all_three} 1200.00"]
+    expect offers_for(party) == ["{all_three} 1200.00", "households_apart 2100.00"]
     expect_broken("bed_in_household", book(party, both_in_the_king(), 900))
   })
 }
@@ -123,10 +124,10 @@ test "with no doors, each child is in a room with an adult of their household" {
   with_server(() => {
     _ = hotel_a()
     expect offers_for(four_in([])) == ["{all_three} 2000.00"]
-    expect offers_for(ana_with_both()) == ["{all_three} 2500.00"]
+    expect offers_for(ana_with_both()) == ["{all_four} 2500.00"]
     expect roommates(ana_with_both()) == ["Ana+Cris+Dani", "Beto"]
     expect places_for(ana_with_both()).has("4 single1 Beto")
-    expect offers_for(four_in([["Ana", "Cris"]])) == ["{all_three} 2000.00"]
+    expect offers_for(four_in([["Ana", "Cris"]])) == ["{all_four} 2000.00"]
     expect roommates(four_in([["Ana", "Cris"]])) == ["Ana+Cris", "Beto+Dani"]
   })
 }
@@ -135,7 +136,7 @@ test "with a door, it's the elder child who sleeps next door to their own adult"
   with_server(() => {
     hotel_a().add_door("1", "2")
     expect offers_for(ana_with_both())
-      == ["cheapest+fewest_rooms 2000.00", "adult_in_every_room 2500.00"]
+      == ["cheapest+fewest_rooms 2000.00", "adult_in_every_room+households_apart 2500.00"]
     expect roommates(ana_with_both()) == ["Ana+Dani", "Beto+Cris"]
   })
 }

@@ -81,7 +81,12 @@ pub fn made_particular(party: Party, edit rng: random.Rng) -> Party {
 
 pub fn small_worlds(seed: Int) -> List<World> { [small_world(seed), particular_world(seed)] }
 
-pub data Fit { room_count: Int, centavos_a_night: Int, has_adult_in_every_room: Bool }
+pub data Fit {
+  room_count: Int,
+  centavos_a_night: Int,
+  has_adult_in_every_room: Bool,
+  is_apart: Bool,
+}
 
 // Returns an entry for each way to give every guest a room.
 pub fn all_fits(world: World) -> List<Fit> {
@@ -157,11 +162,18 @@ fn judge(world: World, inside: [List<Guest>]) -> Fit? {
     if inside.count(guests => guests.any(guest => group.has(guest.name))) > 1 { return none }
   }
 
-  var fit = Fit { room_count: 0, centavos_a_night: 0, has_adult_in_every_room: true }
+  var fit = Fit {
+    room_count: 0,
+    centavos_a_night: 0,
+    has_adult_in_every_room: true,
+    is_apart: true,
+  }
+
   for at, room in world.rooms {
     if inside[at].is_empty() { continue }
     fit.room_count += 1
     fit.centavos_a_night += room.nightly_rate.units
+    if mixes_households(inside[at], world.party) { fit.is_apart = false }
     for guest in inside[at] {
       if guest.age >= 18 or has_adult_for(guest, inside[at], world.party) { continue }
 
@@ -176,6 +188,10 @@ fn judge(world: World, inside: [List<Guest>]) -> Fit? {
   }
 
   fit
+}
+
+pub fn mixes_households(guests: [Guest], party: Party) -> Bool {
+  guests.any(guest => home_of(guest, party) != home_of(guests[0], party))
 }
 
 pub fn has_adult_for(child: Guest, guests: [Guest], party: Party) -> Bool {

@@ -22,7 +22,7 @@ pub fn add_routes(edit router: http.Router<Login>) {
 }
 
 // The most work for one of the planner's searches, which is about a tenth of a second. A hotel
-// takes at most four of those, and a page has at most ten hotels.
+// takes at most five of those, and a page has at most ten hotels.
 const effort = 1_000_000
 type Paging = owned.Wanted<10>
 

@@ -12,15 +12,16 @@ import ./childcare
 import ./search { Goal }
 import ./units { GuestSet, Units, only }
 
-// `adult_in_every_room` is the cheapest where no child relies on a connecting door.
-pub type Merit = cheapest | fewest_rooms | adult_in_every_room
+// `adult_in_every_room` is the cheapest where no child relies on a connecting door, and
+// `households_apart` the cheapest where no room mixes households.
+pub type Merit = cheapest | fewest_rooms | adult_in_every_room | households_apart
 
 pub data Offer is Json { best_for: List<Merit>, arrangement: format.Flat<Arrangement> }
 
 // If it isn't certain, a search was cut short, and there may be better offers than these.
 pub data Offers { all: List<Offer>, is_certain: Bool }
 
-// `effort` is the limit for each search, of which there are at most four.
+// `effort` is the limit for each search, of which there are at most five.
 pub fn find(party: Party, rooms: [Room], nights: Nights, effort: Int) -> Offers {
   // Each offer keeps the rules in these rooms, and is priced at their rates.
   claim every offer in result.all {
@@ -43,13 +44,23 @@ pub fn find(party: Party, rooms: [Room], nights: Nights, effort: Int) -> Offers 
     finder.look(rooms.map(room => Room { ..copy room, connects_to: [] }), :cheapest)
   }
 
-  Offers { all: best_of(finder.found), is_certain: finder.is_certain }
+  // Households can't be kept apart if their guests must share a room.
+  if finder.units.homes.size > 1
+      and not finder.units.all.any(unit => finder.units.mixes_homes(unit.guests)) {
+    finder.units.keeps_homes_apart = true
+    finder.look(rooms, :cheapest)
+  }
+
+  Offers {
+    all: best_of(finder.found, has_households: not party.households.is_empty()),
+    is_certain: finder.is_certain,
+  }
 }
 
-data Candidate { arrangement: Arrangement, relies_on_doors: Bool }
+data Candidate { arrangement: Arrangement, relies_on_doors: Bool, mixes_homes: Bool }
 
 // A search that was cut short may lose to another, so each merit goes to the best of them all.
-fn best_of(candidates: [Candidate]) -> List<Offer> {
+fn best_of(candidates: [Candidate], has_households: Bool) -> List<Offer> {
   claim every offer in result {
     any candidate in candidates { candidate.arrangement == offer.arrangement.value }
   }
@@ -58,6 +69,10 @@ fn best_of(candidates: [Candidate]) -> List<Offer> {
   for merit in Merit.all {
     at = candidates.find_min_by(candidate => rank(candidate, merit)) else break
     if merit == :adult_in_every_room and candidates[at].relies_on_doors { continue }
+    if merit == :households_apart and (candidates[at].mixes_homes or not has_households) {
+      continue
+    }
+
     merits.get_or_insert(at, []).push(merit)
   }
 
@@ -68,14 +83,16 @@ fn best_of(candidates: [Candidate]) -> List<Offer> {
 }
 
 // Lower is better.
-fn rank(candidate: Candidate, merit: Merit) -> (Int, Int, Int) {
+fn rank(candidate: Candidate, merit: Merit) -> (Int, Int, Int, Int) {
   total = candidate.arrangement.total.units
   room_count = candidate.arrangement.rooms.size
   doors = Int(candidate.relies_on_doors)
+  mixing = Int(candidate.mixes_homes)
   match merit {
-    :cheapest => (total, doors, room_count)
-    :fewest_rooms => (room_count, total, doors)
-    :adult_in_every_room => (doors, total, room_count)
+    :cheapest => (total, doors, room_count, mixing)
+    :fewest_rooms => (room_count, total, doors, mixing)
+    :adult_in_every_room => (doors, total, room_count, mixing)
+    :households_apart => (mixing, total, doors, room_count)
   }
 }
 
@@ -108,7 +125,8 @@ fn Finder.look(edit self, rooms: [Room], goal: Goal) {
   }
 
   relies_on_doors = fillings.any(filling => @units.unminded_among(filling.guests) != 0)
-  @found.push(Candidate { arrangement: arranged, relies_on_doors })
+  mixes_homes = fillings.any(filling => @units.mixes_homes(filling.guests))
+  @found.push(Candidate { arrangement: arranged, relies_on_doors, mixes_homes })
 }
 
 fn Finder.guests_in(self, set: GuestSet) -> List<Guest> {

@@ -81,9 +81,10 @@ test "the offers are the model's best, and keep every rule" {
       == fits.min_by(fit => (fit.room_count, fit.centavos_a_night))?.centavos_a_night
     expect offers.total_for(:adult_in_every_room)
       == fits.filter(fit => fit.has_adult_in_every_room).map(fit => fit.centavos_a_night).min()
-    for offer in offers.all {
-      expect rules.broken_rule(world.party, world.rooms, offer.arrangement.value.places) is none
-    }
+
+    apart = fits.filter(fit => fit.is_apart and not world.party.households.is_empty())
+    expect offers.total_for(:households_apart) == apart.map(fit => fit.centavos_a_night).min()
+    expect_as_described(world, offers)
   }
 
   expect 300 < fitted < 700
@@ -101,15 +102,24 @@ fn expect_best_if_certain(world: model.World, best: Best, effort: Int) -> Offers
     }
   }
 
+  expect_as_described(world, offers)
+  offers
+}
+
+fn expect_as_described(world: model.World, offers: Offers) {
   for offer in offers.all {
     places = offer.arrangement.value.places
     expect rules.broken_rule(world.party, world.rooms, places) is none
     if offer.best_for.has(:adult_in_every_room) {
       expect rules.broken_rule(world.party, without_doors(world.rooms), places) is none
     }
-  }
 
-  offers
+    if not offer.best_for.has(:households_apart) { continue }
+    for _, inside in places.group_by(place => place.room) {
+      guests = world.party.guests.filter(guest => inside.any(place => place.guest == guest.name))
+      expect not model.mixes_households(guests, world.party)
+    }
+  }
 }
 
 fn without_doors(rooms: [Room]) -> List<Room> {

@@ -18,7 +18,7 @@ pub data Unit { guests: GuestSet, needs: Needs }
 // A household, or the guests who are in none. Any of `adults` will do for its children, so for
 // those in none that's every adult. `children` leaves out any who must share with one of them
 // anyway.
-pub data Home { adults: GuestSet, children: GuestSet }
+pub data Home { members: GuestSet, adults: GuestSet, children: GuestSet }
 
 // `all` has the hardest to place first, and those with the same needs side by side. Two guests
 // may share a bed if they're in one of the `circles`.
@@ -29,6 +29,7 @@ pub data Units {
   in_cribs: GuestSet,
   circles: List<GuestSet>,
   homes: List<Home>,
+  keeps_homes_apart: Bool = false,
 }
 
 // A need that makes no difference among `rooms` is left out, so that more units are alike.
@@ -110,7 +111,13 @@ pub fn Units.fits(self, unit: Unit, space: Space, is_step_free: Bool) -> Bool {
 
 // `load` is that of `guests`.
 pub inline fn Units.can_sleep(self, guests: GuestSet, load: Load, space: Space) -> Bool {
-  space.holds(load) and (@circles.size == 1 or @have_beds(guests, load, space))
+  space.holds(load)
+    and not (@keeps_homes_apart and @mixes_homes(guests))
+    and (@circles.size == 1 or @have_beds(guests, load, space))
+}
+
+pub fn Units.mixes_homes(self, guests: GuestSet) -> Bool {
+  @homes.count(home => (home.members & guests) != 0) > 1
 }
 
 // Counting is usually enough to tell, and is far quicker than asking the space.
@@ -209,7 +216,7 @@ fn homes_in(party: Party, sets: [GuestSet]) -> List<Home> {
       if (set & adults) != 0 { children &= ~set }
     }
 
-    homes.push(Home { adults, children })
+    homes.push(Home { members: guests, adults, children })
   }
 
   homes
