@@ -2,8 +2,7 @@
 import json { Json }
 import /src/floor_plan { Room }
 import /src/party { Group, Guest, GuestName, Household, Party }
-import ./beds { Space }
-import ./search
+import ./piecemeal
 import ./units { Units }
 
 pub type Request =
@@ -117,15 +116,11 @@ fn Inquiry.fits(edit self, units: Units) -> Bool? {
   if @effort <= 0 { return none }
 
   // This is the usual obstacle, and in a large hotel it's far cheaper to see than to search for.
-  if units.all.any(
-    unit => not @rooms.any(room => units.fits(unit, Space.of(room), room.is_step_free))
-  ) {
-    return false
-  }
+  if units.has_misfit(@rooms) { return false }
 
   allowed = min(@effort, @effort_for_each)
   var left = allowed
-  finding = search.run(units, @rooms, :any_fit, edit left)
+  finding = piecemeal.run(units, @rooms, :any_fit, edit left)
   @effort -= allowed - left
   if finding.is_certain { finding.best is not none } else { none }
 }

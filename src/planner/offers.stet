@@ -9,6 +9,7 @@ import /src/rules { Place }
 import /src/stay { Nights }
 import ./beds
 import ./childcare
+import ./piecemeal
 import ./search { Goal }
 import ./units { GuestSet, Units, only }
 
@@ -31,7 +32,7 @@ pub fn find(party: Party, rooms: [Room], nights: Nights, effort: Int) -> Offers 
 
   // The offers are only certain if every search was.
   claim if result.is_certain {
-    every search.run(_, _, _, _) returned finding { finding.is_certain }
+    every piecemeal.run(_, _, _, _) returned finding { finding.is_certain }
   }
 
   var finder = Finder { party, free_rooms: rooms, units: Units.of(party, rooms), nights, effort }
@@ -44,9 +45,7 @@ pub fn find(party: Party, rooms: [Room], nights: Nights, effort: Int) -> Offers 
     finder.look(rooms.map(room => Room { ..copy room, connects_to: [] }), :cheapest)
   }
 
-  // Households can't be kept apart if their guests must share a room.
-  if finder.units.homes.size > 1
-      and not finder.units.all.any(unit => finder.units.mixes_homes(unit.guests)) {
+  if finder.units.homes.size > 1 {
     finder.units.keeps_homes_apart = true
     finder.look(rooms, :cheapest)
   }
@@ -109,7 +108,7 @@ type Finder {
 // `rooms` are the free rooms, perhaps without their doors.
 fn Finder.look(edit self, rooms: [Room], goal: Goal) {
   var effort = @effort
-  finding = search.run(@units, rooms, goal, edit effort)
+  finding = piecemeal.run(@units, rooms, goal, edit effort)
   if not finding.is_certain { @is_certain = false }
   var fillings = copy (finding.best else return)
   fillings.sort_by(filling => filling.room)

@@ -11,7 +11,7 @@ import /src/floor_plan { Room }
 import ./beds { Load }
 import ./bounds { Bounds, Watch }
 import ./route { Stop }
-import ./units { GuestSet, Unit, Units }
+import ./units { GuestSet, Home, Unit, Units }
 
 // Among arrangements with the fewest rooms, the cheapest is the best.
 pub type Goal = cheapest | fewest_rooms | any_fit
@@ -23,13 +23,22 @@ pub data Filling { room: Int, guests: GuestSet }
 pub data Finding { best: List<Filling>?, is_certain: Bool }
 
 // `effort` is reduced by about one for each filling that's tried. It stands in for a time limit, so
-// that the same question always gets the same answer.
-pub fn run(units: Units, rooms: [Room], goal: Goal, edit effort: Int) -> Finding {
+// that the same question always gets the same answer. Only a fit that costs less than `to_beat`
+// counts.
+pub fn run(
+  units: Units,
+  rooms: [Room],
+  goal: Goal,
+  edit effort: Int,
+  to_beat: Int = Int.max_value(),
+) -> Finding {
   stops = route.through(rooms, units, room => cost_of(room, goal))
   bounds = Bounds.of(units, stops)
   problem = Problem { units, stops, bounds, goal, children: units.children() }
 
-  var search = Search { effort: effort - bounds.work - rooms.size }, width = 2, is_certain = false
+  var search = Search { effort: effort - bounds.work - rooms.size, best_cost: to_beat }
+  var width = 2
+  var is_certain = false
   while not is_certain and not search.should_stop(problem) {
     is_certain = search.make_pass(problem, width)
     width *= 4
@@ -42,7 +51,7 @@ pub fn run(units: Units, rooms: [Room], goal: Goal, edit effort: Int) -> Finding
 // It's more centavos than the nightly rates of any party's rooms can add up to.
 const cost_of_a_room = 1_000_000_000_000
 
-fn cost_of(room: Room, goal: Goal) -> Int {
+pub fn cost_of(room: Room, goal: Goal) -> Int {
   match goal {
     :cheapest => room.nightly_rate.units
     :fewest_rooms => cost_of_a_room + room.nightly_rate.units
@@ -56,6 +65,10 @@ type Problem {
   bounds: read Bounds,
   goal: Goal,
   children: GuestSet,
+}
+
+fn Problem.has_door_beyond(self, stop: Int, at: Int) -> Bool {
+  @stops[stop].doors.any(door => door > at)
 }
 
 // ## What a partial plan leaves to be done
@@ -87,9 +100,7 @@ fn Task.after(self, problem: Problem, at: Int, guests: GuestSet) -> Task? {
     next.waiting.push(Watch { stop: at, children: problem.units.kin_of(alone) })
   }
 
-  if next.waiting.any(wait => problem.stops[wait.stop].doors.all(door => door <= at)) {
-    return none
-  }
+  if next.waiting.any(wait => not problem.has_door_beyond(wait.stop, at)) { return none }
 
   for watch in @watched {
     if watch.stop > at { next.watch(watch.stop, watch.children) }
@@ -122,10 +133,54 @@ fn Task.difficulty(self, problem: Problem) -> (Int, Int, Int) {
 
 // ## Ways to fill a room
 
+// What a plan's task means for the room that's being visited.
+data Doorway {
+  left: GuestSet,
+  has_door_ahead: Bool,
+  watched_here: GuestSet,
+  watched_later: GuestSet = 0,
+  last_chance: GuestSet = 0,  // They're waiting behind, in a room with no door beyond this one.
+}
+
+fn Doorway.of(problem: Problem, at: Int, task: Task) -> Doorway {
+  var doorway = Doorway {
+    left: task.left,
+    has_door_ahead: problem.has_door_beyond(at, at),
+    watched_here: task.watched_at(at),
+  }
+
+  for watch in task.watched {
+    if watch.stop > at { doorway.watched_later |= watch.children }
+  }
+
+  for wait in task.waiting {
+    if not problem.has_door_beyond(wait.stop, at) { doorway.last_chance |= wait.children }
+  }
+
+  doorway
+}
+
+// Says whether a child of this home can't be looked after, if no more of it join those `inside`.
+fn Doorway.strands(self, home: Home, inside: GuestSet) -> Bool {
+  outside = @left & ~inside
+  (has_adult_here, has_adult_left) = ((inside & home.adults) != 0, (outside & home.adults) != 0)
+  var stranded: GuestSet = 0
+  if not has_adult_here {
+    stranded |= @last_chance
+    if not (has_adult_left and @has_door_ahead) { stranded |= inside & ~@watched_here }
+  }
+
+  if not has_adult_left and not (has_adult_here and @has_door_ahead) {
+    stranded |= outside & ~@watched_later
+  }
+
+  (stranded & home.children) != 0
+}
+
 // Of units that are alike, only the first that are left get tried. And children are never left
 // behind if they'd fit too and be looked after, since moving them here from a later room could do
-// no harm. `watched` are those who have an adult next door.
-type Fillings { watched: GuestSet, found: List<GuestSet> = [], tried: Int = 0, most_tries: Int }
+// no harm.
+type Fillings { doorway: Doorway, found: List<GuestSet> = [], tried: Int = 0, most_tries: Int }
 
 fn Fillings.is_cut_short(self) -> Bool { @tried > @most_tries }
 
@@ -144,6 +199,12 @@ fn Fillings.extend(
   for at in first..candidates.size {
     if @is_cut_short() { break }
     unit = candidates[at]
+
+    // Most ways to mix households strand a child, so each is checked before the next is begun.
+    if at > 0 and candidates[at - 1].home is some(done) and unit.home != done {
+      if @doorway.strands(units.homes[done], inside) { return }
+    }
+
     if at > first and unit.needs == candidates[at - 1].needs { continue }
     joined = load.plus(unit.needs.load)
     if units.can_sleep(inside | unit.guests, joined, stop.space) {
@@ -152,7 +213,7 @@ fn Fillings.extend(
     }
   }
 
-  welcome = (units.kin_of(inside) | @watched) & ~inside
+  welcome = (units.kin_of(inside) | @doorway.watched_here) & ~inside
   leaves_children_behind = candidates.any(unit => {
     not unit.needs.has_adult
       and (unit.guests & ~welcome) == 0
@@ -170,12 +231,7 @@ data Plan { cost: Int, estimate: Int, trail: Int?, guests: GuestSet }
 
 data Step { stop: Int, guests: GuestSet, before: Int? }
 
-type Search {
-  effort: Int,
-  best: List<Filling>? = none,
-  best_cost: Int = Int.max_value(),
-  steps: List<Step> = [],
-}
+type Search { effort: Int, best: List<Filling>? = none, best_cost: Int, steps: List<Step> = [] }
 
 fn Search.has_enough(self, problem: Problem) -> Bool {
   problem.goal == :any_fit and @best is not none
@@ -196,7 +252,7 @@ fn Search.make_pass(edit self, problem: Problem, width: Int) -> Bool {
       @extend(problem, at, task, plan, 0, edit next)
       if @skipped_twin(stop, plan) { continue }
 
-      var fillings = Fillings { watched: task.watched_at(at), most_tries: 128 * width }
+      var fillings = Fillings { doorway: Doorway.of(problem, at, task), most_tries: 128 * width }
       candidates = problem.units.all.filter(unit => {
         (unit.guests & task.left) != 0 and problem.units.fits(unit, stop.space, stop.is_step_free)
       })

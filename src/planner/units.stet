@@ -13,14 +13,18 @@ pub fn only(position: Int) -> GuestSet { u64(1) << position }
 // in the same households and ask the same of a bed, one for one.
 pub data Needs { load: Load, has_adult: Bool, avoids_stairs: Bool, makeup: Int }
 
-pub data Unit { guests: GuestSet, needs: Needs }
+// `home` is a position among the homes, or none if the unit's guests are of several.
+pub data Unit { guests: GuestSet, needs: Needs, home: Int? }
 
 // A household, or the guests who are in none. Any of `adults` will do for its children, so for
 // those in none that's every adult. `children` leaves out any who must share with one of them
 // anyway.
 pub data Home { members: GuestSet, adults: GuestSet, children: GuestSet }
 
-// `all` has the hardest to place first, and those with the same needs side by side. Two guests
+pub fn Home.own_adults(self) -> GuestSet { @adults & @members }
+
+// `all` has each home's units together, with the hardest to place first, and those with the same
+// needs side by side. Two guests
 // may share a bed if they're in one of the `circles`.
 pub data Units {
   all: List<Unit>,
@@ -29,6 +33,7 @@ pub data Units {
   in_cribs: GuestSet,
   circles: List<GuestSet>,
   homes: List<Home>,
+  is_particular: Bool,  // The party has households, or asks for own beds or cribs.
   keeps_homes_apart: Bool = false,
 }
 
@@ -48,6 +53,8 @@ pub fn Units.of(party: Party, rooms: [Room]) -> Units {
     in_cribs: guests_where(party, guest => guest.needs_crib),
     circles: circles_in(party),
     homes: homes_in(party, sets),
+    is_particular: not party.households.is_empty()
+      or party.guests.any(guest => guest.own_bed or guest.needs_crib),
   }
 
   var makeups = Map<List<Traits>, Int>()
@@ -59,12 +66,22 @@ pub fn Units.of(party: Party, rooms: [Room]) -> Units {
       makeup: makeups.get_or_insert(units.traits_of(guests, party), makeups.size),
     }
 
-    units.all.push(Unit { guests, needs })
+    home = units.homes.find_where(home => (guests & ~home.members) == 0)
+    units.all.push(Unit { guests, needs, home })
   }
 
+  // A unit of several homes comes before them all.
   units.all.sort_by(unit => {
     Needs { load, has_adult, avoids_stairs, makeup } = unit.needs
-    (not avoids_stairs, -load.guests, not has_adult, load.babies, load.climbers, makeup)
+    (
+      unit.home else -1,
+      not avoids_stairs,
+      -load.guests,
+      not has_adult,
+      load.babies,
+      load.climbers,
+      makeup,
+    )
   })
 
   units
@@ -109,6 +126,11 @@ pub fn Units.fits(self, unit: Unit, space: Space, is_step_free: Bool) -> Bool {
   (is_step_free or not unit.needs.avoids_stairs) and @can_sleep(unit.guests, unit.needs.load, space)
 }
 
+// Says whether some unit fits none of the rooms.
+pub fn Units.has_misfit(self, rooms: [Room]) -> Bool {
+  @all.any(unit => not rooms.any(room => @fits(unit, Space.of(room), room.is_step_free)))
+}
+
 // `load` is that of `guests`.
 pub inline fn Units.can_sleep(self, guests: GuestSet, load: Load, space: Space) -> Bool {
   space.holds(load)
@@ -122,7 +144,8 @@ pub fn Units.mixes_homes(self, guests: GuestSet) -> Bool {
 
 // Counting is usually enough to tell, and is far quicker than asking the space.
 fn Units.have_beds(self, guests: GuestSet, load: Load, space: Space) -> Bool {
-  beds = @circles.sum(circle => ((circle & guests).count_ones() + 1) / 2)
+  if load.guests <= space.ordinary_beds { return true }
+  beds = load.guests - @circles.sum(circle => (circle & guests).count_ones() >> 1)
   if beds <= space.ordinary_beds { return true }
   most_saved = min(space.cribs, load.babies) + min(space.upper_bunks, load.climbers)
   if beds - most_saved > space.ordinary_beds { return false }
@@ -177,6 +200,24 @@ fn Units.children_where(self, is_wanted: fn(Home) -> Bool) -> GuestSet {
   }
 
   children
+}
+
+// Some whole units, as a party of their own.
+pub fn Units.among(self, guests: GuestSet) -> Units {
+  Units {
+    all: @all.filter(unit => (unit.guests & guests) != 0),
+    babies: @babies & guests,
+    climbers: @climbers & guests,
+    in_cribs: @in_cribs & guests,
+    circles: @circles.map(circle => circle & guests).filter(circle => circle != 0),
+    homes: @homes.map(home => Home {
+      members: home.members & guests,
+      adults: home.adults & guests,
+      children: home.children & guests,
+    }),
+    is_particular: @is_particular,
+    keeps_homes_apart: @keeps_homes_apart,
+  }
 }
 
 pub fn Units.let_children_stay_alone(edit self) {
