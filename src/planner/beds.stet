@@ -58,38 +58,82 @@ pub fn Circle.of(guest: Guest, party: Party) -> Circle {
   if guest.own_bed { :alone(guest.name) } else { :household(party.household_of(guest)) }
 }
 
-// For guests that the room `holds`, says whether it still does if each circle keeps to its own
+// All that matters about some circles' need for ordinary beds, with a bit for each circle. Babies
+// who need a crib are left out, since they'll have one.
+pub type Circles {
+  count: Int = 0,
+  odd: u64 = 0,  // It has an odd number of guests.
+  babies: Spread = Spread {},
+  climbers: Spread = Spread {},
+}
+
+// The circles that have some of a sort of guest, and those that have an odd number.
+data Spread { present: u64 = 0, odd: u64 = 0 }
+
+fn Spread.add(edit self, bit: u64, guests: Int) {
+  if guests > 0 { @present |= bit }
+  if guests % 2 == 1 { @odd |= bit }
+}
+
+pub fn Circles.new() -> Circles { Circles {} }
+
+pub fn Circles.add(edit self, circle: Load) {
+  bit = u64(1) << @count
+  @count += 1
+  if (circle.guests - circle.cribs) % 2 == 1 { @odd |= bit }
+  @babies.add(bit, circle.babies - circle.cribs)
+  @climbers.add(bit, circle.climbers)
+}
+
+// A limit on the odd circles that some special beds can make even. Once those in `flipped` have
+// changed between odd and even, the beds can at best see to those in `free`, and `others` more.
+data Limit { flipped: u64 = 0, free: u64 = 0, others: Int = 0 }
+
+// Each bed sees to one circle at most, and only to a circle with a guest who suits it. And if all
+// of those guests were taken out, each who is then put back sees to one at most.
+fn Spread.limits(self, guests: Int, beds: Int) -> [Limit; 3] {
+  [Limit { others: beds }, Limit { free: @present }, Limit { flipped: @odd, others: guests - beds }]
+}
+
+// For a load that the room `holds`, says whether it still does if each circle keeps to its own
 // beds.
 //
-// What matters is who gets the cribs and the upper bunks. One of them saves a whole bed if it goes
-// to the odd one out of a circle, and otherwise only half.
-pub fn Space.has_beds_for(self, circles: [Load]) -> Bool {
-  cribs = min(@cribs, circles.sum(circle => circle.babies))
-  bunks = min(@upper_bunks, circles.sum(circle => circle.climbers))
-
-  // The fewest ordinary beds for the circles so far, with each number of cribs and of upper bunks.
-  row_size = bunks + 1
-  var fewest = List.filled((cribs + 1) * row_size, 0)
-  for circle in circles {
-    for at in reverse 0..fewest.size {
-      var least = @ordinary_beds + 1
-      for in_cribs in circle.cribs..=min(circle.babies, at / row_size) {
-        for in_bunks in 0..=min(circle.climbers, at % row_size) {
-          beds = (circle.guests - in_cribs - in_bunks + 1) / 2
-          least = min(least, beds + fewest[at - in_cribs * row_size - in_bunks])
-        }
-      }
-
-      fewest[at] = least
+// The cribs and upper bunks are filled, and each circle that's then odd has a guest who sleeps
+// alone. Leaving the fewest is a maximum matching, and by the Tutte-Berge formula the strictest of
+// these limits can be met. The search asks this far too often to try the ways themselves.
+pub fn Space.has_beds_for(self, load: Load, circles: Circles) -> Bool {
+  babies = load.babies - load.cribs
+  (cribs, bunks) = (min(@cribs - load.cribs, babies), min(@upper_bunks, load.climbers))
+  var alone = 0
+  for by_cribs in circles.babies.limits(babies, cribs) {
+    for by_bunks in circles.climbers.limits(load.climbers, bunks) {
+      odd = (circles.odd ^ by_cribs.flipped ^ by_bunks.flipped) & ~by_cribs.free & ~by_bunks.free
+      alone = max(alone, odd.count_ones() - by_cribs.others - by_bunks.others)
     }
   }
 
-  fewest[fewest.size - 1] <= @ordinary_beds
+  // If no circle has both sorts, either lot of circles may be left with an odd number in all.
+  (with_babies, with_climbers) = (circles.babies.present, circles.climbers.present)
+  if (with_babies & with_climbers) == 0 {
+    alone = max(
+      alone,
+      (circles.odd & ~with_babies & ~with_climbers).count_ones()
+        + ((circles.odd & with_babies).count_ones() + cribs) % 2
+        + ((circles.odd & with_climbers).count_ones() + bunks) % 2,
+    )
+  }
+
+  load.guests - load.cribs - cribs - bunks + alone <= 2 * @ordinary_beds
 }
 
 fn Space.sleeps(self, guests: [Guest], party: Party) -> Bool {
-  circles = guests.group_by(guest => Circle.of(guest, party)).map((_, circle) => Load.of(circle))
-  @holds(Load.of(guests)) and @has_beds_for(circles)
+  var circles = Circles {}
+  for _, circle in guests.group_by(guest => Circle.of(guest, party)) {
+    circles.add(Load.of(circle))
+  }
+
+  load = Load.of(guests)
+  @holds(load) and @has_beds_for(load, circles)
 }
 
 // Finds the first guest who suits a bed, and leaves the others able to sleep in this space.

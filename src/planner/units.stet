@@ -2,7 +2,7 @@
 // tied together by requests to share.
 import /src/floor_plan { Room }
 import /src/party { Guest, Party }
-import ./beds { Circle, Load, Space }
+import ./beds { Circle, Circles, Load, Space }
 
 // A bit for each guest, by their position in the party.
 pub type GuestSet = u64
@@ -149,9 +149,13 @@ fn Units.have_beds(self, guests: GuestSet, load: Load, space: Space) -> Bool {
   if beds <= space.ordinary_beds { return true }
   most_saved = min(space.cribs, load.babies) + min(space.upper_bunks, load.climbers)
   if beds - most_saved > space.ordinary_beds { return false }
-  space.has_beds_for(@circles.filter_map(circle => {
-    if (circle & guests) == 0 { none } else { @load_of(circle & guests) }
-  }))
+
+  var circles = Circles()
+  for circle in @circles {
+    if (circle & guests) != 0 { circles.add(@load_of(circle & guests)) }
+  }
+
+  space.has_beds_for(load, circles)
 }
 
 pub fn Units.load_of(self, guests: GuestSet) -> Load {
