@@ -5,7 +5,7 @@
 // ages and sizes, and as the code that runs. They're proved to agree, so don't merge them.
 import json { Json }
 import ./floor_plan { Bed, Room, RoomNumber }
-import ./party { Guest, GuestName, Party }
+import ./party { Guest, GuestName, Household, Party }
 
 // Where one guest sleeps. `bed_number` counts from 1 among the room's beds of that kind.
 pub data Place is Json { guest: GuestName, room: RoomNumber, bed: Bed, bed_number: Int }
@@ -130,15 +130,17 @@ spec fn holds_adult_of(household: [Text], number: Str, party: Party, places: [Pl
   }
 }
 
+spec fn is_near_adult_of(household: [Text], room: Room, party: Party, places: [Place]) -> Bool {
+  holds_adult_of(household, room.number, party, places)
+    or any next_door in room.connects_to { holds_adult_of(household, next_door, party, places) }
+}
+
 spec fn children_are_near_their_own(party: Party, rooms: [Room], places: [Place]) -> Bool {
   every household in party.households {
     every guest in party.guests {
       every room in rooms {
         if household.has(guest.name) and guest.age <= 17 and sleeps_in(guest, room.number, places) {
-          holds_adult_of(household, room.number, party, places)
-            or any next_door in room.connects_to {
-              holds_adult_of(household, next_door, party, places)
-            }
+          is_near_adult_of(household, room, party, places)
         }
       }
     }
@@ -300,22 +302,31 @@ fn has_groups_together(party: Party, places: [Place]) -> Bool {
   })
 }
 
+fn has_adult_of(household: [Text], number: Str, party: Party, places: [Place]) -> Bool {
+  claim result == holds_adult_of(household, number, party, places)
+
+  places.any(place => {
+    place.room == number
+      and household.has(place.guest)
+      and party.guests.any(guest => guest.is_adult() and guest.name == place.guest)
+  })
+}
+
+fn has_adult_near(household: [Text], room: Room, party: Party, places: [Place]) -> Bool {
+  claim result == is_near_adult_of(household, room, party, places)
+
+  has_adult_of(household, room.number, party, places)
+    or room.connects_to.any(next_door => has_adult_of(household, next_door, party, places))
+}
+
 fn has_own_adults_near(party: Party, rooms: [Room], places: [Place]) -> Bool {
   claim result == children_are_near_their_own(party, rooms, places)
 
-  party.households.all(household => {
-    members = party.guests.filter(guest => household.has(guest.name))
-    adults = members.filter(guest => guest.is_adult())
-    members.all(
-      guest => guest.is_adult() or rooms.all(room => {
-        not is_in_room(guest, room.number, places)
-          or adults.any(adult => is_in_room(adult, room.number, places))
-          or room.connects_to.any(
-            next_door => adults.any(adult => is_in_room(adult, next_door, places))
-          )
-      })
-    )
-  })
+  party.households.all(household => party.guests.all(guest => {
+    guest.is_adult() or not household.has(guest.name) or rooms.all(room => {
+      not is_in_room(guest, room.number, places) or has_adult_near(household, room, party, places)
+    })
+  }))
 }
 
 fn has_beds_in_households(party: Party, places: [Place]) -> Bool {
@@ -358,6 +369,47 @@ pub proof fn nobody_is_left_without_a_room(party: Party, rooms: [Room], places: 
   claim every guest in party.guests {
     any room in rooms {
       sleeps_in(guest, room.number, places) and (room.is_step_free or not guest.cannot_use_stairs)
+    }
+  }
+}
+
+pub proof fn no_child_is_far_from_their_family(
+  party: Party,
+  rooms: [Room],
+  places: [Place],
+  household: Household,
+  child: Guest,
+) {
+  require keeps_every_rule(party, rooms, places)
+  require party.households.has(household) and party.guests.has(child)
+  require household.has(child.name) and child.age < 18
+  claim any room in rooms {
+    sleeps_in(child, room.number, places) and any adult in party.guests {
+      household.has(adult.name) and adult.age >= 18 and any place in places {
+        place.guest == adult.name
+          and (place.room == room.number or room.connects_to.has(place.room))
+      }
+    }
+  }
+
+  nobody_is_left_without_a_room(party, rooms, places)
+  prove any room in rooms {
+    sleeps_in(child, room.number, places) and is_near_adult_of(household, room, party, places)
+  }
+}
+
+pub proof fn nobody_has_an_unwanted_bedfellow(party: Party, rooms: [Room], places: [Place]) {
+  require keeps_every_rule(party, rooms, places)
+  claim every place in places {
+    every other in places {
+      if place.guest != other.guest and share_a_bed(place, other) {
+        (every household in party.households {
+          household.has(place.guest) == household.has(other.guest)
+        })
+          and every guest in party.guests {
+            if guest.name == place.guest { not guest.own_bed and not guest.needs_crib }
+          }
+      }
     }
   }
 }
