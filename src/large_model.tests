@@ -6,23 +6,34 @@ import random { Rng }
 import ./floor_plan { Bed, Pesos, Room }
 import ./model { World }
 import ./party { Group, Guest, Party }
+import ./resorts
 import ./samples
 
 // Each is none if there's no such fit. The prices are centavos a night.
-pub data Best { cheapest: Int?, fewest_rooms: (Int, Int)?, adult_in_every_room: Int? }
+pub data Best {
+  cheapest: Int? = none,
+  fewest_rooms: (Int, Int)? = none,
+  adult_in_every_room: Int? = none,
+  households_apart: Int? = none,
+}
 
 pub fn best(world: World) -> Best {
   var family = Family.of(world.party)
-  cheapest = family.least_cost(world.rooms, room => room.nightly_rate.units)
-    else return Best { cheapest: none, fewest_rooms: none, adult_in_every_room: none }
+  cheapest = family.least_cost(world.rooms, room => room.nightly_rate.units) else return Best {}
 
   per_room = 1 + world.rooms.sum(room => room.nightly_rate.units)
   fewest = family.least_cost(world.rooms, room => per_room + room.nightly_rate.units)
   without_doors = world.rooms.map(room => Room { ..copy room, connects_to: [] })
+  var apart = Family { ..Family.of(world.party), may_mix: false }
   Best {
     cheapest,
     fewest_rooms: fewest.map(cost => (cost / per_room, cost % per_room)),
     adult_in_every_room: family.least_cost(without_doors, room => room.nightly_rate.units),
+    households_apart: if world.party.households.is_empty() {
+      none
+    } else {
+      apart.least_cost(world.rooms, room => room.nightly_rate.units)
+    },
   }
 }
 
@@ -36,8 +47,9 @@ pub fn has_enough_places(world: World) -> Bool {
   var family = Family.of(world.party)
   var costs = family.nobody_housed()
   for room in world.rooms {
-    fillings = family.fillings(room).map(filling => Filling { ..copy filling, has_adult: false })
-    costs = fill(costs, fillings, false, 0)
+    fillings =
+      family.fillings(room).map(filling => Filling { ..copy filling, adults: 0, children: 0 })
+    costs = fill(costs, fillings, 0, 0, 0)
   }
 
   costs.last() != impossible
@@ -49,14 +61,17 @@ pub fn has_enough_places(world: World) -> Bool {
 // tally is a number with a digit for each kind, and `worth` is that digit's place value.
 data Kind { guests: List<Guest>, count: Int, worth: Int }
 
-// One way to fill a room. `after` has the tallies that leave enough guests to do that.
-data Filling { tally: Int, has_adult: Bool, after: Frozen<List<Int>> }
+// One way to fill a room. `after` has the tallies that leave enough guests to do that. `adults` and
+// `children` have a bit for each household with children, and bit 0 is for children who are in
+// none.
+data Filling { tally: Int, adults: Int, children: Int, after: Frozen<List<Int>> }
 
 // `known` saves working out the fillings again for each room of the same design.
 type Family {
   party: Party,
   kinds: List<Kind>,
   tally_count: Int,
+  may_mix: Bool = true,
   known: Map<Text, List<Filling>> = Map(),
 }
 
@@ -68,7 +83,7 @@ fn Family.of(party: Party) -> Family {
   }
 
   var family = Family { party, kinds: [], tally_count: 1 }
-  for _, alike in lots.group_by(lot => lot.map(sort_of).sorted()) {
+  for _, alike in lots.group_by(lot => lot.map(guest => sort_of(guest, party)).sorted()) {
     family.kinds.push(Kind { guests: alike[0], count: alike.size, worth: family.tally_count })
     family.tally_count *= alike.size + 1
   }
@@ -79,8 +94,19 @@ fn Family.of(party: Party) -> Family {
 fn is_named(lot: [Guest], names: [Text]) -> Bool { lot.any(guest => names.has(guest.name)) }
 
 // All that the rules ask about a guest.
-fn sort_of(guest: Guest) -> (Int, Bool) {
-  ([2, 6, 18].count(age => guest.age >= age), guest.cannot_use_stairs)
+fn sort_of(guest: Guest, party: Party) -> Text {
+  ages = [2, 6, 18].count(age => guest.age >= age)
+  "{ages} {guest.cannot_use_stairs} {guest.own_bed} {guest.needs_crib} {model.home_of(guest, party)}"
+}
+
+fn Family.households_among(self, guests: [Guest]) -> Int {
+  var bits = 0
+  for at, household in @party.households {
+    has_children = @party.guests.any(guest => guest.age < 18 and household.has(guest.name))
+    if has_children and guests.any(guest => household.has(guest.name)) { bits |= 2 << at }
+  }
+
+  bits
 }
 
 fn Family.fillings(edit self, room: Room) -> List<Filling> {
@@ -97,15 +123,21 @@ fn Family.find_fillings(self, room: Room) -> List<Filling> {
       for count in 1..=kind.count {
         inside.extend(kind.guests)
         if not model.can_take(room, inside, @party) { break }
+        if not @may_mix and model.mixes_households(inside, @party) { break }
         ways.push((tally + count * kind.worth, inside))
       }
     }
   }
 
-  ways.map(((tally, guests)) => Filling {
-    tally,
-    has_adult: guests.any(guest => guest.age >= 18),
-    after: Frozen.of(@tallies_without(tally)),
+  ways.map(((tally, guests)) => {
+    (adults, children) =
+      (guests.filter(guest => guest.age >= 18), guests.filter(guest => guest.age < 18))
+    Filling {
+      tally,
+      adults: @households_among(adults) | Int(not adults.is_empty()),
+      children: @households_among(children) | Int(not children.is_empty()),
+      after: Frozen.of(@tallies_without(tally)),
+    }
   })
 }
 
@@ -132,14 +164,18 @@ fn Family.least_cost(edit self, rooms: [Room], cost_of: fn(Room) -> Int) -> Int?
   for suite in suites(rooms) {
     before = copy costs
 
-    // Each choice of the rooms that have an adult. Those next door may have children, or be empty.
-    for choice in 1..1 << suite.size {
-      with_adult = suite.filter(room => ((choice >> (suite.find(room) else 0)) & 1) == 1)
+    // Each choice of whose adults are in each room. That decides whose children may be in it.
+    fillings = suite.map(room => @fillings(room))
+    for choice in choices_among(fillings) {
       var after = copy before
-      for room in suite {
-        has_adult = with_adult.has(room)
-        if has_adult or with_adult.any(other => room.connects_to.has(other.number)) {
-          after = fill(after, @fillings(room), has_adult, cost_of(room))
+      for at, room in suite {
+        var near = choice[at]
+        for other_at, other in suite {
+          if room.connects_to.has(other.number) { near |= choice[other_at] }
+        }
+
+        if near != 0 {
+          after = fill(after, fillings[at], choice[at], near, cost_of(room))
         }
       }
 
@@ -151,10 +187,22 @@ fn Family.least_cost(edit self, rooms: [Room], cost_of: fn(Room) -> Int) -> Int?
   if everyone == impossible { none } else { everyone }
 }
 
-fn fill(before: [Int], fillings: [Filling], has_adult: Bool, cost: Int) -> List<Int> {
-  var after = if has_adult { List.filled(before.size, impossible) } else { copy before }
+fn choices_among(rooms: [List<Filling>]) -> List<List<Int>> {
+  var choices: List<List<Int>> = [[]]
+  for fillings in rooms {
+    adults = Set.of(fillings.map(filling => filling.adults)).keys()
+    choices = choices.flat_map(choice => adults.map(bits => choice + [bits]))
+  }
+
+  choices
+}
+
+// The room has exactly these `adults`, and is in reach of those who are `near`. With none, it may
+// also be empty.
+fn fill(before: [Int], fillings: [Filling], adults: Int, near: Int, cost: Int) -> List<Int> {
+  var after = if adults != 0 { List.filled(before.size, impossible) } else { copy before }
   for filling in fillings {
-    if filling.has_adult != has_adult { continue }
+    if filling.adults != adults or (filling.children & ~near) != 0 { continue }
     for tally in filling.after {
       if before[tally] < after[tally + filling.tally] - cost and before[tally] != impossible {
         after[tally + filling.tally] = before[tally] + cost
@@ -188,6 +236,14 @@ pub fn family_world(seed: Int) -> World {
   party = random_family(edit rng)
   room_count = if rng.below(3) == 0 { 6 + rng.below(8) } else { 14 + rng.below(47) }
   World { party, rooms: random_hotel(edit rng, room_count) }
+}
+
+// Households of 8 to 14 guests in all, and a hotel with 5 to 24 free rooms. Few of its guests are
+// alike, so a larger party would take this model too long.
+pub fn households_world(seed: Int) -> World {
+  var rng = random.new(seed)
+  party = resorts.reunion(edit rng, 8 + rng.below(7))
+  World { party, rooms: random_hotel(edit rng, 5 + rng.below(20)) }
 }
 
 fn random_family(edit rng: Rng) -> Party {
@@ -265,8 +321,9 @@ fn random_suite(edit rng: Rng) -> List<Room> {
 
 test "it agrees with the model that tries every room for every guest" {
   set_time_limit(120s)
+  which = each(0, 1)
   for seed in 0..1_000 {
-    world = model.small_world(seed)
+    world = model.small_worlds(seed)[which]
     all = model.all_fits(world)
     expect fits(world) == not all.is_empty()
     expect best(world) == Best {
@@ -274,6 +331,10 @@ test "it agrees with the model that tries every room for every guest" {
       fewest_rooms: all.map(fit => (fit.room_count, fit.centavos_a_night)).min(),
       adult_in_every_room: all
         .filter(fit => fit.has_adult_in_every_room)
+        .map(fit => fit.centavos_a_night)
+        .min(),
+      households_apart: all
+        .filter(fit => fit.is_apart and not world.party.households.is_empty())
         .map(fit => fit.centavos_a_night)
         .min(),
     }

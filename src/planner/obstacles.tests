@@ -118,7 +118,7 @@ test "the model agrees that the named requests are enough to drop, and that each
 
 // It lists the requests by itself, so that it would notice one that the planner forgot.
 fn true_reason(world: World) -> Reason {
-  guests = world.party.guests.map(guest => Guest { ..copy guest, cannot_use_stairs: false })
+  guests = world.party.guests.map(guest => Guest { name: guest.name, age: guest.age })
   eased = World { party: Party { guests }, rooms: world.rooms }
   if large_model.fits(eased) { return :requests }
   if large_model.has_enough_places(eased) { :too_few_adults } else { :too_few_places }
@@ -160,4 +160,23 @@ test "for 10 to 20 guests, the model agrees with the reason and with the request
   }
 
   expect reasons.size == 3
+}
+
+test "for households of up to 14 guests in all, it agrees with those too" {
+  set_time_limit(120s)
+  var kinds = Set<Text>()
+  for seed in 0..150 {
+    world = large_model.households_world(seed)
+    fits = large_model.fits(world)
+    expect would_fit(world.party, world.rooms, ample) == fits
+    if fits { continue }
+
+    (reason, obstacle) = (true_reason(world), explain(world.party, world.rooms, ample))
+    expect obstacle.is_certain
+    expect_true(world, reason, obstacle)
+    expect_true(world, reason, explain(world.party, world.rooms, 10_000))
+    for request in obstacle.requests { kinds.add("{request}".cut('(').0) }
+  }
+
+  expect kinds.size == 5
 }

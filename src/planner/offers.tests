@@ -99,6 +99,7 @@ fn expect_best_if_certain(world: model.World, best: Best, effort: Int) -> Offers
       cheapest: offers.total_for(:cheapest),
       fewest_rooms: fewest.map(it => (Int(it.value.rooms.size), it.value.total.units)),
       adult_in_every_room: offers.total_for(:adult_in_every_room),
+      households_apart: offers.total_for(:households_apart),
     }
   }
 
@@ -157,6 +158,22 @@ test "so they are for families that it hasn't met" (seed: u32) {
   world = large_model.family_world(seed)
   best = large_model.best(world)
   for effort in hurried + [ample] { _ = expect_best_if_certain(world, best, effort) }
+}
+
+test "so they are for households of up to 14 guests in all, even when they come from a draft" {
+  set_time_limit(120s)
+  first_seed = 50 * each(0..4)
+  var fitted = 0, dearer_apart = 0
+  for seed in first_seed..first_seed + 50 {
+    world = large_model.households_world(seed)
+    best = large_model.best(world)
+    for effort in hurried + [50_000] { _ = expect_best_if_certain(world, best, effort) }
+    expect expect_best_if_certain(world, best, ample).is_certain
+    fitted += Int(best.cheapest is not none)
+    dearer_apart += Int(best.cheapest != best.households_apart)
+  }
+
+  expect fitted > 25 and dearer_apart > 10
 }
 
 // The models are too slow for a larger party, so this fills some rooms to the brim, and then hides
