@@ -77,12 +77,14 @@ fn Office.free_rooms(self, hotel_id: Int, check_in: Date, check_out: Date) -> Li
 fn Office.search(edit self, hotel_id: Int) {
   ages = [40] + List.filled_by(@rng.below(4), _ => [1, 4, 9, 70][@rng.below(4)])
   guests = List.filled_by(ages.size, at => samples.guest("G{at}", ages[at], @rng.below(5) == 0))
+  plain = Party { guests }
+  party = if @rng.below(2) == 0 { plain } else { model.made_particular(plain, edit @rng) }
   first = @rng.below(6)
   wanted = Wanted {
     hotel_id,
     check_in: days_from_now(first),
     check_out: days_from_now(first + 1 + @rng.below(2)),
-    party: Party { guests },
+    party,
   }
 
   reply = admin().post("/searches", json.encode(wanted))

@@ -1,11 +1,14 @@
 // Households, own beds and cribs, as an agent and a manager meet them. Each stay is one night.
 import json
 import keys { KeyChecks }
+import sql
+import server/db
 import server/scenarios { Reply, kill, start }
+import server/test_db
 import ./floor_plan { Bed }
 import ./party { Guest, Households, Party }
 import ./rules { Place }
-import ./scenes { TestHotel, admin, new_hotel, test_keys, with_server }
+import ./scenes { TestHotel, admin, new_hotel, room_json, test_keys, with_server }
 
 with scenarios
 with Keys, KeyChecks = test_keys()
@@ -215,6 +218,57 @@ test "a baby who needs a crib has one, or the crib is blamed" {
     expect expect_blamed(`[{"needs_crib":"Luz"}]`, party)
       == "The party would fit if not for this: Luz needs a crib."
     expect search(party).json_at("items.0.obstacle.fits_if_every_room_were_free") == "true"
+  })
+}
+
+test "a manager can't take away a booked crib, or a bed that someone has to themselves" {
+  with_server(() => {
+    hotel = new_hotel("C")
+    hotel.add_room("1", ["king", "single", "crib"], 3, 1_400)
+    party = Party {
+      guests: [ana, Guest { ..beto, own_bed: true }, Guest { ..luz, needs_crib: true }],
+    }
+
+    places = [place(ana, "1", :king), place(beto, "1", :single), place(luz, "1", :crib)]
+    expect book(party, places, 1_400).json_at("party.guests.2.needs_crib") == "true"
+    for beds in [["king", "single", "single"], ["king", "king", "crib"]] {
+      refused = hotel.manager.put("{hotel.path}/rooms/1", room_json(beds, 3, 1_400))
+      expect refused.status() == 409 and refused.text_at("code") == "breaks_booking"
+    }
+  })
+}
+
+fn run_sql(statement: sql.Statement) {
+  with db.Pool = db.new_pool(), db.Db = test_db.of_scene() {
+    db.transaction(tx => tx.execute(statement))
+  }
+}
+
+test "a booking from before there were households still opens, is protected and cancels" {
+  with_server(() => {
+    hotel = hotel_a()
+    hotel.add_door("1", "2")
+    run_sql("""
+      with saved as (
+        insert into booking (hotel_id, agent_id, check_in, check_out, party, arrangement)
+        values (1, 1, '2027-07-10', '2027-07-11',
+          '\{"guests": [\{"name": "Ana", "age": 40, "cannot_use_stairs": false},
+             \{"name": "Cris", "age": 9, "cannot_use_stairs": false}], "must_share": []}',
+          '\{"total": 2000.00,
+            "rooms": [\{"number": "1", "floor": 0, "price": 1000.00},
+              \{"number": "2", "floor": 0, "price": 1000.00}],
+            "places": [\{"guest": "Ana", "room": "1", "bed": "single", "bed_number": 1},
+              \{"guest": "Cris", "room": "2", "bed": "single", "bed_number": 1}]}')
+        returning id, check_in, check_out)
+      insert into hold (room_id, booking_id, check_in, check_out)
+      select room.id, saved.id, check_in, check_out from saved, room where room.number in ('1', '2')
+      """)
+
+    expect admin().get("/bookings/1").json_at("party") == json.encode(Party { guests: [ana, cris] })
+    door = "{hotel.path}/rooms/1/doors/2"
+    expect hotel.manager.delete(door).text_at("code") == "breaks_booking"
+    expect admin().post("/bookings/1/cancel", "").text_at("status") == "canceled"
+    expect hotel.manager.delete(door).status() == 204
   })
 }
 
