@@ -25,6 +25,13 @@ def a_room_each():
     return {"guests": guests}, list(range(60))
 
 
+def a_room_each_in_one_household():
+    """The children's doors are tried again for the household, and every bed has to be checked."""
+    party, rooms = a_room_each()
+    guests = [dict(guest, own_bed=True) for guest in party["guests"]]
+    return {"guests": guests, "households": [NAMES[::-1]]}, rooms
+
+
 def add_hotel(client, details):
     hotel_id = client.must("POST", "/hotels", details)["id"]
     for number in range(60):
@@ -45,7 +52,7 @@ def book_every_night(client, hotel_id, party, rooms):
 
 with server(PORT):
     client, wrong = Client(PORT), []
-    for costly in [in_two_dormitories, a_room_each]:
+    for costly in [in_two_dormitories, a_room_each, a_room_each_in_one_household]:
         details = {"name": costly.__name__, "city": "Cancún", "step_free_floors": [0]}
         hotel_id = add_hotel(client, details)
         book_every_night(client, hotel_id, *costly())

@@ -38,6 +38,15 @@ def large_party(groups):
     return {"guests": guests, "must_share": [[names[n] for n in group] for group in groups]}
 
 
+def in_households(party, size):
+    """Every fourth guest wants their own bed, and every other baby a crib."""
+    guests = [
+        dict(guest, own_bed=n % 4 == 3, needs_crib=n % 20 == 2) for n, guest in enumerate(party["guests"])
+    ]
+    names = [guest["name"] for guest in guests]
+    return dict(party, guests=guests, households=[names[n : n + size] for n in range(0, len(names), size)])
+
+
 def search(client, party, **narrowed):
     started = time.monotonic()
     answers = client.must("POST", "/searches", dict(STAY, party=party, **narrowed))["items"]
@@ -74,6 +83,20 @@ with server(PORT):
     [answer] = search(client, dormitories, hotel_id=hostel)
     book(client, hostel, dormitories, answer["arrangements"][0])
 
-    assert len(client.must("GET", "/bookings")["items"]) == 4
+    reunion = in_households(large_party([range(n, n + 2) for n in range(0, 60, 10)]), 5)
+    for answer in search(client, reunion):
+        assert answer["outcome"] == "fits"
+        book(client, answer["hotel"]["id"], reunion, answer["arrangements"][0])
+
+    adults = [dict(guest, age=40) for guest in large_party([])["guests"]]
+    strangers = {"guests": adults, "households": [[guest["name"]] for guest in adults]}
+    assert search(client, strangers, hotel_id=resort)[0]["outcome"] == "fits"
+
+    for answer in search(client, in_households(inseparable, 5)):
+        assert answer["outcome"] == "no_fit"
+        blamed = answer["obstacle"]["requests"]
+        assert all({"must_share": group} in blamed for group in inseparable["must_share"])
+
+    assert len(client.must("GET", "/bookings")["items"]) == 7
     status, refusal = client.call("PUT", f"/hotels/{maze}", {"name": "Maze", "city": "Cancún", "step_free_floors": []})
     assert status == 409 and refusal["code"] == "breaks_booking"

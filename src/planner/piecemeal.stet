@@ -75,9 +75,6 @@ fn Draft.work_out(edit self) -> Finding? {
   none
 }
 
-// Setting up a search takes about as long for each room as trying this many fillings.
-const effort_for_a_room = 5
-
 fn Draft.search_for(
   edit self,
   guests: GuestSet,
@@ -90,7 +87,7 @@ fn Draft.search_for(
   allowed = min(@effort, limit)
   var left = allowed
   finding = search.run(@units.among(guests), rooms, goal, edit left, to_beat)
-  @effort -= allowed - left + effort_for_a_room * rooms.size
+  @effort -= allowed - left
   finding
 }
 
@@ -111,9 +108,11 @@ fn Draft.with_their_adults(self, guests: GuestSet) -> GuestSet {
   }
 }
 
-// Says whether some household wouldn't fit even with the hotel to itself.
+// Says whether some household with children wouldn't fit even with the hotel to itself.
 fn Draft.has_hopeless_home(edit self) -> Bool {
   for home in @units.homes {
+    if home.children == 0 { continue }
+
     // That shows nothing if an adult who's left out could have looked after one of the children.
     guests = @with_their_adults(home.members)
     if (guests & @units.minded_by(~guests)) != 0 { continue }
@@ -180,6 +179,11 @@ fn Draft.ways_to_escort(self, unit: Unit) -> List<GuestSet> {
 
 // ## A better one
 
+// Setting up a search takes about as long for each room as trying this many fillings. That's only
+// counted here, where there may be thousands, so that a large hotel doesn't cut the first draft
+// short.
+const effort_for_a_room = 5
+
 fn Draft.improve(edit self) {
   var tried = Set.of([@units.everyone()]), has_improved = true
   while has_improved {
@@ -189,6 +193,7 @@ fn Draft.improve(edit self) {
       moved = @with_those_tied_to(guests)
       if tried.has(moved) { continue }
       tried.add(moved)
+      @effort -= effort_for_a_room * @rooms.size
       if @place_again(moved) { has_improved = true }
     }
   }

@@ -67,6 +67,9 @@ type Problem {
   children: GuestSet,
 }
 
+// Each try goes through the circles, which takes longer than the rest of it if there are dozens.
+fn Problem.effort_for_a_try(self) -> Int { 1 + @units.circles.size / 16 }
+
 fn Problem.has_door_beyond(self, stop: Int, at: Int) -> Bool {
   @stops[stop].doors.any(door => door > at)
 }
@@ -258,7 +261,7 @@ fn Search.make_pass(edit self, problem: Problem, width: Int) -> Bool {
       })
 
       fillings.extend(problem.units, stop, candidates, 0, 0, Load {})
-      @effort -= fillings.tried
+      @effort -= fillings.tried * problem.effort_for_a_try()
       if fillings.is_cut_short() { is_complete = false }
       for guests in fillings.found { @extend(problem, at, task, plan, guests, edit next) }
     }
