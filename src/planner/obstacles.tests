@@ -1,5 +1,8 @@
+import random
+import /src/floor_plan { Bed }
 import /src/large_model
 import /src/model { World }
+import /src/resorts
 import /src/samples
 
 const ample = 1_000_000
@@ -179,4 +182,21 @@ test "for households of up to 14 guests in all, it agrees with those too" {
   }
 
   expect kinds.size == 5
+}
+
+test "in a reunion of 30 at a resort with no cribs, just the cribs are blamed" {
+  set_time_limit(120s)
+  for seed in 0..30 {
+    var rng = random.new(seed)
+    rooms = resorts.roomy_hotel(edit rng).map(room => Room {
+      ..copy room,
+      beds: room.beds.map(bed => if bed == :crib { Bed.single } else { bed }),
+    })
+
+    party = resorts.reunion(edit rng, 30)
+    babies = party.guests.filter(guest => guest.needs_crib)
+    if babies.is_empty() { continue }
+    expect explain(party, rooms, 2 * ample)
+      == Obstacle { reason: :requests, requests: babies.map(baby => Request.needs_crib(baby.name)) }
+  }
 }
