@@ -37,8 +37,7 @@ pub fn run(
   problem = Problem { units, stops, bounds, goal, children: units.children() }
 
   var search = Search { effort: effort - bounds.work - rooms.size, best_cost: to_beat }
-  var width = 2
-  var is_certain = false
+  var width = 2, is_certain = false
   while not is_certain and not search.should_stop(problem) {
     is_certain = search.make_pass(problem, width)
     width *= 4
@@ -79,8 +78,7 @@ fn Problem.has_door_beyond(self, stop: Int, at: Int) -> Bool {
 data Task {
   left: GuestSet,
   watched: List<Watch> = [],  // Stops ahead, and the children left who have an adult next door.
-  // Stops behind, and the kin of those there who have no adult near yet.
-  waiting: List<Watch> = [],
+  waiting: List<Watch> = [],  // Stops behind, and the kin of those there who still need an adult.
 }
 
 fn Task.watched_at(self, at: Int) -> GuestSet {
@@ -199,6 +197,15 @@ fn Fillings.extend(
   load: Load,
 ) {
   @tried += 1
+
+  // Most tries fill the room, and then there's no need to go through the candidates. The last home
+  // is left to `Task.after`, as it is in the loop.
+  if load.guests == stop.space.limit {
+    earlier = units.homes[..units.homes.size - 1]
+    if not earlier.any(home => @doorway.strands(home, inside)) { @found.push(inside) }
+    return
+  }
+
   for at in first..candidates.size {
     if @is_cut_short() { break }
     unit = candidates[at]

@@ -24,8 +24,7 @@ pub data Home { members: GuestSet, adults: GuestSet, children: GuestSet }
 pub fn Home.own_adults(self) -> GuestSet { @adults & @members }
 
 // `all` has each home's units together, with the hardest to place first, and those with the same
-// needs side by side. Two guests
-// may share a bed if they're in one of the `circles`.
+// needs side by side. Two guests may share a bed if they're in one of the `circles`.
 pub data Units {
   all: List<Unit>,
   babies: GuestSet,
