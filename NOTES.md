@@ -2,7 +2,9 @@
 
 ## Open questions about the spec
 
-None.
+- **What is "plenty of rooms that suit them"?** Here it includes the doors that the family needs. If
+  it depends on a few rare suites, as when two single parents' many children must share a room, the
+  hotel can still be `undecided`, even for 30 guests (README.md).
 
 ## Rules that must always hold
 

@@ -39,6 +39,11 @@ has the same `ADMIN_TOKEN`:
 
 The search returns those `places` and that `total`. Cris is alone in room 12, which connects to Ana's.
 
+A party may also have `households`, as in `[["Ana", "Cris", "Luz"], ["Abuela"]]`, and a guest may have
+`own_bed` or `needs_crib`. A child in a household is then with one of its adults or one door away, and
+nobody shares a bed outside their household. Upgrade every copy of the service before agents use these,
+since an older one wouldn't protect them from a manager's change.
+
 ## Routes
 
 Each takes a bearer token, and an admin may call them all. A list comes as `items`, with a `next` to
@@ -64,20 +69,36 @@ sleeps one. `bed_number` tells apart a room's beds of one kind.
 
 A search answers for ten hotels at a time, each with an `outcome`:
 
-- **`fits`** has up to three `arrangements`. Each is `best_for` some of `cheapest`, `fewest_rooms` and
-  `adult_in_every_room`.
+- **`fits`** has up to four `arrangements`. Each is `best_for` some of `cheapest`, `fewest_rooms`,
+  `adult_in_every_room` (the cheapest where no child relies on a door) and, for a party with households,
+  `households_apart` (the cheapest where no room mixes them). The last two are left out if impossible.
 - **`no_fit`** has an `obstacle`, with a `message` and a `reason`: `no_free_rooms`, `too_few_places`,
-  `too_few_adults`, `requests` or `unknown`. Dropping the `requests` that it lists, such as
-  `{"cannot_use_stairs": "Abuela"}` or `{"must_share": ["Ana", "Luz"]}`, makes the party fit.
+  `too_few_adults`, `requests` or `unknown`. Dropping the `requests` that it lists makes the party fit.
+  They come in the order `{"cannot_use_stairs": "Abuela"}`, `{"needs_crib": "Luz"}`,
+  `{"household": ["Ana", "Cris"]}`, `{"must_share": ["Ana", "Luz"]}` and `{"own_bed": "Beto"}`.
   `fits_if_every_room_were_free` says whether other dates could help, unless that couldn't be told.
 - **`undecided`** means that the search reached its limit on work before it could tell.
 
 If that limit cut short the search for offers or for the obstacle, `is_certain` is false. There may then
-be a better arrangement, or a shorter list of requests. From about 30 guests, in a hotel with hundreds
-of free rooms, that's common. If few of them are adults, an offer can be 10% or more above the cheapest,
-and from about 40 such guests a hotel can be `undecided`.
-With 10 to 20 guests and up to 60 rooms, it happened to 22 of 10,000 generated families. All who could
-fit got an offer, and 8 got one that was up to 6% above the cheapest.
+be a better arrangement, one for a merit that was left out, or a shorter list of requests.
+
+Without households, that's common from about 30 guests, in a hotel with hundreds of free rooms. If few
+of them are adults, an offer can be 10% or more above the cheapest, and from about 40 such guests a
+hotel can be `undecided`. With 10 to 20 guests and up to 60 rooms, it happened to 22 of 10,000 generated
+families. All who could fit got an offer, and 8 got one that was up to 6% above the cheapest.
+
+With households it's common much sooner, since guests of different ones can't trade places. These are
+generated families of up to eight households, with some own beds and cribs, at resorts of 300 free rooms
+where half have a door into the one before (slow/reunions.py):
+
+| Guests | Families | Got an offer | Uncertain | Above the cheapest |
+|-|-|-|-|-|
+| 10 to 20 | 300 | 300 | 203 (68%) | 26 families, by at most 5.5%. The average of all 300 is 0.2% |
+| 21 to 30 | 300 | 300 | 300 (100%) | Not measured |
+
+"The cheapest" is from a search with 100 times the effort, which was itself uncertain for 5 of them.
+For 30 guests in eight households, a hotel took about 0.4 s, and 0.6 s at most (test/reunion.py). A family
+that needs rare rooms, such as several sets of three with doors between them, can still be `undecided`.
 
 A booking gets 422 with the rule's name if it breaks one, and 409 for `room_taken` or `price_changed`.
 A manager's change gets 409 `breaks_booking` if it would break a rule for a family that's booked.
@@ -89,16 +110,19 @@ The rules are numbered as in NOTES.md.
 **Proved.** A proof can't see what a SQL statement does, so each of these takes the rooms, holds and
 bookings as the queries returned them.
 
-- The check in src/rules.stet accepts an arrangement if and only if it keeps rules 1 to 4: one suitable
-  sleeping place each, no room over its limit, each child with an adult or one door from one, and every
-  request met. It refuses two guests with one name, and a request that names someone who isn't there.
+- The check in src/rules.stet accepts an arrangement if and only if it keeps rules 1 to 4 and 9 to 11,
+  which are called the sleeping rules below: one suitable sleeping place each, no room over its limit,
+  each child with an adult or one door from one, and that adult their own if they're in a household, no
+  bed shared outside a household, and every request met. It refuses two guests with one name, and a
+  request to share that names someone who isn't there. Which broken rule it names, and the 400 for a
+  household that makes no sense, are only tested.
 - Each occupied room is priced at its rate for each night, and the total is the sum of those prices.
 - A booking is passed on for saving only with the hotel, party, dates, places and total that the agent
-  sent. The places keep rules 1 to 4 in the rooms that were just read for that hotel, and the total
+  sent. The places keep the sleeping rules in the rooms that were just read for that hotel, and the total
   comes from those rooms' rates. No other route can reach the code that saves one.
 - A change to a hotel, a room or a door only goes through if every booking that was found for its rooms
-  still keeps rules 1 to 4, in the rooms as they're read afterward. Finding those bookings, and the rooms
-  that a change to a hotel would leave behind stairs, is only tested.
+  still keeps the sleeping rules, in the rooms as they're read afterward. Finding those bookings, and
+  the rooms that a change to a hotel would leave behind stairs, is only tested.
 - For each hotel, the planner is given the agent's party, and exactly those of that hotel's rooms that
   weren't found to be taken on the agent's dates. `no_fit` and `is_certain` are only reported if none of
   the searches for offers says that it was cut short. That a search is right to say so is only tested.
@@ -109,7 +133,7 @@ or removed, so a new route can't forget to check the bookings. A route can't tak
 
 **Checked on every call.** The search in src/planner isn't proved. Each arrangement that it finds goes
 through the proved check, and the request fails if one breaks a rule. It's proved that none gets around
-that: each offer keeps rules 1 to 4 in the free rooms, and is priced at their rates.
+that: each offer keeps the sleeping rules in the free rooms, and is priced at their rates.
 
 **Checked by the database, on every write,** whichever route or program makes it (src/database.stet).
 
@@ -119,16 +143,18 @@ that: each offer keeps rules 1 to 4 in the free rooms, and is priced at their ra
   looked at again, but they can't lose a hold now.
 - A booking's hotel, dates, party, places and price never change, and a canceled one stays canceled.
 
-The database doesn't check rules 1 to 4, so someone who edits a room with their own SQL can break them.
+The database doesn't check the sleeping rules, so someone who edits a room with their own SQL can break
+them.
 
 **Only tested.**
 
-- That an offer is the best, that `no_fit` and `is_certain` are true, and that the right reason and
-  requests are given. For up to six guests, these are compared with a model that tries every room for
-  every guest. For 10 to 20 guests in up to 60 rooms, with up to four joined by doors, they're compared
-  with a second model (src/large_model.tests), as are searches that were cut short. Larger parties
-  only get hotels whose best price or fit is known in advance, and resorts of up to 600 rooms
-  (src/resorts.tests), where the search has to reach an answer.
+- That an offer is the best, and has the merits that it lists, that `no_fit` and `is_certain` are true,
+  and that the right reason and requests are given. For up to six guests, these are compared with a
+  model that tries every room for every guest. For 10 to 20 guests in up to 60 rooms, with up to four
+  joined by doors, they're compared with a second model (src/large_model.tests), as are searches that
+  were cut short. With households, own beds and cribs, that model goes up to 14 guests in 24 rooms.
+  Larger parties only get hotels whose best price or fit is known in advance, and resorts of up to 600
+  rooms (src/resorts.tests), where the search has to reach an answer.
 - The queries: that the right rooms are read, that only free ones are offered, that a booking is stored
   as it was passed on, and that a change finds every booking that it could harm. Random days of
   searches, bookings, cancels and changes are compared with plain lists (src/history.tests), which
@@ -137,4 +163,5 @@ The database doesn't check rules 1 to 4, so someone who edits a room with their 
   The ids do show how many bookings the chain has.
 - Rule 8, on each route that there is today.
 - Agents who race through two real servers (test/race.py), 60 guests in a hotel of 3,000 rooms
-  (test/largest.py), and changes to a hotel that's full of the largest bookings (test/fully_booked.py).
+  (test/largest.py), reunions at a resort (test/reunion.py), and changes to a hotel that's full of the
+  largest bookings (test/fully_booked.py).
