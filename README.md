@@ -84,8 +84,8 @@ be a better arrangement, one for a merit that was left out, or a shorter list of
 
 Without households, that's common from about 30 guests, in a hotel with hundreds of free rooms. If few
 of them are adults, an offer can be 10% or more above the cheapest, and from about 40 such guests a
-hotel can be `undecided`. With 10 to 20 guests and up to 60 rooms, it happened to 22 of 10,000 generated
-families. All who could fit got an offer, and 8 got one that was up to 6% above the cheapest.
+hotel can be `undecided`. With 10 to 20 guests and up to 60 rooms, 22 of 10,000 generated families got
+an uncertain answer. All who could fit got an offer, and 8 got one that was up to 6% above the cheapest.
 
 With households it's common much sooner, since guests of different ones can't trade places. These are
 generated families of up to eight households, with some own beds and cribs, at resorts of 300 free rooms

@@ -13,6 +13,10 @@ import ./units { GuestSet, Unit, Units }
 // Any other party goes straight to the search. If no draft can be made, this may use nearly twice
 // its `effort`.
 pub fn run(units: Units, rooms: [Room], goal: Goal, edit effort: Int) -> Finding {
+  claim if not units.is_particular {
+    every search.run(_, _, _, _, _) returned finding { finding == result }
+  }
+
   if not units.is_particular { return search.run(units, rooms, goal, edit effort) }
   if units.has_misfit(rooms) { return Finding { best: none, is_certain: true } }
 
