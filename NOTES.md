@@ -2,9 +2,9 @@
 
 ## Open questions about the spec
 
-- **What is "plenty of rooms that suit them"?** Here it includes the doors that the family needs. If
-  it depends on a few rare suites, as when two single parents' many children must share a room, the
-  hotel can still be `undecided`, even for 30 guests (README.md).
+- **May an adult drop out if a child relies on them?** The ticket lists no refusal for that, but it
+  would break rule 3 or 9, since nobody else moves. So it gets 409 `breaks_booking`. The agent can remove
+  the child first, or cancel and book again. A way to move guests within a booking would spare them that.
 
 ## Rules that must always hold
 
@@ -21,8 +21,13 @@
    such a room.
 10. Nobody shares a bed outside their household, and those in none share only with each other.
 11. Whoever asked for their own bed has a bed alone, and whoever needs a crib is in one.
+12. When one of us drops out, we keep every room that one of us still sleeps in, for every night, and
+    nobody else's booking is touched.
+13. We then pay the agreed price for each room that we keep, and nothing for one that we gave up.
+14. A booking's hotel and dates never change, and a canceled one stays canceled.
 
-Rules 1 to 6 and 9 to 11 hold until we check out, whatever the hotel changes after we've booked.
+Rules 1 to 6 and 9 to 11 hold until we check out, whatever the hotel changes after we've booked, and
+whoever drops out.
 
 ## Other rules
 
@@ -53,16 +58,23 @@ Rules 1 to 6 and 9 to 11 hold until we check out, whatever the hotel changes aft
   sent. One is listed if it doesn't fit along with those that were kept before it. Dropping a household
   leaves its guests in none.
 - Up to 30 guests in up to eight households, at a resort of 300 rooms with plenty that suit them, get an
-  offer within about a second for each hotel.
+  offer within about a second for each hotel. "Plenty that suit them" includes the doors that they need.
 - If no fit is possible even without the requests, only that is reported.
 - A search holds nothing. A booking keeps its price when rates change.
 - A room is free again on the day of check-out. A night has passed once it's midnight at UTC-8.
-- A booking can be canceled, as a whole, until its last night has passed. To change one, cancel it and
-  book again.
+- A booking can be canceled, as a whole, until its last night has passed.
+- A guest can drop out until the first night has passed, unless they're the last. Everyone else stays in
+  the same bed. For any other change, cancel and book again.
+- Their name leaves the households and the requests to share, and all lists keep their order. An empty
+  household goes, and so does any group without two different guests, even one that never had two.
+- A room that they leave empty is free at once, for the whole stay.
+- A removal is refused for the first of these: an unknown booking, `booking_canceled`, `stay_has_begun`,
+  `unknown_guest`, `last_guest` and `breaks_booking`. Removals that arrive together take effect one after
+  another.
 - A door works both ways, and joins two rooms on one floor. A room's doors and holds go when it's
   removed.
-- For a day, a booking that's sent again with its `idempotency-key` gets the first reply, even if it has
-  since been canceled. If that reply was over 1 MiB, it gets 409 `already_done`.
+- For a day, a booking or a removal that's sent again with its `idempotency-key` gets the first reply, even
+  if the booking has since changed. If that reply was over 1 MiB, it gets 409 `already_done`.
 - A guest's name is unique in the party, has no NUL, and is matched exactly.
 - A city is matched with its accents, however they were typed, ignoring case and spaces at its ends.
 - A room's number has up to 20 ASCII letters, digits and hyphens, and any other gets 404.
