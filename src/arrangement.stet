@@ -64,3 +64,11 @@ pub fn arrange(party: Party, rooms: [Room], places: [Place], nights: Nights) -> 
 
   Arrangement { total: priced.sum(room => room.price), rooms: priced, places }
 }
+
+// Returns the arrangement once the named guest has dropped out. A room that's left empty goes, and
+// the others keep the prices that were agreed.
+pub fn Arrangement.without(self, name: Str) -> Arrangement {
+  places = @places.filter(place => place.guest != name)
+  rooms = @rooms.filter(room => places.any(place => place.room == room.number))
+  Arrangement { total: rooms.sum(room => room.price), rooms, places }
+}

@@ -26,3 +26,13 @@ test "each occupied room is paid for once for each night" {
 }
 
 expect arrange(three_adults(), three_rooms(), couple, 7) fails Broken { rule: :one_place_each }
+
+test "a room goes with the last guest to leave it, and so does its price" {
+  places = couple + [Place { guest: "C", room: "3", bed: :single, bed_number: 1 }]
+  week = arrange(three_adults(), three_rooms(), places, 7)
+  expect week.without("A") == Arrangement { ..copy week, places: places[1..] }
+  expect week.without("C")
+    == Arrangement { total: 8_753.50, rooms: week.rooms[..1], places: couple }
+  expect week.without("B").without("A")
+    == Arrangement { total: 5_600.00, rooms: week.rooms[1..], places: places[2..] }
+}

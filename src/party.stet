@@ -37,6 +37,21 @@ pub fn Party.household_of(self, guest: Guest) -> Int {
   @households.find_where(household => household.has(guest.name)) else @households.size
 }
 
+// Returns the party once the named guest has dropped out, or none if nobody would be left.
+pub fn Party.without(self, name: Str) -> Party? {
+  guests = try Guests.of(@guests.filter(guest => guest.name != name))
+  groups = @must_share.map(group => group.filter(other => other != name))
+  households = @households.map(household => household.filter(other => other != name))
+  Party {
+    guests,
+    must_share: groups.filter(group => has_two_guests(group)).map(group => Group(group)),
+    households: households.filter_map(household => Household.of(household)),
+  }
+}
+
+// A group may name a guest more than once.
+fn has_two_guests(names: [GuestName]) -> Bool { names.any(name => name != names[0]) }
+
 // Fails with 400 unless the party makes sense.
 pub fn Party.validate(self) {
   @check_names()
