@@ -180,5 +180,103 @@ pub Migrations is db.Schema {
           check (id <> 1 or token_hash is null)
         """,
     ),
+
+    // The next seven steps let a guest drop out. They replace two of the rules above, which are
+    // dropped last so that no write goes unchecked.
+    db_rules.on_update(
+      "booking_is_canceled_or_loses_a_guest",
+      "booking",
+      """
+        (new.id, new.hotel_id, new.check_in, new.check_out)
+            = (old.id, old.hotel_id, old.check_in, old.check_out)
+          and case when new.status = 'canceled' then
+            (new.party, new.arrangement) = (old.party, old.arrangement)
+              and not exists (select 1 from hold where hold.booking_id = new.id)
+          else
+            (old.status, new.status) = ('confirmed', 'confirmed')
+              and jsonb_array_length(new.party -> 'guests') > 0
+              and jsonb_array_length(new.party -> 'guests')
+                = jsonb_array_length(old.party -> 'guests') - 1
+          end
+        """,
+    ),
+    // The guests are compared by containment, since a party that was saved before there were
+    // households gains the newer fields when it's saved again.
+    db_rules.on_update(
+      "only_the_guest_leaves_the_party",
+      "booking",
+      """
+        new.party = old.party or exists (
+          select 1 from jsonb_array_elements(old.party -> 'guests') gone
+          where new.party -> 'guests' @> (
+              select jsonb_agg(guest.value) from jsonb_array_elements(old.party -> 'guests') guest
+              where guest.value <> gone.value)
+            and new.party -> 'households' = (
+              select coalesce(jsonb_agg(list.names order by list.at), '[]') from (
+                select item.value - (gone.value ->> 'name') as names, item.ordinality as at
+                from jsonb_array_elements(old.party -> 'households') with ordinality item) list
+              where list.names <> '[]')
+            and new.party -> 'must_share' = (
+              select coalesce(jsonb_agg(list.names order by list.at), '[]') from (
+                select item.value - (gone.value ->> 'name') as names, item.ordinality as at
+                from jsonb_array_elements(old.party -> 'must_share') with ordinality item) list
+              where list.names - (list.names ->> 0) <> '[]'))
+        """,
+    ),
+    db_rules.on_update(
+      "the_rest_keep_their_beds_and_prices",
+      "booking",
+      """
+        new.status = 'canceled' or (
+          new.arrangement -> 'places' = (
+              select jsonb_agg(place.value order by place.ordinality)
+              from jsonb_array_elements(old.arrangement -> 'places') with ordinality place
+              where new.party -> 'guests'
+                @> jsonb_build_array(jsonb_build_object('name', place.value -> 'guest')))
+            and (new.arrangement -> 'rooms', new.arrangement -> 'total') = (
+              select jsonb_agg(priced.value order by priced.ordinality),
+                to_jsonb(sum((priced.value ->> 'price')::numeric))
+              from jsonb_array_elements(old.arrangement -> 'rooms') with ordinality priced
+              where new.arrangement -> 'places'
+                @> jsonb_build_array(jsonb_build_object('room', priced.value -> 'number'))))
+        """,
+    ),
+    // This is a plain trigger for the same reason as `hold_matches_its_booking`.
+    db.step(
+      "booking_frees_the_room_it_gave_up",
+      """
+        create function check_room_is_freed() returns trigger language plpgsql as $$
+        begin
+          if exists (
+            select 1 from hold join room on room.id = hold.room_id
+            where hold.booking_id = new.id and not new.arrangement -> 'places'
+              @> jsonb_build_array(jsonb_build_object('room', room.number))
+          ) then
+            raise 'the booking holds a room that it gave up';
+          end if;
+          return null;
+        end $$;
+        create constraint trigger booking_frees_the_room_it_gave_up
+          after update of arrangement on booking deferrable initially deferred
+          for each row execute function check_room_is_freed()
+        """,
+    ),
+    // With that trigger, each hold is still on one of the booking's rooms, so counting is enough.
+    db_rules.on_delete(
+      "hold_lasts_while_it_is_needed",
+      "hold",
+      """
+        old.booking_id is null
+          or old.check_out <= (now() at time zone 'UTC' - interval '8 hours')::date
+          or exists (
+            select 1 from booking where booking.id = old.booking_id and (
+              booking.status = 'canceled'
+                or (select count(*) from hold where hold.booking_id = old.booking_id) = (
+                  select count(distinct place.value ->> 'room')
+                  from jsonb_array_elements(booking.arrangement -> 'places') place)))
+        """,
+    ),
+    db_rules.drop("booking_is_only_canceled"),
+    db_rules.drop("hold_lasts_for_the_stay"),
   ]
 }
