@@ -2,8 +2,8 @@ import keys { KeyChecks }
 import tasks
 import server/scenarios { anonymous, wait }
 import ./scenes {
-  TestHotel, admin, beach_hotel, booking_of, new_admin, new_agent, new_hotel, room_json, test_keys,
-  with_server, with_token,
+  TestHotel, admin, beach_hotel, couples_booking, new_admin, new_agent, new_hotel, room_json,
+  test_keys, with_server, with_token,
 }
 
 with scenarios
@@ -88,9 +88,10 @@ fn a_request_to_each_route(hotel: TestHotel) -> List<(Text, Text, Text)> {
     ("GET", "{path}/holds", padding),
     ("DELETE", "{path}/holds/1", padding),
     ("POST", "/searches", `{"party":{"guests":[{"name":"Ana","age":40}]},` + stay + "}"),
-    ("POST", "/bookings", booking_of(hotel, "101", "2027-07-10", "2027-07-11", 1_500)),
+    ("POST", "/bookings", couples_booking(hotel, "Abuela", "Abuelo")),
     ("GET", "/bookings", padding),
     ("GET", "/bookings/1", padding),
+    ("POST", "/bookings/1/remove-guest", `{"guest":"Abuelo"}`),
     ("POST", "/bookings/1/cancel", padding),
   ]
 }

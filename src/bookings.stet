@@ -25,6 +25,7 @@ pub fn add_routes(edit router: http.Router<Login>) {
   router.query("GET /bookings", list_bookings)
   router.query("GET /bookings/:id", show_booking)
   router.change("POST /bookings/:id/cancel", cancel)
+  router.change("POST /bookings/:id/remove-guest", remove_guest)
 }
 
 type Status = confirmed | canceled
@@ -164,4 +165,60 @@ fn cancel(agent: Agent, edit tx: Tx, id: Int) -> Booking {
   tx.execute("delete from {agent.holds()} where booking_id = {id}")
   tx.must_change("update {agent.bookings()} set status = {Status.canceled} where id = {id}")
   Booking { ..booking, status: :canceled }
+}
+
+// This is any text, so that a name that no guest could have is just one that isn't in the party.
+data Leaving is Json { guest: Text }
+
+fn remove_guest(agent: Agent, edit tx: Tx, id: Int, leaving: Leaving) -> Booking {
+  booking = error.found(tx.find<Booking>(agent.bookings(), id))
+  smaller = booking.without(leaving.guest, stay.today())
+
+  // A child may have relied on that guest, as the adult in their room or next door.
+  kept = smaller.arrangement.value
+  occupied = rooms.numbered(edit tx, booking.hotel_id, kept.rooms.map(room => room.number))
+  if rules.broken_rule(smaller.party.value, occupied, kept.places) is some(rule) {
+    fail error.conflict(
+      "The booking would then break a rule. {rule.sentence}",
+      code: "breaks_booking",
+    )
+  }
+
+  save_smaller(edit tx, agent, smaller)
+  smaller
+}
+
+// Returns the booking once the named guest has dropped out, or fails with the first refusal.
+fn Booking.without(self, name: Str, today: Date) -> Booking {
+  if @status == :canceled {
+    fail error.conflict("The booking is canceled.", code: "booking_canceled")
+  }
+
+  if @check_in < today {
+    fail error.conflict("The stay's first night has passed.", code: "stay_has_begun")
+  }
+
+  if not @party.value.guests.any(guest => guest.name == name) {
+    fail error.bad_request("Nobody in the party has that name.", code: "unknown_guest")
+  }
+
+  rest = @party.value.without(name) else fail error.conflict(
+    "That's the last guest, so cancel the booking instead.",
+    code: "last_guest",
+  )
+  Booking { ..self, party: AsText(rest), arrangement: AsText(@arrangement.value.without(name)) }
+}
+
+// Frees any room that the booking no longer lists.
+fn save_smaller(edit tx: Tx, agent: Agent, booking: Booking) {
+  tx.must_change("""
+    update {agent.bookings()} set party = {booking.party}, arrangement = {booking.arrangement}
+    where id = {booking.id}
+    """)
+
+  numbers = booking.arrangement.value.rooms.map(room => room.number)
+  tx.execute("""
+    delete from {agent.holds()} where booking_id = {booking.id} and exists (
+      select 1 from {access.rooms()} where room.id = hold.room_id and room.number <> all({numbers}))
+    """)
 }

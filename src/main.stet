@@ -20,10 +20,16 @@ import ./promises
 import ./rooms
 import ./searches
 
-// No other route saves a booking, so each one has been through the checks that `book` is proved to
-// make.
-claim never uses access.Agent.bookings except [bookings.save, bookings.cancel]
+// No other route saves a booking, so each one has been through the checks that `book` and
+// `remove_guest` are proved to make.
+claim never uses access.Agent.bookings except [
+  bookings.save,
+  bookings.cancel,
+  bookings.remove_guest,
+]
+
 claim never uses bookings.save except [bookings.book]
+claim never uses bookings.save_smaller except [bookings.remove_guest]
 
 // The rows that a booking relies on are only handed out between finding the bookings and checking
 // them.

@@ -1,14 +1,13 @@
-import json
 import keys { KeyChecks }
 import server/access_test { Customer }
 import server/scenarios
 import server/two_worlds
-import ./scenes { admin, booking_of, new_agent, new_hotel, test_keys, with_server }
+import ./scenes { admin, booking_of, couples_booking, new_agent, new_hotel, test_keys, with_server }
 
 with scenarios
 with Keys, KeyChecks = test_keys()
 
-// A hotel, with a booking whose guest has its name.
+// A hotel, with a booking whose guests have its name.
 fn set_up_hotel(name: Str) -> Customer {
   (hotel, agent) = (new_hotel(name), new_agent("agent"))
 
@@ -17,15 +16,7 @@ fn set_up_hotel(name: Str) -> Customer {
   hotel.add_door("301", "302")
   _ = hotel.hold("301", "2027-08-01", "2027-08-02")
 
-  guest = json.quote("Señora {name}")
-  booked = agent.post(
-    "/bookings",
-    """
-      \{"hotel_id": {hotel.id}, "check_in": "2027-07-10", "check_out": "2027-07-11", "total": 1500,
-       "party": \{"guests": [\{"name": {guest}, "age": 70}]},
-       "places": [\{"guest": {guest}, "room": "101", "bed": "king", "bed_number": 1}]}
-      """,
-  )
+  booked = agent.post("/bookings", couples_booking(hotel, "Señora {name}", "Señor {name}"))
   expect booked.status() == 201
 
   Customer {

@@ -129,3 +129,14 @@ pub fn booking_of(
      "places": [\{"guest": {name}, "room": "{room}", "bed": "king", "bed_number": 1}]}
     """
 }
+
+// The body that books room 101's king bed for two, for one night at 1,500 pesos.
+pub fn couples_booking(hotel: TestHotel, name: Str, other_name: Str) -> Text {
+  (guest, other) = (json.quote(name), json.quote(other_name))
+  """
+    \{"hotel_id": {hotel.id}, "check_in": "2027-07-10", "check_out": "2027-07-11", "total": 1500,
+     "party": \{"guests": [\{"name": {guest}, "age": 70}, \{"name": {other}, "age": 70}]},
+     "places": [\{"guest": {guest}, "room": "101", "bed": "king", "bed_number": 1},
+       \{"guest": {other}, "room": "101", "bed": "king", "bed_number": 1}]}
+    """
+}
