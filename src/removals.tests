@@ -1,12 +1,15 @@
 // A guest drops out of a booking, as an agent and a manager meet it.
 import json
 import keys { KeyChecks }
+import sql
 import tasks
 import server/scenarios { Reply, TestClient, day, kill, start, wait }
 import server/test_db
 import ./arrangement { Arrangement }
+import ./database
 import ./floor_plan { Bed }
-import ./party { Party }
+import ./main
+import ./party { Guest, Households, Party }
 import ./rules { Place }
 import ./samples { guest }
 import ./scenes { TestHotel, admin, new_agent, new_hotel, room_json, test_keys, with_server }
@@ -237,5 +240,122 @@ test "a child's last adult can't drop out before the child does" {
     expect_refused("Beto", 409, "breaks_booking")
     _ = removed("Cris")
     _ = removed("Beto")
+  })
+}
+
+// Cris sleeps in room 3, which has a door into Ana's room 1 and into Memo's room 2.
+fn with_child_next_door(households: Households, scene: fn(TestHotel)) {
+  with_server(() => {
+    hotel = three_rooms()
+    for other in ["1", "2"] { hotel.add_door("3", other) }
+    guests: List<Guest> = [guest("Ana", 40), guest("Memo", 45), guest("Cris", 9)]
+    places = [place("Ana", "1", :king), place("Memo", "2", :single), place("Cris", "3", :single)]
+    expect book(Party { guests, households }, places, 6_400).status() == 201
+    scene(hotel)
+  })
+}
+
+test "a child next door keeps an adult, through the doors as they are now" {
+  with_child_next_door([], hotel => {
+    expect hotel.manager.delete("{hotel.path}/rooms/3/doors/2").status() == 204
+    expect_refused("Ana", 409, "breaks_booking")
+    hotel.add_door("3", "2")
+    expect bill(removed("Ana")) == "2=2000.00 3=1400.00 total=3400.00"
+    expect_refused("Memo", 409, "breaks_booking")
+    expect hotel.manager.delete("{hotel.path}/rooms/3/doors/2").text_at("code") == "breaks_booking"
+  })
+}
+
+test "a child in a household isn't left with only another household's adult" {
+  with_child_next_door([["Ana", "Cris"]], _ => {
+    expect_refused("Ana", 409, "breaks_booking")
+    expect remove("Ana").contains(rules.Rule.child_near_own_adult.sentence)
+    _ = removed("Memo")
+  })
+}
+
+test "when a child's two ways to an adult are taken at once, exactly one stays" {
+  takes_the_door = each(false, true)
+  with_child_next_door([], hotel => {
+    replies = simulate(only: [], () => tasks.map_index(2, at => if at == 0 {
+      remove("Ana")
+    } else if takes_the_door {
+      hotel.manager.delete("{hotel.path}/rooms/3/doors/2")
+    } else {
+      remove("Memo")
+    }))
+
+    refused = replies.filter(reply => reply.status() >= 300)
+    expect refused.map(reply => reply.text_at("code")) == ["breaks_booking"]
+  })
+}
+
+test "when the last two guests are removed at once, one of them stays" {
+  with_family(_ => {
+    for name in ["Cris", "Ana", "Beto", "Abuela"] { _ = removed(name) }
+    names = ["Abuelo", "Memo"]
+    replies = simulate(only: [], () => tasks.map_index(2, at => remove(names[at])))
+    refused = replies.filter(reply => reply.status() != 200)
+    expect refused.map(reply => reply.text_at("code")) == ["last_guest"]
+    expect held_rooms() == if replies[0].status() == 200 { ["3"] } else { ["2"] }
+  })
+}
+
+test "a removal that races a cancel doesn't bring the booking back" {
+  with_family(_ => {
+    replies = simulate(only: [], () => tasks.map_index(2, at => {
+      if at == 0 { remove("Memo") } else { admin().post("/bookings/1/cancel", "") }
+    }))
+
+    was_first = replies[0].status() == 200
+    expect was_first or replies[0].text_at("code") == "booking_canceled"
+    expect replies[1].body == shown().body and shown().text_at("status") == "canceled"
+    expect shown().int_at("party.guests.size") == if was_first { 5 } else { 6 }
+    expect held_rooms().is_empty()
+  })
+}
+
+test "a retry gets the first reply, even if that was lost" {
+  with_family(_ => {
+    retrying = admin().with_header("idempotency-key", "k")
+    _ = simulate(only: [:lost_reply], () => remove("Memo", retrying))
+    expect remove("Memo", retrying).body == shown().body
+    expect held_rooms() == ["1", "2"]
+  })
+}
+
+// This was saved before there were households, and before a guest could drop out.
+const old_booking: Sql = """
+  insert into hotel (name, city, step_free_floors) values ('Playa', 'Cancún', array[0]);
+  insert into room (hotel_id, number, floor, max_guests, beds, nightly_rate)
+    values (1, '1', 0, 2, array['king'], 1500), (1, '2', 0, 1, array['single'], 900);
+  with saved as (
+    insert into booking (hotel_id, agent_id, check_in, check_out, party, arrangement)
+    values (1, 1, '2027-04-10', '2027-04-11',
+      '\{"guests": [\{"name": "Ana", "age": 40, "cannot_use_stairs": true},
+         \{"name": "Cris", "age": 9, "cannot_use_stairs": false},
+         \{"name": "Memo", "age": 45, "cannot_use_stairs": false}],
+        "must_share": [["Ana", "Cris"]]}',
+      '\{"total": 1700.50,
+        "rooms": [\{"number": "1", "floor": 0, "price": 1000.50},
+          \{"number": "2", "floor": 0, "price": 700.00}],
+        "places": [\{"guest": "Ana", "room": "1", "bed": "king", "bed_number": 1},
+          \{"guest": "Cris", "room": "1", "bed": "king", "bed_number": 1},
+          \{"guest": "Memo", "room": "2", "bed": "single", "bed_number": 1}]}')
+    returning id, check_in, check_out)
+  insert into hold (room_id, booking_id, check_in, check_out)
+  select room.id, saved.id, check_in, check_out from saved, room
+  """
+
+test "a guest can drop out of a booking from before the upgrade" {
+  old_steps = database.Migrations.steps[..16]
+  test_db.run(main.main, old_steps, inserts: [old_booking], () => {
+    reply = removed("Memo")
+    expect reply.json_at("party") == json.encode(Party {
+      guests: [guest("Ana", 40, cannot_use_stairs: true), guest("Cris", 9)],
+      must_share: [["Ana", "Cris"]],
+    })
+
+    expect bill(reply) == "1=1000.50 total=1000.50" and held_rooms() == ["1"]
   })
 }
