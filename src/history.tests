@@ -7,7 +7,7 @@ import random { Rng }
 import time { Date }
 import server/scenarios { Reply, day, kill, start, wait }
 import server/test_db
-import ./floor_plan { Bed, Pesos, Room }
+import ./floor_plan { Bed, Pesos, Room, RoomNumber }
 import ./model { World }
 import ./party { Party }
 import ./rules { Place }
@@ -32,7 +32,9 @@ data Hold { hotel_id: Int, room: Text, check_in: Date, check_out: Date, booking_
 
 data Wanted is Json { hotel_id: Int, check_in: Date, check_out: Date, party: Party }
 data Order is Json { wanted: format.Flat<Wanted>, places: List<Place>, total: Pesos }
-data Booking { id: Int, order: Order, is_canceled: Bool = false }
+
+// `prices` has what was agreed for each room, in centavos.
+data Booking { id: Int, order: Order, prices: Map<RoomNumber, Int>, is_canceled: Bool = false }
 
 type Office {
   rng: Rng,
@@ -77,7 +79,8 @@ fn Office.free_rooms(self, hotel_id: Int, check_in: Date, check_out: Date) -> Li
 fn Office.search(edit self, hotel_id: Int) {
   ages = [40] + List.filled_by(@rng.below(4), _ => [1, 4, 9, 70][@rng.below(4)])
   guests = List.filled_by(ages.size, at => samples.guest("G{at}", ages[at], @rng.below(5) == 0))
-  plain = Party { guests }
+  pair = List.filled_by(2, _ => copy guests[@rng.below(guests.size)].name)
+  plain = Party { guests, must_share: if @rng.below(3) == 0 { [pair] } else { [] } }
   party = if @rng.below(2) == 0 { plain } else { model.made_particular(plain, edit @rng) }
   first = @rng.below(6)
   wanted = Wanted {
@@ -109,7 +112,10 @@ fn Office.book(edit self, order: Order) {
 
   reply = admin().post("/bookings", json.encode(order))
   expect_accepted_if(is_valid, reply)
-  if is_valid { @bookings.push(Booking { id: reply.int_at("id"), order }) }
+  prices = Map.of(used, room => (room.number, room.nightly_rate.units * wanted.nights()))
+  if is_valid {
+    @bookings.push(Booking { id: reply.int_at("id"), order, prices })
+  }
 }
 
 fn Office.cancel(edit self) {
@@ -118,6 +124,62 @@ fn Office.cancel(edit self) {
   is_valid = booking.is_canceled or booking.order.wanted.value.check_out > days_from_now(0)
   expect_accepted_if(is_valid, admin().post("/bookings/{booking.id}/cancel", ""))
   if is_valid { booking.is_canceled = true }
+}
+
+// Written from the ticket's words, so it shares nothing with `Party.without`.
+fn Booking.drop(edit self, name: Str) {
+  var guests = copy @order.wanted.value.party.guests[..]
+  guests.retain(guest => guest.name != name)
+  var rest = Party { guests }
+  for household in @order.wanted.value.party.households {
+    if household != [name] {
+      rest.households.push(household.filter(other => other != name))
+    }
+  }
+
+  for group in @order.wanted.value.party.must_share {
+    others = group.filter(other => other != name)
+    if Set.of(others).size >= 2 { rest.must_share.push(others) }
+  }
+
+  @order.wanted.value.party = rest
+  place = @order.places.remove(@order.places.find_where(place => place.guest == name) else return)
+  if @order.places.all(other => other.room != place.room) {
+    @order.total -= Pesos.units(@prices[place.room])
+  }
+}
+
+// Mostly picks a recent booking, since the older ones have begun.
+fn Office.remove_guest(edit self) {
+  if @bookings.is_empty() { return }
+  edit booking = @bookings[@bookings.size - 1 - @rng.below(min(@bookings.size, 3))]
+  wanted = copy booking.order.wanted.value
+  name = "G{@rng.below(wanted.party.guests.size + 1)}"
+  var smaller = copy booking
+  refusal = if booking.is_canceled {
+    "booking_canceled"
+  } else if wanted.check_in < days_from_now(0) {
+    "stay_has_begun"
+  } else if wanted.party.guests.all(guest => guest.name != name) {
+    "unknown_guest"
+  } else if wanted.party.guests.size == 1 {
+    "last_guest"
+  } else {
+    smaller.drop(name)
+    (rest, places) = (smaller.order.wanted.value.party, smaller.order.places)
+    broken = rules.broken_rule(rest, @hotels[wanted.hotel_id].rooms, places)
+    if broken is none { "" } else { "breaks_booking" }
+  }
+
+  body = json.object().put("guest", name).finish()
+  reply = admin().post("/bookings/{booking.id}/remove-guest", body)
+  expect_accepted_if(refusal == "", reply)
+  if refusal == "" { booking = smaller } else { expect reply.text_at("code") == refusal }
+
+  stored = admin().get("/bookings/{booking.id}")
+  expect stored.json_at("party") == json.encode(booking.order.wanted.value.party)
+  expect stored.json_at("arrangement.places") == json.encode(booking.order.places)
+  expect stored.json_at("arrangement.total") == json.encode(booking.order.total)
 }
 
 fn expect_accepted_if(is_valid: Bool, reply: Reply) {
@@ -205,7 +267,7 @@ fn Office.repair(edit self, hotel_id: Int, room: Text) {
 
 fn Office.take_a_step(edit self) {
   (hotel_id, number) = (1 + @rng.below(2), numbers[@rng.below(numbers.size)])
-  match @rng.below(20) {
+  match @rng.below(25) {
     0..=5 => {
       @search(hotel_id)
       if @offers.last() is some(order) { @book(order) }
@@ -217,6 +279,7 @@ fn Office.take_a_step(edit self) {
     14..=15 => @toggle_door(hotel_id, @rng.below(2))
     16..=17 => @change_lifts(hotel_id)
     18 => @repair(hotel_id, number)
+    19..=23 => @remove_guest()
     else => {
       kill()
       wait(day)
@@ -259,7 +322,7 @@ test "whatever is asked, each family keeps its rooms and its rules, and the rest
       for floor in 0..2 { office.toggle_door(id, floor) }
     }
 
-    for _ in 0..120 {
+    for _ in 0..150 {
       office.take_a_step()
       office.expect_same_as_server()
     }
