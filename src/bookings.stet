@@ -171,7 +171,8 @@ fn cancel(agent: Agent, edit tx: Tx, id: Int) -> Booking {
 data Leaving is Json { guest: Text }
 
 fn remove_guest(agent: Agent, edit tx: Tx, id: Int, leaving: Leaving) -> Booking {
-  booking = error.found(tx.find<Booking>(agent.bookings(), id))
+  // The lock has removals that arrive together wait here, and not do work that's then thrown away.
+  booking = error.found(tx.find_for_update<Booking>(agent.bookings(), id))
   smaller = booking.without(leaving.guest, stay.today())
 
   // A child may have relied on that guest, as the adult in their room or next door.
