@@ -47,6 +47,15 @@ spec fn Arrangement.lists_its_rooms(self) -> Bool {
     })
 }
 
+// Everyone else has the same place, and their rooms are listed as before and make up the total.
+pub spec fn Arrangement.is_what_remains(self, of: Arrangement, name: Str) -> Bool {
+  @places == of.places.filter(place => place.guest != name)
+    and @rooms == of.rooms.filter(room => {
+      any place in of.places { place.guest != name and place.room == room.number }
+    })
+    and @total.units == @rooms.sum(room => room.price.units)
+}
+
 // Prices the places, or fails with the first rule that they break.
 pub fn arrange(party: Party, rooms: [Room], places: [Place], nights: Nights) -> Arrangement {
   claim succeeds == rules.keeps_every_rule(party, rooms, places)
@@ -68,6 +77,18 @@ pub fn arrange(party: Party, rooms: [Room], places: [Place], nights: Nights) -> 
 // Returns the arrangement once the named guest has dropped out. A room that's left empty goes, and
 // the others keep the prices that were agreed.
 pub fn Arrangement.without(self, name: Str) -> Arrangement {
+  claim result.is_what_remains(self, name)
+
+  // The family never pays for a room that it didn't have or has left, or loses one that it needs.
+  claim every room in result.rooms { @rooms.has(room) }
+  claim if @lists_its_rooms() { result.lists_its_rooms() }
+
+  // What it saves is exactly what it had agreed to pay for the room that it gave up.
+  claim if @total.units == @rooms.sum(room => room.price.units) {
+    @total.units - result.total.units
+      == @rooms.sum(room => if result.rooms.has(room) { 0 } else { room.price.units })
+  }
+
   places = @places.filter(place => place.guest != name)
   rooms = @rooms.filter(room => places.any(place => place.room == room.number))
   Arrangement { total: rooms.sum(room => room.price), rooms, places }

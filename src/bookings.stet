@@ -171,8 +171,28 @@ fn cancel(agent: Agent, edit tx: Tx, id: Int) -> Booking {
 data Leaving is Json { guest: Text }
 
 fn remove_guest(agent: Agent, edit tx: Tx, id: Int, leaving: Leaving) -> Booking {
-  // The lock has removals that arrive together wait here, and not do work that's then thrown away.
-  booking = error.found(tx.find_for_update<Booking>(agent.bookings(), id))
+  // What's saved is the booking that was read, less the guest whom the agent named.
+  claim before save_smaller(_, _, saved) {
+    any find_to_change(_, _, asked) returned found {
+      asked == id and saved.is_what_remains(found, leaving.guest)
+    }
+  }
+
+  // Those who stay keep the rules in the hotel's rooms, as they were just read.
+  claim before save_smaller(_, _, saved) {
+    any rooms.numbered(_, read_at, _) returned found {
+      read_at == saved.hotel_id
+        and rules.keeps_every_rule(saved.party.value, found, saved.arrangement.value.places)
+    }
+  }
+
+  // The agent is told of just what was saved, and it's saved once.
+  claim save_smaller.calls.size <= 1
+  claim if succeeds {
+    any save_smaller(_, _, saved) returned _ { saved == result }
+  }
+
+  booking = find_to_change(edit tx, agent, id)
   smaller = booking.without(leaving.guest, stay.today())
 
   // A child may have relied on that guest, as the adult in their room or next door.
@@ -189,8 +209,26 @@ fn remove_guest(agent: Agent, edit tx: Tx, id: Int, leaving: Leaving) -> Booking
   smaller
 }
 
+// The lock has removals that arrive together wait here, and not do work that's then thrown away.
+fn find_to_change(edit tx: Tx, agent: Agent, id: Int) -> Booking {
+  error.found(tx.find_for_update<Booking>(agent.bookings(), id))
+}
+
+spec fn Booking.is_what_remains(self, of: Booking, name: Str) -> Bool {
+  self == Booking { ..of, party: @party, arrangement: @arrangement }
+    and @party.value.guests == of.party.value.guests.filter(guest => guest.name != name)
+    and @arrangement.value.is_what_remains(of.arrangement.value, name)
+}
+
 // Returns the booking once the named guest has dropped out, or fails with the first refusal.
 fn Booking.without(self, name: Str, today: Date) -> Booking {
+  claim succeeds
+    == (@status == :confirmed
+      and today <= @check_in
+      and (any guest in @party.value.guests { guest.name == name })
+      and (any guest in @party.value.guests { guest.name != name }))
+  claim if succeeds { result.is_what_remains(self, name) }
+
   if @status == :canceled {
     fail error.conflict("The booking is canceled.", code: "booking_canceled")
   }

@@ -25,7 +25,8 @@ import ./searches
 claim never uses access.Agent.bookings except [
   bookings.save,
   bookings.cancel,
-  bookings.remove_guest,
+  bookings.find_to_change,
+  bookings.save_smaller,
 ]
 
 claim never uses bookings.save except [bookings.book]

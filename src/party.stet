@@ -39,6 +39,9 @@ pub fn Party.household_of(self, guest: Guest) -> Int {
 
 // Returns the party once the named guest has dropped out, or none if nobody would be left.
 pub fn Party.without(self, name: Str) -> Party? {
+  claim (result is none) == every guest in @guests { guest.name == name }
+  claim if result is some(rest) { rest.guests == @guests.filter(guest => guest.name != name) }
+
   guests = try Guests.of(@guests.filter(guest => guest.name != name))
   groups = @must_share.map(group => group.filter(other => other != name))
   households = @households.map(household => household.filter(other => other != name))
