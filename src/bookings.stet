@@ -1,5 +1,6 @@
 // An agent books an arrangement, either as a search offered it or as the family has changed it.
-// It's checked and priced again, against the rooms as they are now.
+// It's checked and priced again, against the rooms as they are now. Afterward it can only be
+// canceled, or lose one guest at a time.
 import error
 import json { AsText, Json }
 import sql { Row }
@@ -176,6 +177,11 @@ fn remove_guest(agent: Agent, edit tx: Tx, id: Int, leaving: Leaving) -> Booking
     any find_to_change(_, _, asked) returned found {
       asked == id and saved.is_what_remains(found, leaving.guest)
     }
+  }
+
+  // A booking that's canceled, or whose first night has passed, is never changed.
+  claim before save_smaller(_, _, saved) {
+    saved.status == :confirmed and any stay.today() returned today { today <= saved.check_in }
   }
 
   // Those who stay keep the rules in the hotel's rooms, as they were just read.
