@@ -63,6 +63,7 @@ pass as `?after=` if there are more. A refusal is `{"error": "…"}`, often with
 | `POST /bookings` | agent | `hotel_id`, the dates, `party`, `places`, `total`. It's safe to retry with an `idempotency-key` header |
 | `GET /bookings`, `GET /bookings/:id` | agent, or the hotel's manager | The list takes `?hotel_id=` |
 | `POST /bookings/:id/cancel` | agent | Frees the rooms |
+| `POST /bookings/:id/remove-guest` | agent | One `guest` drops out. A room that's left empty is freed, and its agreed price comes off the total |
 
 A `king`, `queen`, `double` or `sofa_bed` sleeps two. A `single`, `lower_bunk`, `upper_bunk` or `crib`
 sleeps one. `bed_number` tells apart a room's beds of one kind.
@@ -103,6 +104,10 @@ that needs rare rooms, such as several sets of three with doors between them, ca
 A booking gets 422 with the rule's name if it breaks one, and 409 for `room_taken` or `price_changed`.
 A manager's change gets 409 `breaks_booking` if it would break a rule for a family that's booked.
 
+Removing a guest answers with the booking as it now stands. It gets 409 for `booking_canceled` or
+`stay_has_begun`, 400 for `unknown_guest`, and 409 for `last_guest`. It also gets 409 `breaks_booking` if
+a child would be left without an adult, or without one of their household's, in their room or next door.
+
 ## What's proved, checked and tested
 
 The rules are numbered as in NOTES.md.
@@ -117,9 +122,15 @@ bookings as the queries returned them.
   request to share that names someone who isn't there. Which broken rule it names, and the 400 for a
   household that makes no sense, are only tested.
 - Each occupied room is priced at its rate for each night, and the total is the sum of those prices.
-- A booking is passed on for saving only with the hotel, party, dates, places and total that the agent
+- A new booking is passed on for saving only with the hotel, party, dates, places and total that the agent
   sent. The places keep the sleeping rules in the rooms that were just read for that hotel, and the total
   comes from those rooms' rates. No other route can reach the code that saves one.
+- When a guest drops out, what's passed on for saving, and sent to the agent, has the same id, hotel and
+  dates, and the same guests and places but for theirs. It lists just those of its rooms that someone still
+  sleeps in, at their agreed prices, and the total is the sum of those. Those who stay keep the sleeping
+  rules in the rooms that were just read. The booking is confirmed, and its check-in isn't before today.
+  What becomes of the households and the requests to share, which holds are freed, when a day ends, which
+  refusal is given and that the route refuses nothing else aren't proved.
 - A change to a hotel, a room or a door only goes through if every booking that was found for its rooms
   still keeps the sleeping rules, in the rooms as they're read afterward. Finding those bookings, and
   the rooms that a change to a hotel would leave behind stairs, is only tested.
@@ -141,10 +152,13 @@ that: each offer keeps the sleeping rules in the free rooms, and is priced at th
 - A confirmed booking has a hold on each of its rooms for its whole stay, until its last night has
   passed. A canceled one has none. Bookings that were saved before these checks were added weren't
   looked at again, but they can't lose a hold now.
-- A booking's hotel, dates, party, places and price never change, and a canceled one stays canceled.
+- A booking's hotel and dates never change, and a canceled one stays canceled.
+- Its party, places and price change only as one guest drops out of a confirmed booking. The others keep
+  their places, households and requests to share. A room goes, with its hold and its price, just if it's
+  left empty.
 
-The database doesn't check the sleeping rules, so someone who edits a room with their own SQL can break
-them.
+The database doesn't check the sleeping rules, so someone who edits a room or removes a guest with their
+own SQL can break them.
 
 **Only tested.**
 
@@ -157,11 +171,13 @@ them.
   rooms (src/resorts.tests), where the search has to reach an answer.
 - The queries: that the right rooms are read, that only free ones are offered, that a booking is stored
   as it was passed on, and that a change finds every booking that it could harm. Random days of
-  searches, bookings, cancels and changes are compared with plain lists (src/history.tests), which
-  also shows that valid requests are accepted.
+  searches, bookings, removals, cancels and changes are compared with plain lists (src/history.tests),
+  which also shows that valid requests are accepted.
+- That removals take effect one after another, also when they race a cancel or a manager's change, and
+  that they work on bookings from before the upgrade (src/removals.tests).
 - Who may see and change what, and that a manager learns nothing of another hotel's guests or dates.
   The ids do show how many bookings the chain has.
 - Rule 8, on each route that there is today.
 - Agents who race through two real servers (test/race.py), 60 guests in a hotel of 3,000 rooms
-  (test/largest.py), reunions at a resort (test/reunion.py), and changes to a hotel that's full of the
-  largest bookings (test/fully_booked.py).
+  (test/largest.py), reunions at a resort (test/reunion.py), changes to a hotel that's full of the
+  largest bookings (test/fully_booked.py), and 60 guests who all drop out at once (test/dropouts.py).
