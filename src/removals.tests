@@ -144,6 +144,25 @@ test "a room that's left empty can be booked at once, and then isn't the family'
   })
 }
 
+test "other families keep that room on other nights, and its namesake at another hotel" {
+  with_family(hotel => {
+    _ = three_rooms("Sierra")
+    memo = Party { guests: [guest("Memo", 45)] }
+    body = trip(memo).put("places", [place("Memo", "3", :single)]).put("total", 1_400).finish()
+    neighbors = [body.replace("2027-04", "2027-05"), body.replace(`"hotel_id":1`, `"hotel_id":2`)]
+    booked = neighbors.map(neighbor => admin().post("/bookings", neighbor))
+    repair = hotel.hold("3", "2027-04-12", "2027-04-13").int_at("id")
+
+    _ = removed("Memo")
+    for at, neighbor in neighbors {
+      expect admin().get("/bookings/{booked[at].int_at("id")}").body == booked[at].body
+      expect admin().post("/bookings", neighbor).text_at("code") == "room_taken"
+    }
+
+    expect hotel.manager.delete("{hotel.path}/holds/{repair}").status() == 204
+  })
+}
+
 test "the rooms that are kept have their agreed prices, whatever the rates are now" {
   with_family(hotel => {
     for (number, room) in [
