@@ -1,0 +1,72 @@
+# Reviews
+
+## 2027-01-07, at 6f42aff
+
+Two bugs, both in who sleeps where in an offer. Each goes against "Other rules" in NOTES.md. None of
+rules 1 to 14 was seen to break, and the prices and holds were always right.
+
+### Bugs
+
+**1. In two family suites, the toddlers are put next door and the teenagers with the adults.**
+
+- Input: rooms 1 and 2 have a door between them, and each is
+  `{"floor": 0, "max_guests": 6, "beds": ["king", "queen", "sofa_bed"], "nightly_rate": 4000}`. Search for
+  Abuela (68) and Abuelo (70), who must share, and children of 17, 16, 15, 14, 13, 12, 4, 3, 2 and 1, in
+  that order.
+- Right: those of 1, 2, 3 and 4 are with the grandparents. NOTES.md says that "the youngest children are
+  kept with an adult of their own where a simple trade allows it". Any teenager can trade with any of
+  them, and booking it that way gets 201 at the same total.
+- Seen: the only offer, with `is_certain: true`, gives the grandparents those of 14 to 17. Those of 1, 2,
+  3, 4, 12 and 13 are in the other room, with no adult. The answer is right if the children are listed
+  youngest first, or if the one of 17 is left out. It's also wrong with just Abuela and the ten children.
+
+**2. In a room with bunks, two adults who didn't ask to share get one bed, and the children a bed each.**
+
+- Input: one room, `{"floor": 0, "max_guests": 4, "beds": ["queen", "lower_bunk", "upper_bunk"],
+  "nightly_rate": 2200}`. Search for Ana (40), Memo (45), Cris (8) and Dani (10), with no requests.
+- Right: Cris and Dani share the queen. NOTES.md says that "adults who asked to share a room are the first
+  to" share a bed, "and then children", and it lets an adult have an upper bunk. Booking it that way gets
+  201. If the owner would rather keep adults off upper bunks, it's NOTES.md that's wrong.
+- Seen: Ana and Memo share the queen, and the children have the bunks. With two singles in place of the
+  bunks, the children do share.
+
+### For the owner to decide
+
+Each was tried. README.md or NOTES.md allows all but the last two.
+
+- **A baby can be alone in a room.** A couple who must share are offered a king, with their newborn alone
+  next door. A removal can do it too, with no warning: Ana must share with Luz (0), Beto is next door, and
+  removing Ana gets 200.
+- **An adult can be refused a removal, which the ticket doesn't list.** Ana and Cris (9) are a household,
+  and Abuela, of another, is in their room. Removing Ana gets 409 `breaks_booking`. If Cris still comes,
+  the family has to cancel and loses its price. This is the open question in NOTES.md.
+- **Beds go by the rules alone, unless the agent asks.** With no households, the only offer for guests of
+  45 and 15 was one king, though a second room was free. A guest of 85 with a child of 4 got an upper bunk.
+- **A retried booking gets 201 and `confirmed` after it was canceled,** when its rooms are no longer held.
+- **Removing a room silently drops a manager's holds on it,** even one for nights that were sold elsewhere.
+  If the room is added again, those nights are on sale.
+- **A search can give up.** `undecided` came for 104 of 3,544 parties of 12 to 60 in deliberately odd
+  hotels, and for 8 of 7,660 families in hotels that were left short of rooms. It names no request.
+- **An old copy of the service, or SQL written by hand, can break a booking.** A copy from before
+  households removed the door between a child and her mother. After a bed was taken away by SQL, the booking
+  still said `confirmed`, and removing a guest from another of its rooms got 409 `breaks_booking`.
+- **A cancel and a removal that reach one booking together usually deadlock in Postgres.** The retry gives
+  the right answers, but 92 of 100 such pairs took a second. With ten removals it took up to 4 s.
+- **A booking keeps showing a room's old floor** after a manager corrects it.
+
+### What was tried
+
+All of it went over HTTP, to real servers on Postgres.
+
+- 4,380 parties of up to 8, against a brute-force solver written for this review. Every merit's price,
+  every reason and every list of requests agreed.
+- 12,060 families of up to 30 that were made from a known fit, in 300-room resorts or with few rooms to
+  spare. All got an offer. In the resorts, one uncertain offer was above the known fit, by 6%. With rooms
+  then held, dropping the listed requests gave a fit in all 2,067 cases. The odd hotels, of up to 1,000
+  rooms, gave no panic and no search over 2.5 s.
+- Removals with odd names, centavos, 366 nights and the 1.5 MB party, and on each side of the first night.
+  Malformed input, leap days, the year 9999, and paging through rooms, holds and searches.
+- Strangers, another hotel's manager, reused idempotency keys, and a token revoked in mid-request.
+- Removals racing each other, cancels, bookings and a room's removal, through two servers.
+- An upgrade from before households, then 372 removals on the old bookings while the server was killed five
+  times. Each took effect once.
