@@ -112,39 +112,47 @@ a child would be left without an adult, or without one of their household's, in 
 
 The rules are numbered as in NOTES.md.
 
-**Proved.** A proof can't see what a SQL statement does, so each of these takes the rooms, holds and
-bookings as the queries returned them.
+The **sleeping rules** are rules 1 to 4 and 9 to 11. Each guest has one suitable sleeping place, and no
+room is over its limit. Each child is with an adult or one door from one, and if the child is in a
+household, so is that adult. No bed is shared outside a household, and every request is met.
 
-- The check in src/rules.stet accepts an arrangement if and only if it keeps rules 1 to 4 and 9 to 11,
-  which are called the sleeping rules below: one suitable sleeping place each, no room over its limit,
-  each child with an adult or one door from one, and that adult their own if they're in a household, no
-  bed shared outside a household, and every request met. It refuses two guests with one name, and a
-  request to share that names someone who isn't there. Which broken rule it names, and the 400 for a
-  household that makes no sense, are only tested.
+**Proved.** A proof can't see what a SQL statement does. So each of these trusts the rooms, holds and
+bookings that were read, and stops at what's handed over to be saved. Nor is it proved that a route
+accepts a valid request, or which refusal it gives. Those are tested.
+
+- The check in src/rules.stet accepts an arrangement if and only if it keeps the sleeping rules. It
+  refuses two guests with one name, and a request to share that names someone who isn't there. Refusing a
+  household that makes no sense is only tested.
 - Each occupied room is priced at its rate for each night, and the total is the sum of those prices.
-- A new booking is passed on for saving only with the hotel, party, dates, places and total that the agent
-  sent. The places keep the sleeping rules in the rooms that were just read for that hotel, and the total
-  comes from those rooms' rates. No other route can reach the code that saves one.
-- When a guest drops out, what's passed on for saving, and sent to the agent, has the same id, hotel and
-  dates, and the same guests and places but for theirs. It lists just those of its rooms that someone still
-  sleeps in, at their agreed prices, and the total is the sum of those. Those who stay keep the sleeping
-  rules in the rooms that were just read. The booking is confirmed, and its check-in isn't before today.
-  What becomes of the households and the requests to share, which holds are freed, when a day ends, which
-  refusal is given and that the route refuses nothing else aren't proved.
-- A change to a hotel, a room or a door only goes through if every booking that was found for its rooms
-  still keeps the sleeping rules, in the rooms as they're read afterward. Finding those bookings, and
-  the rooms that a change to a hotel would leave behind stairs, is only tested.
-- For each hotel, the planner is given the agent's party, and exactly those of that hotel's rooms that
-  weren't found to be taken on the agent's dates. `no_fit` and `is_certain` are only reported if none of
-  the searches for offers says that it was cut short. That a search is right to say so is only tested.
+- A new booking has the hotel, party, dates, places and total that the agent sent. It keeps the sleeping
+  rules in that hotel's rooms, and is priced at their rates. No other route can reach the code that
+  saves one. That its rooms are free is left to the database, below.
+- A guest can only drop out of a confirmed booking, and no later than the day of check-in. When that day
+  ends is only tested.
+- After a guest drops out, the booking has the same id, hotel and dates, and everyone else has the same
+  bed. It lists just the rooms that someone still sleeps in, and the total is the sum of their agreed
+  prices. The agent is sent that same booking. Freeing an empty room is left to the database.
+- Those who stay keep the sleeping rules, for the households and requests to share that the booking then
+  lists. That it still lists the right ones is left to the database.
+- A manager's change to an existing hotel, room or door is refused unless each booking that was found for
+  those rooms still keeps the sleeping rules. Finding the rooms and bookings that a change affects, and
+  undoing a change that's refused, are only tested.
+- Each hotel's offers are sought for the agent's party and dates, among all of its free rooms and no
+  others. That the reason for `no_fit` is worked out from those same rooms is only tested. So is that the
+  reply has the right hotels, each with its own answer.
+- If a search for offers reports that it gave up, the hotel's answer is neither `no_fit` nor certain. That
+  it always reports this is only tested, as is the rest of rule 7: that a family that fits is never told
+  that it doesn't.
 
 **Checked by the compiler.** Only src/promises.stet can hand out a hotel, a room or a door to be changed
 or removed, so a new route can't forget to check the bookings. A route can't take the library's
 `SignedIn` or `Staff` in place of src/access.stet's callers, which look at the token again.
 
 **Checked on every call.** The search in src/planner isn't proved. Each arrangement that it finds goes
-through the proved check, and the request fails if one breaks a rule. It's proved that none gets around
-that: each offer keeps the sleeping rules in the free rooms, and is priced at their rates.
+through the proved check, and the request fails if one breaks a rule. It's proved that no offer skips
+that check, so each keeps the sleeping rules in the free rooms, and is priced at their rates. The check
+doesn't cover NOTES.md's preferences for which children sleep next door and who shares a bed. Those are
+only tested, and REVIEWS.md has a case where each goes wrong.
 
 **Checked by the database, on every write,** whichever route or program makes it (src/database.stet).
 
