@@ -70,3 +70,66 @@ All of it went over HTTP, to real servers on Postgres.
 - Removals racing each other, cancels, bookings and a room's removal, through two servers.
 - An upgrade from before households, then 372 removals on the old bookings while the server was killed five
   times. Each took effect once.
+
+## 2027-01-07, a second review, at 693d45b
+
+One more bug, in who shares a bed in an offer. The code hasn't changed, so the two above still stand.
+None of rules 1 to 14 was seen to break, and no data was lost.
+
+### Bugs
+
+**3. In a room with bunks, a couple is split up, and one of them shares the queen with someone else.**
+
+- Input: one room, `{"floor": 0, "max_guests": 4, "beds": ["queen", "lower_bunk", "upper_bunk"],
+  "nightly_rate": 2200}`. Search for Ana (30), Beto (32), Lupe (35) and Cris (3), with
+  `"must_share": [["Ana", "Beto"]]`.
+- Right: Ana and Beto have the queen, Lupe the upper bunk and Cris the lower. NOTES.md says that "adults
+  who asked to share a room are the first to" share a bed. Booking it that way gets 201 at the same total.
+- Seen: the only offer, with `is_certain: true`, has Beto and Lupe in the queen, and Ana in the upper bunk.
+  With the households `[["Ana", "Beto", "Cris"], ["Lupe"]]`, Ana is still up there, and Beto shares with
+  Cris. The answer is right if Lupe is 29, or with two singles in place of the bunks.
+- It's the same room as in bug 2. But here an adult has the upper bunk either way, so a wish to keep adults
+  off those wouldn't excuse it.
+
+### For the owner to decide
+
+Each was tried, and an owner could fairly want it as it is.
+
+- **A broken elevator can't be recorded while one booking relies on it.** With a guest who can't use stairs
+  booked on floor 2 in 200 days, taking that floor out of `step_free_floors` gets 409 `breaks_booking`. A
+  search for tomorrow then still offers floor 2 to such a guest. The manager can't cancel or move the
+  booking, and a hold takes a room off sale for everyone.
+- **"Children first" includes a newborn.** In a room with a king and a single, Ana (30) gets the single,
+  and Luz (0) shares the king with Cris (3). In another offer a newborn shared with a child of 16.
+- **A child can be put alone with an adult of another household.** Ana and Beto, who must share, get a
+  room for two. Their Cris (9) is next door with Memo (45), a household of his own. Only the lack of the
+  merits `adult_in_every_room` and `households_apart` hints at it.
+- **An uncertain `no_fit` can blame requests that aren't in the way.** That happened for 5 of 8,000
+  families. One of 24 guests, in a hotel of six rooms, was told to drop 11 requests, and could keep 6 of
+  them. `is_certain` was false, but the `message` gives no hint of that.
+- **The order of the guests can change an uncertain price.** Of 1,417 families, two of 14 guests in hotels
+  of 3,000 rooms got a cheapest offer that differed by 9% and 11% once they were listed in another order.
+- **A booking checks only the quoted total.** Rooms quoted at 1000 and 2000 were booked after their rates
+  had been swapped, and the booking has the new prices. Those are what a removal would take off.
+- **A search for a `hotel_id` that doesn't exist gets 200 with no items,** as if there were nothing to
+  offer. So does one for "Cancun", without its accent.
+
+### What was tried
+
+All of it went over HTTP, to real servers on Postgres, and was chosen to be what the first review left out.
+
+- 13,394 parties of 9 to 13, in up to eight rooms with many doors and many ties, against an exact solver
+  written for this review. Every merit's price and `fits_if_every_room_were_free` agreed, as did 3,104 lists
+  of requests.
+- 8,000 families of 8 to 24 in hotels that were short of step-free rooms, cribs, doors or rooms. None was
+  `undecided`, and dropping the listed requests always gave a fit. 1,417 families at resorts were each given
+  one impossible request, and just one was blamed.
+- 4,227 offers of one room, against NOTES.md's order for sharing a bed. It only went wrong with bunks.
+- Pages of ten hotels of 3,000 rooms, which took 8 s at most for 60 guests. With 16 or more large searches
+  at once some got 429, and other requests were still answered at once.
+- A hotel of 1,000 rooms with 52,000 bookings, where a search, a list or a change took 2.4 s at most. Up
+  to 50 callers adding rooms, doors, bookings and holds together, who all succeeded.
+- 600 bookings, 600 removals and 300 cancels, retried while the database's connections were cut 20 times.
+  Each took effect once. A database with another date style and time zone.
+- A retry whose token was revoked while it arrived, stays that end yesterday, today and tomorrow (put in by
+  SQL), misspelled fields, odd rates and cursors, and README.md's example.
