@@ -2,9 +2,7 @@
 
 ## Open questions about the spec
 
-- **May an adult drop out if a child relies on them?** The ticket lists no refusal for that, but it
-  would break rule 3 or 9, since nobody else moves. So it gets 409 `breaks_booking`. The agent can remove
-  the child first, or cancel and book again. A way to move guests within a booking would spare them that.
+None.
 
 ## Rules that must always hold
 
@@ -68,6 +66,7 @@ whoever drops out.
 - Their name leaves the households and the requests to share, and all lists keep their order. An empty
   household goes, and so does any group without two different guests, even one that never had two.
 - A room that they leave empty is free at once, for the whole stay.
+- An adult whom a child relies on can't drop out, and gets 409 `breaks_booking`.
 - A removal is refused for the first of these: an unknown booking, `booking_canceled`, `stay_has_begun`,
   `unknown_guest`, `last_guest` and `breaks_booking`. Removals that arrive together take effect one after
   another.
