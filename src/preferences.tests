@@ -1,0 +1,71 @@
+// Who sleeps where in an offer, where the rules allow several ways. Each stay is two nights.
+import json
+import keys { KeyChecks }
+import server/scenarios
+import ./arrangement { Arrangement }
+import ./party { Guest, Household, Party }
+import ./samples { guest }
+import ./scenes { admin, new_hotel, test_keys, with_server }
+
+with scenarios
+with Keys, KeyChecks = test_keys()
+
+fn trip(party: Party) -> json.Writer {
+  json.object()
+    .put("hotel_id", 1)
+    .put("check_in", "2027-04-10")
+    .put("check_out", "2027-04-12")
+    .put("party", party)
+}
+
+fn only_offer(party: Party) -> Arrangement {
+  reply = admin().post("/searches", trip(party).finish())
+  expect reply.text_at("items.0.outcome") == "fits"
+  expect reply.int_at("items.0.arrangements.size") == 1
+  json.decode<Arrangement>(reply.json_at("items.0.arrangements.0"))
+}
+
+fn add_connecting_rooms(beds: [Str], max_guests: Int) {
+  hotel = new_hotel("Playa")
+  for number in ["1", "2"] { hotel.add_room(number, beds, max_guests, 4_000) }
+  hotel.add_door("1", "2")
+}
+
+fn are_roommates(offer: Arrangement, name: Str, other: Str) -> Bool {
+  places = offer.places.filter(place => place.guest == name or place.guest == other)
+  places[0].room == places[1].room
+}
+
+test "in two suites, the toddlers are with their grandparents, however the party is listed" {
+  with_server(() => {
+    add_connecting_rooms(["king", "queen", "sofa_bed"], 6)
+    children = [17, 16, 15, 14, 13, 12, 4, 3, 2, 1].map(age => guest("{age}", age))
+    guests = [guest("Abuela", 68), guest("Abuelo", 70)] + children
+    family = Party { guests, must_share: [["Abuela", "Abuelo"]] }
+    for party in [
+      copy family,
+      Party { ..copy family, guests: guests.reversed() },
+      Party { ..copy family, households: [Household(guests.map(member => member.name))] },
+      Party { guests: [guest("Abuela", 68)] + children },
+    ] {
+      offer = only_offer(party)
+      expect offer.total == 16_000
+      expect ["1", "2", "3", "4"].all(toddler => are_roommates(offer, toddler, "Abuela"))
+    }
+  })
+}
+
+test "in two dormitories, no child next door is younger than one who's with the adults" {
+  with_server(() => {
+    add_connecting_rooms(List.filled(10, "double"), 20)
+    children = List.filled_by(36, at => guest("Child {at}", 17 - at / 2))
+    offer = only_offer(Party {
+      guests: [guest("Ana", 40), guest("Beto", 42)] + children,
+      must_share: [["Ana", "Beto"]],
+    })
+
+    close = children.filter(child => are_roommates(offer, child.name, "Ana"))
+    next_door = children.filter(child => not close.has(child))
+    expect next_door.all(child => close.all(other => other.age <= child.age))
+  })
+}
