@@ -157,7 +157,8 @@ fn can_seat(guests: [Guest], party: Party, beds: [Bed], sleepers: [Guest?]) -> B
   false
 }
 
-fn judge(world: World, inside: [List<Guest>]) -> Fit? {
+// `inside` has each room's guests, whom it can take. Returns none if they break some other rule.
+pub fn judge(world: World, inside: [List<Guest>]) -> Fit? {
   for group in world.party.must_share {
     if inside.count(guests => guests.any(guest => group.has(guest.name))) > 1 { return none }
   }
