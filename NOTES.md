@@ -23,6 +23,8 @@ None.
     nobody else's booking is touched.
 13. We then pay the agreed price for each room that we keep, and nothing for one that we gave up.
 14. A booking's hotel and dates never change, and a canceled one stays canceled.
+15. No offer leaves a child without an adult of their own in the room, if trading rooms with an older child
+    would give them one, and keep every rule and the offer's merits.
 
 Rules 1 to 6 and 9 to 11 hold until we check out, whatever the hotel changes after we've booked, and
 whoever drops out.
@@ -49,8 +51,9 @@ whoever drops out.
 - Only a child under 2 can need a crib.
 - A booking that breaks several rules is told of the first. Rules 1 to 4 come before
   `child_near_own_adult`, `bed_in_household`, `own_bed` and `needs_crib`, in that order.
-- Among the rooms that are chosen, the youngest children are kept with an adult of their own where a
-  simple trade allows it. An offer has nobody share a bed while an ordinary one in their room is empty.
+- Beyond rule 15, an offer may move anyone between two small rooms, to keep the youngest children with an
+  adult of their own.
+- An offer has nobody share a bed while an ordinary one in their room is empty.
   Of those who may share a bed, adults who asked to share a room are the first to, and then children.
 - Requests are tried in the order stairs, cribs, households, sharing, own beds, and each kind as it was
   sent. One is listed if it doesn't fit along with those that were kept before it. Dropping a household

@@ -7,7 +7,7 @@ import ./beds { Space }
 import ./search { Filling }
 import ./units { GuestSet, Units, only }
 
-// Every way to divide two rooms' units is tried, so two dormitories are left as they are.
+// Every way to divide two rooms' units is tried, so two large rooms are left to `trade_children`.
 const most_units_to_divide = 10
 
 pub fn keep_youngest_close(
@@ -23,6 +23,31 @@ pub fn keep_youngest_close(
     for first in 0..fillings.size {
       for second in 0..first {
         if family.divide_again(first, second, edit fillings) { has_improved = true }
+      }
+    }
+  }
+}
+
+// Has a child with no adult of their own trade rooms with an older child to get one, until no such
+// trade keeps the rules. Each trade lowers the `worry`, so this ends.
+pub fn trade_children(party: Party, units: Units, rooms: [Room], edit fillings: List<Filling>) {
+  family = Family { party, units, rooms }
+
+  // A child who must share with someone can't move alone.
+  children = List
+    .filled_by(party.guests.size, at => (party.guests[at].age, only(at)))
+    .filter(
+      ((_, child)) => (child & units.children()) != 0
+        and units.all.any(unit => unit.guests == child)
+    )
+    .sorted()
+
+  var has_traded = true
+  while has_traded {
+    has_traded = false
+    for (age, child) in children {
+      for (other_age, other) in reverse children {
+        if age < other_age and family.trade(child, other, edit fillings) { has_traded = true }
       }
     }
   }
@@ -57,6 +82,24 @@ fn Family.divide_again(self, first: Int, second: Int, edit fillings: List<Fillin
   }
 
   least_worry < worry_before
+}
+
+// Makes the trade if it gives `child` the adult that they lack, and keeps the rules.
+fn Family.trade(self, child: GuestSet, older: GuestSet, edit fillings: List<Filling>) -> Bool {
+  (here, there) = (room_of(child, fillings), room_of(older, fillings))
+  gaining = @units.minded_by(fillings[there].guests) & ~@units.minded_by(fillings[here].guests)
+  if (gaining & child) == 0 { return false }
+
+  var traded = copy fillings
+  for at in [here, there] { traded[at].guests ^= child | older }
+  if not (@fits(traded[here]) and @fits(traded[there]) and @is_supervised(traded)) { return false }
+
+  fillings = traded
+  true
+}
+
+fn room_of(guest: GuestSet, fillings: [Filling]) -> Int {
+  fillings.find_where(filling => (filling.guests & guest) != 0) else panic("everyone has a room")
 }
 
 // Each child in the room who has no adult of their own in it adds to this, twice as much for each

@@ -3,14 +3,14 @@
 import format
 import json { Json }
 import /src/arrangement { Arrangement }
-import /src/floor_plan { Room }
+import /src/floor_plan { Pesos, Room }
 import /src/party { Guest, Party }
 import /src/rules { Place }
 import /src/stay { Nights }
 import ./beds
 import ./childcare
 import ./piecemeal
-import ./search { Goal }
+import ./search { Filling, Goal }
 import ./units { GuestSet, Units, only }
 
 // `adult_in_every_room` is the cheapest where no child relies on a connecting door, and
@@ -35,7 +35,7 @@ pub fn find(party: Party, rooms: [Room], nights: Nights, effort: Int) -> Offers 
     every piecemeal.run(_, _, _, _) returned finding { finding.is_certain }
   }
 
-  var finder = Finder { party, free_rooms: rooms, units: Units.of(party, rooms), nights, effort }
+  var finder = Finder { party, units: Units.of(party, rooms), effort }
   finder.look(rooms, :any_fit)
   if finder.found.is_empty() { return Offers { all: [], is_certain: finder.is_certain } }
 
@@ -50,20 +50,29 @@ pub fn find(party: Party, rooms: [Room], nights: Nights, effort: Int) -> Offers 
     finder.look(rooms, :cheapest)
   }
 
-  Offers {
-    all: best_of(finder.found, has_households: not party.households.is_empty()),
-    is_certain: finder.is_certain,
-  }
+  merits = award_merits(finder.found, has_households: not party.households.is_empty())
+  all = merits.map((at, best_for) => {
+    places = finder.places_for(finder.found[at], best_for, rooms)
+    arranged = arrangement.arrange(party, rooms, places, nights) catch broken {
+      panic("the search broke the rule {broken.rule}")
+    }
+
+    Offer { best_for, arrangement: format.Flat(arranged) }
+  })
+
+  Offers { all, is_certain: finder.is_certain }
 }
 
-data Candidate { arrangement: Arrangement, relies_on_doors: Bool, mixes_homes: Bool }
+data Candidate {
+  fillings: List<Filling>,
+  nightly_rate: Pesos,
+  relies_on_doors: Bool,
+  mixes_homes: Bool,
+}
 
-// A search that was cut short may lose to another, so each merit goes to the best of them all.
-fn best_of(candidates: [Candidate], has_households: Bool) -> List<Offer> {
-  claim every offer in result {
-    any candidate in candidates { candidate.arrangement == offer.arrangement.value }
-  }
-
+// Returns the winners' merits, by their positions. A search that was cut short may lose to another,
+// so each merit goes to the best of them all.
+fn award_merits(candidates: [Candidate], has_households: Bool) -> Map<Int, List<Merit>> {
   var merits = Map<Int, List<Merit>>()
   for merit in Merit.all {
     at = candidates.find_min_by(candidate => rank(candidate, merit)) else break
@@ -75,16 +84,13 @@ fn best_of(candidates: [Candidate], has_households: Bool) -> List<Offer> {
     merits.get_or_insert(at, []).push(merit)
   }
 
-  merits.map((at, best_for) => Offer {
-    best_for,
-    arrangement: format.Flat(candidates[at].arrangement),
-  })
+  merits
 }
 
 // Lower is better.
 fn rank(candidate: Candidate, merit: Merit) -> (Int, Int, Int, Int) {
-  total = candidate.arrangement.total.units
-  room_count = candidate.arrangement.rooms.size
+  total = candidate.nightly_rate.units
+  room_count = candidate.fillings.size
   doors = Int(candidate.relies_on_doors)
   mixing = Int(candidate.mixes_homes)
   match merit {
@@ -97,9 +103,7 @@ fn rank(candidate: Candidate, merit: Merit) -> (Int, Int, Int, Int) {
 
 type Finder {
   party: read Party,
-  free_rooms: [Room],
   units: Units,
-  nights: Nights,
   effort: Int,
   found: List<Candidate> = [],
   is_certain: Bool = true,
@@ -114,18 +118,18 @@ fn Finder.look(edit self, rooms: [Room], goal: Goal) {
   fillings.sort_by(filling => filling.room)
   childcare.keep_youngest_close(@party, @units, rooms, edit fillings)
 
-  var places = List<Place>()
-  for filling in fillings {
-    places.append(beds.assign(rooms[filling.room], @guests_in(filling.guests), @party))
-  }
-
-  arranged = arrangement.arrange(@party, @free_rooms, places, @nights) catch broken {
-    panic("the search broke the rule {broken.rule}")
-  }
-
+  nightly_rate = fillings.sum(filling => rooms[filling.room].nightly_rate)
   relies_on_doors = fillings.any(filling => @units.unminded_among(filling.guests) != 0)
   mixes_homes = fillings.any(filling => @units.mixes_homes(filling.guests))
-  @found.push(Candidate { arrangement: arranged, relies_on_doors, mixes_homes })
+  @found.push(Candidate { fillings, nightly_rate, relies_on_doors, mixes_homes })
+}
+
+// Children trade once the merits are known, since those say whether a trade may mix households.
+fn Finder.places_for(self, candidate: Candidate, merits: [Merit], rooms: [Room]) -> List<Place> {
+  units = Units { ..copy @units, keeps_homes_apart: merits.has(:households_apart) }
+  var fillings = copy candidate.fillings
+  childcare.trade_children(@party, units, rooms, edit fillings)
+  fillings.flat_map(filling => beds.assign(rooms[filling.room], @guests_in(filling.guests), @party))
 }
 
 fn Finder.guests_in(self, set: GuestSet) -> List<Guest> {
