@@ -4,6 +4,7 @@ import keys { KeyChecks }
 import server/scenarios
 import ./arrangement { Arrangement }
 import ./party { Guest, Household, Party }
+import ./rules { Place }
 import ./samples { guest }
 import ./scenes { admin, new_hotel, test_keys, with_server }
 
@@ -67,5 +68,75 @@ test "in two dormitories, no child next door is younger than one who's with the 
     close = children.filter(child => are_roommates(offer, child.name, "Ana"))
     next_door = children.filter(child => not close.has(child))
     expect next_door.all(child => close.all(other => other.age <= child.age))
+  })
+}
+
+// Who's in each bed, as in "king Ana+Cris".
+fn beds_for(party: Party) -> List<Text> {
+  only_offer(party).places
+    .group_by(place => (place.bed, place.bed_number))
+    .map(((bed, _), places) => "{bed} {places.map(place => place.guest).sorted().join("+")}")
+    .sorted()
+}
+
+test "a newborn shares a bed with another child only if there's no other way, or the agent says so" {
+  with_server(() => {
+    new_hotel("Playa").add_room("1", ["king", "single"], 3, 1_000)
+    (ana, cris, luz) = (guest("Ana", 30), guest("Cris", 3), guest("Luz", 0))
+    party = Party { guests: [ana, cris, luz] }
+    expect beds_for(party) == ["king Ana+Cris", "single Luz"]
+    expect beds_for(Party { guests: [Guest { ..ana, own_bed: true }, cris, luz] })
+      == ["king Cris+Luz", "single Ana"]
+
+    places = [
+      Place { guest: "Ana", room: "1", bed: :single, bed_number: 1 },
+      Place { guest: "Cris", room: "1", bed: :king, bed_number: 1 },
+      Place { guest: "Luz", room: "1", bed: :king, bed_number: 1 },
+    ]
+    booking = trip(party).put("places", places).put("total", 2_000)
+    expect admin().post("/bookings", booking.finish()).status() == 201
+  })
+}
+
+test "a couple sleeps apart to keep a child under 2 out of a bed with another" {
+  with_server(() => {
+    new_hotel("Playa").add_room("1", ["queen", "queen"], 4, 1_000)
+    others: List<Guest> = [guest("Ana", 30), guest("Beto", 32), guest("Cris", 3)]
+    expect beds_for(Party { guests: others + [guest("Luz", 1)], must_share: [["Ana", "Beto"]] })
+      == ["queen Ana+Cris", "queen Beto+Luz"]
+    expect beds_for(Party { guests: others + [guest("Luz", 2)], must_share: [["Ana", "Beto"]] })
+      == ["queen Ana+Beto", "queen Cris+Luz"]
+  })
+}
+
+fn add_room_with_bunks() {
+  new_hotel("Playa").add_room("1", ["queen", "lower_bunk", "upper_bunk"], 4, 2_200)
+}
+
+test "in a room with bunks, the couple has the queen" {
+  with_server(() => {
+    add_room_with_bunks()
+    party = Party {
+      guests: [guest("Ana", 30), guest("Beto", 32), guest("Lupe", 35), guest("Cris", 3)],
+      must_share: [["Ana", "Beto"]],
+      households: each([], [["Ana", "Beto", "Cris"], ["Lupe"]]),
+    }
+
+    expect beds_for(party) == ["lower_bunk Cris", "queen Ana+Beto", "upper_bunk Lupe"]
+  })
+}
+
+test "two adults share the queen before one climbs, and otherwise two children do" {
+  with_server(() => {
+    add_room_with_bunks()
+    friends = Party {
+      guests: [guest("Ana", 40), guest("Memo", 45), guest("Cris", 8), guest("Dani", 10)],
+    }
+
+    expect beds_for(friends) == ["lower_bunk Dani", "queen Ana+Memo", "upper_bunk Cris"]
+
+    eva = Guest { ..guest("Eva", 15), own_bed: true }
+    expect beds_for(Party { guests: [guest("Ana", 39), eva, guest("Cris", 8), guest("Dani", 6)] })
+      == ["lower_bunk Ana", "queen Cris+Dani", "upper_bunk Eva"]
   })
 }
