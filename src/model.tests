@@ -118,11 +118,16 @@ pub fn can_take(room: Room, guests: [Guest], party: Party) -> Bool {
     and can_seat(guests, party, room.beds, List.filled(room.beds.size, none))
 }
 
-fn sleeps(bed: Bed) -> Int {
+pub fn sleeps(bed: Bed) -> Int {
   if bed is :king | :queen | :double | :sofa_bed { 2 } else { 1 }
 }
 
-fn may_share(guest: Guest, other: Guest, party: Party) -> Bool {
+pub fn suits(bed: Bed, guest: Guest) -> Bool {
+  if bed == :crib { return guest.age < 2 }
+  not guest.needs_crib and (bed != :upper_bunk or (guest.age >= 6 and not guest.cannot_use_stairs))
+}
+
+pub fn may_share(guest: Guest, other: Guest, party: Party) -> Bool {
   not guest.own_bed and not other.own_bed and home_of(guest, party) == home_of(other, party)
 }
 
@@ -139,9 +144,7 @@ pub fn home_of(guest: Guest, party: Party) -> [Text] {
 fn can_seat(guests: [Guest], party: Party, beds: [Bed], sleepers: [Guest?]) -> Bool {
   guest = guests.first() else return true
   for at, bed in beds {
-    if bed == :crib and guest.age >= 2 { continue }
-    if bed != :crib and guest.needs_crib { continue }
-    if bed == :upper_bunk and (guest.age < 6 or guest.cannot_use_stairs) { continue }
+    if not suits(bed, guest) { continue }
     if sleepers[at] is some(other) and not may_share(guest, other, party) { continue }
 
     var open_beds = copy beds, alone = copy sleepers

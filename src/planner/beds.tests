@@ -147,3 +147,112 @@ test "in a dormitory, the formula needs as many beds as the best choice of cribs
     }
   }
 }
+
+// ## The order of a room's beds
+
+data Slept { bed: Bed, guests: List<Guest> = [] }
+
+// A count for each line of the order in NOTES.md. Lower is better.
+type Score = (Int, Int, Int, Int, Int, Int)
+
+fn score(beds: [Slept], party: Party) -> Score {
+  shared = beds.filter(slept => slept.guests.size == 2).map(slept => slept.guests)
+  of_children = shared.filter(pair => pair.all(guest => guest.age < 18))
+  (
+    -beds.count(slept => slept.bed == :crib and not slept.guests.is_empty()),
+    of_children.count(pair => pair.any(guest => guest.age < 2)),
+    beds.count(slept => slept.bed == :upper_bunk and slept.guests.any(guest => guest.age >= 18)),
+    shared.size,
+    -shared.count(pair => party.must_share.any(group => {
+      pair.all(guest => guest.age >= 18 and group.has(guest.name))
+    })),
+    -of_children.size,
+  )
+}
+
+// Tries every bed for every guest, but only the first of the empty beds of one kind.
+fn best_score(guests: [Guest], party: Party, edit beds: List<Slept>) -> Score? {
+  guest = guests.first() else return score(beds, party)
+  var scores = List<Score>()
+  for at in 0..beds.size {
+    if beds[at].guests.size < model.sleeps(beds[at].bed)
+        and model.suits(beds[at].bed, guest)
+        and beds[at].guests.all(other => model.may_share(guest, other, party))
+        and not beds[..at].has(beds[at]) {
+      beds[at].guests.push(guest)
+      if best_score(guests[1..], party, edit beds) is some(best) { scores.push(best) }
+      _ = beds[at].guests.pop()
+    }
+  }
+
+  scores.min()
+}
+
+fn expect_best(beds: [Slept], party: Party) {
+  var empty = beds.map(slept => Slept { bed: slept.bed })
+  expect score(beds, party) == best_score(beds.flat_map(slept => slept.guests), party, edit empty)
+}
+
+// Who `assign` puts in each of the room's beds.
+fn assigned(room: Room, party: Party) -> List<Slept> {
+  places = assign(room, party.guests, party)
+  expect rules.broken_rule(party, [room], places) is none
+  List.filled_by(room.beds.size, at => {
+    bed = room.beds[at]
+    bed_number = 1 + room.beds[..at].count(earlier => earlier == bed)
+    guests = party.guests.filter(guest => {
+      places.has(Place { guest: guest.name, room: room.number, bed, bed_number })
+    })
+
+    Slept { bed, guests }
+  })
+}
+
+// Draws a party, and a room that has few beds to spare for it.
+fn roomful(size: Int, edit rng: random.Rng) -> (Room, Party) {
+  ages = [0, 1, 2, 5, 6, 9, 17, 18, 30, 45, 70]
+  guests = List.filled_by(size, at => {
+    samples.guest("{at}", if at == 0 { 40 } else { ages[rng.below(ages.size)] }, rng.below(8) == 0)
+  })
+
+  must_share = List.filled_by(rng.below(size), _ => {
+    Group(List.filled_by(2 + rng.below(2), _ => guests[rng.below(size)].name))
+  })
+
+  plain = Party { guests, must_share }
+  party = if rng.below(2) == 0 { plain } else { model.made_particular(plain, edit rng) }
+  kinds = [Bed.king, :king, :king, :single, :crib, :upper_bunk, :upper_bunk]
+  var room = samples.room("1", [:queen], 30)
+  while not Space.of(room).sleeps(party.guests, party) or rng.below(4) == 0 {
+    room.beds = room.beds.last_items(29) + [kinds[rng.below(kinds.size)]]
+  }
+
+  (room, party)
+}
+
+test "for up to ten guests, no other way to use a room's beds comes earlier in the order" {
+  set_time_limit(120s)
+  (size, count) = each((3, 500), (4, 500), (5, 500), (6, 500), (7, 200), (8, 60), (9, 20), (10, 10))
+  var rng = random.new(size)
+  for _ in 0..count {
+    (room, party) = roomful(size, edit rng)
+    expect_best(assigned(room, party), party)
+  }
+}
+
+test "for more guests, that's so of any three of the beds" {
+  set_time_limit(120s)
+  size = each(11, 12, 14, 20, 30)
+  var rng = random.new(size)
+  for _ in 0..300 / size {
+    (room, party) = roomful(size, edit rng)
+    beds = assigned(room, party)
+    for third in 0..beds.size {
+      for second in 0..third {
+        for first in 0..second {
+          expect_best([first, second, third].map(at => beds[at]), party)
+        }
+      }
+    }
+  }
+}
