@@ -25,6 +25,8 @@ None.
 14. A booking's hotel and dates never change, and a canceled one stays canceled.
 15. No offer leaves a child without an adult of their own in the room, if trading rooms with an older child
     would give them one, and keep every rule and the offer's merits.
+16. In an offer, our baby shares a bed with another child only if the room leaves no other way, for up to
+    ten in a room. That's line 2 of the order of beds, below.
 
 Rules 1 to 6 and 9 to 11 hold until we check out, whatever the hotel changes after we've booked, and
 whoever drops out.
@@ -53,8 +55,20 @@ whoever drops out.
   `child_near_own_adult`, `bed_in_household`, `own_bed` and `needs_crib`, in that order.
 - Beyond rule 15, an offer may move anyone between two small rooms, to keep the youngest children with an
   adult of their own.
-- An offer has nobody share a bed while an ordinary one in their room is empty.
-  Of those who may share a bed, adults who asked to share a room are the first to, and then children.
+- Once an offer has settled who is in a room, its beds follow this order, for up to ten guests. Each line
+  gives way only to the rules and to the lines above it.
+  1. As many babies as possible have cribs.
+  2. As few beds as possible hold a child under 2 with another child.
+  3. As few adults as possible have upper bunks.
+  4. As few beds as possible are shared.
+  5. As many beds as possible hold two adults who asked to share a room, which means that one request
+     names them both.
+  6. As many beds as possible hold two children.
+- Ties in that order are broken bed by bed. The cribs and then the upper bunks go to the youngest, and a
+  child climbs even if another bed is free. After couples and then two children, a shared bed goes to an
+  adult and a child who asked to share a room, then to two adults, and then to any adult and child, with
+  the closest in age first. Those who share get the widest beds, and then the eldest do.
+- Rules 15 and 16 and that order only bind offers. An agent may book any places that keep the other rules.
 - Requests are tried in the order stairs, cribs, households, sharing, own beds, and each kind as it was
   sent. One is listed if it doesn't fit along with those that were kept before it. Dropping a household
   leaves its guests in none.

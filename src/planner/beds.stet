@@ -29,13 +29,15 @@ pub fn Load.plus(self, other: Load) -> Load {
 // `ordinary_beds`.
 pub data Space { limit: Int, cribs: Int, upper_bunks: Int, for_anyone: Int, ordinary_beds: Int }
 
-pub fn Space.of(room: Room) -> Space {
+pub fn Space.of(room: Room) -> Space { Space.of_beds(room.beds, room.max_guests) }
+
+fn Space.of_beds(beds: [Bed], limit: Int) -> Space {
   Space {
-    limit: room.max_guests,
-    cribs: room.beds.count(bed => bed == :crib),
-    upper_bunks: room.beds.count(bed => bed == :upper_bunk),
-    for_anyone: room.beds.filter(suits_anyone).sum(bed => bed.sleeps),
-    ordinary_beds: room.beds.count(suits_anyone),
+    limit,
+    cribs: beds.count(bed => bed == :crib),
+    upper_bunks: beds.count(bed => bed == :upper_bunk),
+    for_anyone: beds.filter(suits_anyone).sum(bed => bed.sleeps),
+    ordinary_beds: beds.count(suits_anyone),
   }
 }
 
@@ -136,53 +138,28 @@ fn Space.sleeps(self, guests: [Guest], party: Party) -> Bool {
   @holds(load) and @has_beds_for(load, circles)
 }
 
-// Finds the first guest who suits a bed, and leaves the others able to sleep in this space.
-fn Space.find_sleeper(self, guests: [Guest], party: Party, suits: fn(Guest) -> Bool) -> Int? {
-  for at, guest in guests {
-    if suits(guest) and @sleeps(guests[..at] + guests[at + 1..], party) { return at }
-  }
+// ## Who gets which bed
 
-  none
-}
+// The work of finding the best way doubles with each guest.
+const most_guests_to_solve = 10
 
-// Gives each guest a bed. Babies get the cribs and children the upper bunks, and a bed is only
-// shared if there aren't enough for one each.
+// Gives each guest a bed, with the least of the `Drawback`s.
 pub fn assign(room: Room, guests: [Guest], party: Party) -> List<Place> {
   require Space.of(room).sleeps(guests, party)
 
-  space = Space.of(room)
-  var spare = copy space, standing = guests.sorted_by(guest => guest.age), places = List<Place>()
-  for bed_number in 1..=space.cribs {
-    spare.cribs -= 1
-    baby =
-      standing.remove(spare.find_sleeper(standing, party, guest => guest.fits_crib()) else break)
-    places.push(Place { guest: baby.name, room: room.number, bed: :crib, bed_number })
+  // Cribs are filled first, then upper bunks, and then the widest of the rest.
+  beds = room.beds.sorted_by(bed => (bed != :crib, bed != :upper_bunk, -bed.sleeps, Int(bed)))
+  roommates = Roommates.of(guests, party)
+  layout = if guests.size <= most_guests_to_solve {
+    roommates.best_layout(beds, roommates.everyone())
+  } else {
+    roommates.good_layout(beds, party)
   }
 
-  for bed_number in 1..=space.upper_bunks {
-    spare.upper_bunks -= 1
-    at = spare.find_sleeper(standing, party, guest => guest.may_climb_to_bunk()) else break
-    if standing[at].is_adult() and Space { ..spare, upper_bunks: 0 }.sleeps(standing, party) {
-      break
-    }
-
-    climber = standing.remove(at)
-    places.push(Place { guest: climber.name, room: room.number, bed: :upper_bunk, bed_number })
-  }
-
-  // The widest come first.
-  beds = room.beds.filter(suits_anyone).sorted_by(bed => (-bed.sleeps, Int(bed)))
+  var places = List<Place>()
   for at, bed in beds {
-    var sleepers = List<Guest>()
-    if standing.size > beds.size - at {
-      (first, second) = best_bedfellows(standing, party)
-      sleepers = [standing.remove(second), standing.remove(first)]
-    } else {
-      sleepers = [standing.pop() else break]
-    }
-
     bed_number = 1 + beds[..at].count(earlier => earlier == bed)
-    for sleeper in sleepers {
+    for sleeper in reverse roommates.among(layout[at]) {
       places.push(Place { guest: sleeper.name, room: room.number, bed, bed_number })
     }
   }
@@ -190,22 +167,86 @@ pub fn assign(room: Room, guests: [Guest], party: Party) -> List<Place> {
   places
 }
 
-// Returns the positions, in order, of the two guests who'd least mind sharing a bed.
-fn best_bedfellows(guests: [Guest], party: Party) -> (Int, Int) {
-  circles = guests.map(guest => Circle.of(guest, party))
-  var pairs = List<(Int, Int)>()
-  for second in 0..guests.size {
-    for first in 0..second {
-      if circles[first] == circles[second] { pairs.push((first, second)) }
+// A bit for each of a room's guests, from the youngest.
+type Sleepers = u64
+
+// Who might have one bed.
+data Choice { sleepers: Sleepers = 0, cost: Int = 0 }
+
+// What a family would rather avoid, from the worst, with one for each line of the order in
+// NOTES.md. The last two are about shared beds, whose number the fourth has settled.
+// A room has at most 30 beds, so each outweighs any number of those below it.
+table Drawback     | cost: Int {
+  empty_crib       | 1 << 25
+  baby_with_child  | 1 << 20
+  adult_climbs     | 1 << 15
+  shared_bed       | 1 << 10
+  not_a_couple     | 1 << 5
+  not_two_children | 1
+}
+
+// Each list of choices is in the order that breaks ties. The youngest get the cribs and the upper
+// bunks, and the eldest the widest of the beds that aren't shared.
+type Roommates {
+  guests: List<Guest>,
+  in_crib: List<Choice>,
+  in_upper_bunk: List<Choice>,
+  alone: List<Choice>,
+  pairs: List<Choice>,
+}
+
+fn Roommates.of(unsorted: [Guest], party: Party) -> Roommates {
+  guests = unsorted.sorted_by(guest => guest.age)
+  var in_crib = List<Choice>(), in_upper_bunk = List<Choice>(), alone = List<Choice>()
+  for at, guest in guests {
+    sleepers = u64(1) << at
+    if guest.fits_crib() { in_crib.push(Choice { sleepers }) }
+    if not guest.needs_crib { alone.insert(0, Choice { sleepers }) }
+    if guest.may_climb_to_bunk() {
+      cost = if guest.is_adult() { Drawback.adult_climbs.cost } else { 0 }
+      in_upper_bunk.push(Choice { sleepers, cost })
     }
   }
 
-  pairs.min_by(((first, second)) => {
-    (a, b) = (guests[first], guests[second])
-    asked_to_share = party.must_share.any(group => group.has(a.name) and group.has(b.name))
-    adults = Int(a.is_adult()) + Int(b.is_adult())
-    (awkwardness(asked_to_share, adults), (a.age - b.age).abs())
-  }) else panic("a bed is only shared when two who may share are left")
+  // A bed may also be left empty.
+  in_crib.push(Choice { cost: Drawback.empty_crib.cost })
+  in_upper_bunk.push(Choice {})
+  alone.push(Choice {})
+  Roommates { pairs: pairs_among(guests, party), guests, in_crib, in_upper_bunk, alone }
+}
+
+// Each two guests who may share a bed, beginning with those who'd least mind.
+fn pairs_among(guests: [Guest], party: Party) -> List<Choice> {
+  circles = guests.map(guest => Circle.of(guest, party))
+  requests = guests.map(guest => requests_naming(guest, party))
+  var pairs = List<((Int, Int), Choice)>()
+  for second, elder in guests {
+    for first, younger in guests[..second] {
+      if circles[first] != circles[second] or younger.needs_crib or elder.needs_crib { continue }
+
+      asked_to_share = (requests[first] & requests[second]) != 0
+      adults = Int(younger.is_adult()) + Int(elder.is_adult())
+      var cost = Drawback.shared_bed.cost
+      if adults == 0 and younger.fits_crib() { cost += Drawback.baby_with_child.cost }
+      if adults < 2 or not asked_to_share { cost += Drawback.not_a_couple.cost }
+      if adults > 0 { cost += Drawback.not_two_children.cost }
+
+      reluctance = (awkwardness(asked_to_share, adults), elder.age - younger.age)
+      pairs.push((reluctance, Choice { sleepers: (u64(1) << first) | (u64(1) << second), cost }))
+    }
+  }
+
+  pairs.sorted_by(((reluctance, _)) => reluctance).map(((_, pair)) => pair)
+}
+
+// A bit for each of the party's requests to share.
+fn requests_naming(guest: Guest, party: Party) -> u64 {
+  var requests: u64 = 0
+  for at, group in party.must_share {
+    if group.has(guest.name) { requests |= u64(1) << at }
+  }
+
+  requests
 }
 
 table awkwardness(asked_to_share: Bool, adults: Int) -> Int {
@@ -214,4 +255,106 @@ table awkwardness(asked_to_share: Bool, adults: Int) -> Int {
   true  | _ => 2
   false | 2 => 3
   false | _ => 4
+}
+
+fn Roommates.everyone(self) -> Sleepers { (u64(1) << @guests.size) - 1 }
+
+fn Roommates.among(self, sleepers: Sleepers) -> List<Guest> {
+  var guests = List<Guest>()
+  for at, guest in @guests {
+    if ((sleepers >> at) & 1) == 1 { guests.push(guest) }
+  }
+
+  guests
+}
+
+// Who of those `standing` might have the first of `beds`, which are in `assign`'s order. It's only
+// shared if there aren't enough for one each.
+fn Roommates.choices(self, beds: [Bed], standing: Sleepers) -> List<Choice> {
+  match beds[0] {
+    :crib => open_to(@in_crib, standing)
+    :upper_bunk => open_to(@in_upper_bunk, standing)
+    _ if standing.count_ones() <= beds.size => open_to(@alone, standing).first_items(1)
+    _ if standing.count_ones() <= beds.sum(bed => bed.sleeps) => open_to(@pairs, standing)
+    else => []
+  }
+}
+
+fn open_to(choices: [Choice], standing: Sleepers) -> List<Choice> {
+  choices.filter(choice => (choice.sleepers & ~standing) == 0)
+}
+
+// Returns who's in each bed, in the way that costs least. The beds have to sleep those guests.
+fn Roommates.best_layout(self, beds: [Bed], guests: Sleepers) -> List<Sleepers> {
+  var known = Map<(Int, Sleepers), Choice?>(), layout = List<Sleepers>(), standing = guests
+  for at in 0..beds.size {
+    best = @best_choice(beds[at..], standing, edit known) else panic("the beds sleep these guests")
+    layout.push(best.sleepers)
+    standing ^= best.sleepers
+  }
+
+  layout
+}
+
+// Returns who should have the first of `beds`, with the cost of them all, or none if they can't
+// sleep those `standing`. `known` has the answers so far, by how many beds were left.
+fn Roommates.best_choice(
+  self,
+  beds: [Bed],
+  standing: Sleepers,
+  edit known: Map<(Int, Sleepers), Choice?>,
+) -> Choice? {
+  if beds.is_empty() {
+    return if standing == 0 { Choice {} } else { none }
+  }
+
+  if known.get((beds.size, standing)) is some(answer) { return answer }
+
+  var best: Choice? = none
+  for choice in @choices(beds, standing) {
+    // allow(may-not-terminate): each call has one bed fewer, and a room has at most 30.
+    rest = @best_choice(beds[1..], standing ^ choice.sleepers, edit known) else continue
+    cost = choice.cost + rest.cost
+    if best is not some(earlier) or cost < earlier.cost { best = Choice { ..choice, cost } }
+  }
+
+  known[(beds.size, standing)] = best
+  best
+}
+
+// Begins with a layout that fits, and goes on until each three beds are at their best. A change
+// lowers the cost, or else wins a tie, so this ends.
+fn Roommates.good_layout(self, beds: [Bed], party: Party) -> List<Sleepers> {
+  var layout = @first_layout(beds, party)
+  loop {
+    before = copy layout
+    for first in 0..beds.size {
+      for second in first + 1..beds.size {
+        for third in second + 1..beds.size {
+          three = [first, second, third]
+          guests = layout[first] | layout[second] | layout[third]
+          for at, sleepers in @best_layout(three.map(bed => beds[bed]), guests) {
+            layout[three[at]] = sleepers
+          }
+        }
+      }
+    }
+
+    if layout == before { return layout }
+  }
+}
+
+// Fills each bed in turn, at the least cost that leaves the other guests able to sleep in the rest.
+fn Roommates.first_layout(self, beds: [Bed], party: Party) -> List<Sleepers> {
+  var layout = List<Sleepers>(), standing = @everyone()
+  for at in 0..beds.size {
+    spare = Space.of_beds(beds[at + 1..], @guests.size)
+    choices = @choices(beds[at..], standing).sorted_by(choice => choice.cost)
+    chosen = choices.first_where(choice => spare.sleeps(@among(standing ^ choice.sleepers), party))
+      else panic("the beds sleep these guests")
+    layout.push(chosen.sleepers)
+    standing ^= chosen.sleepers
+  }
+
+  layout
 }

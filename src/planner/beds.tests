@@ -37,6 +37,15 @@ test "a baby who needs the crib has it before a younger one" {
     == "Leo:crib1 Eva:single1"
 }
 
+test "in a tie, the youngest have the crib and the bunk, and a child shares with whoever asked" {
+  family = [("Ana", 35), ("Tío", 30), ("Cris", 9), ("Dani", 7), ("Leo", 1), ("Eva", 0)]
+  expect who_sleeps_where(
+    [:single, :upper_bunk, :single, :crib, :king],
+    family.map(((name, age)) => samples.guest(name, age)),
+    [["Ana", "Leo"]],
+  ) == "Eva:crib1 Dani:upper_bunk1 Ana:king1 Leo:king1 Tío:single1 Cris:single2"
+}
+
 // Tries every sleeping place for every guest.
 fn can_seat(ages: [Int], spots: [Bed]) -> Bool {
   age = ages.first() else return true
