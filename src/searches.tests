@@ -1,7 +1,9 @@
 import keys { KeyChecks }
-import server/scenarios { anonymous }
+import server/scenarios { Reply, anonymous }
 import ./rules
-import ./scenes { beach_hotel, family, new_agent, new_hotel, search_for, test_keys, with_server }
+import ./scenes {
+  admin, beach_hotel, family, new_agent, new_hotel, search_for, test_keys, with_server,
+}
 
 with scenarios
 with Keys, KeyChecks = test_keys()
@@ -89,6 +91,29 @@ test "a city is found however its accents, case and outer spaces were typed" {
       reply = ana.post("/searches", body + ",\"city\":{json.quote(city)}}")
       expect reply.int_at("items.size") == spellings.size
     }
+  })
+}
+
+// `narrowing` has the body's other fields.
+fn search_where(narrowing: Str, path: Str = "/searches") -> Reply {
+  dates = `"check_in":"2027-07-10","check_out":"2027-07-17"`
+  admin().post(path, "\{{dates},\"party\":{family},{narrowing}}")
+}
+
+fn cities_found(narrowing: Str) -> List<Text> {
+  reply = search_where(narrowing)
+  List.filled_by(reply.int_at("items.size"), at => reply.text_at("items.{at}.hotel.city"))
+}
+
+test "a city is found with or without its accents, and is shown as it was recorded" {
+  with_server(() => {
+    for at, city in ["Cancún", "Cancun", "Merida", "Puerto Peñasco"] { _ = new_hotel("{at}", city) }
+    expect cities_found(`"city":"Cancun"`) == ["Cancún", "Cancun"]
+    expect cities_found(`"city":" CANCÚN "`) == ["Cancún", "Cancun"]
+    expect cities_found(`"city":"Mérida"`) == ["Merida"]
+    expect cities_found(`"city":"puerto penasco"`) == ["Puerto Peñasco"]
+    expect cities_found(`"city":"Tulum"`).is_empty()
+    expect cities_found(`"city":"Merida","hotel_id":1`).is_empty()
   })
 }
 
