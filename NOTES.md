@@ -92,7 +92,8 @@ whoever drops out.
 - For a day, a booking or a removal that's sent again with its `idempotency-key` gets the first reply, even
   if the booking has since changed. If that reply was over 1 MiB, it gets 409 `already_done`.
 - A guest's name is unique in the party, has no NUL, and is matched exactly.
-- A city is matched with its accents, however they were typed, ignoring case and spaces at its ends.
+- A city is matched ignoring its accents, its case and spaces at its ends, with ñ as n and ü as u. A hotel
+  shows its city as it was recorded.
 - A room's number has up to 20 ASCII letters, digits and hyphens, and any other gets 404.
 - A party has at most 60 guests, 60 households and 60 requests to share, and a stay or a hold at most
   366 nights. A hotel has at most 3,000 rooms, and a room at most 30 guests, 30 beds and 8 doors.

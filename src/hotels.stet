@@ -2,6 +2,7 @@
 import error
 import json { Json }
 import sql { Row }
+import text_search
 import unicode
 import server/db { Page, Tx }
 import server/http { Created }
@@ -30,11 +31,13 @@ pub fn find(edit tx: Tx, id: Int) -> Hotel { error.found(tx.find<Hotel>(access.h
 
 // Cities are compared here, since what the database's `lower` does depends on its locale.
 pub fn in_city(city: Str) -> sql.Rows<Hotels> {
-  key = unicode.name_key(city)
+  key = city_key(city)
   spellings = db.all<Text>("select distinct city from {access.hotels()}")
-    .filter(known => unicode.name_key(known) == key)
+    .filter(known => city_key(known) == key)
   access.hotels().where("city = any({spellings})")
 }
+
+fn city_key(city: Str) -> Text { text_search.fold(unicode.name_key(city)) }
 
 fn list_hotels(_: Employee, paging: owned.Wanted<100>) -> Page<Hotel> {
   db.page<Hotel>(access.hotels(), "id", paging.page())

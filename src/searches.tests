@@ -83,8 +83,11 @@ test "a search can be narrowed, and comes in pages" {
 
 test "a city is found however its accents, case and outer spaces were typed" {
   with_server(() => {
-    spellings = ["Cancún", "Cancu\u{301}n", "CANCÚN", " Cancún "]
-    for at, city in spellings[..] + ["Cancun", "Tulum"] { _ = new_hotel("{at}", city) }
+    spellings = each(
+      ["Cancún", "Cancu\u{301}n", "CANCÚN", " Cancún ", "Cancun"],
+      ["Güeñes", "Gu\u{308}en\u{303}es", "GÜEÑES", " Gueñes ", "Guenes"],
+    )
+    for at, city in spellings[..] + ["Cancún Sur", "Tulum"] { _ = new_hotel("{at}", city) }
     ana = new_agent("ana")
     body = `{"check_in":"2027-07-10","check_out":"2027-07-17","party":` + family
     for city in spellings {
