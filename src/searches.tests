@@ -120,6 +120,25 @@ test "a city is found with or without its accents, and is shown as it was record
   })
 }
 
+test "a hotel that doesn't exist gets 404, after any other refusal" {
+  with_server(() => {
+    (hotel, _) = (new_hotel("Playa"), new_hotel("Sierra"))
+    expect search_where(`"hotel_id":9999`).status() == 404
+    expect search_where(`"hotel_id":0,"city":"Cancún"`).status() == 404
+    expect search_where(`"hotel_id":9999`, "/searches?after=nonsense").status() == 400
+
+    backward =
+      `{"hotel_id":9999,"check_in":"2027-07-10","check_out":"2027-07-09","party":` + family + "}"
+    refused = admin().post("/searches", backward)
+    expect refused.status() == 400 and refused.text_at("code") == "bad_dates"
+    expect hotel.manager.post("/searches", backward).status() == 403
+
+    // A hotel that's on an earlier page does exist.
+    next = search_where(`"city":"Cancún"`, "/searches?limit=1").text_at("next")
+    expect search_where(`"hotel_id":1`, "/searches?after={next}").int_at("items.size") == 0
+  })
+}
+
 test "a name that can't be stored is refused by the search, which says whose it is" {
   with_server(() => {
     _ = beach_hotel()
