@@ -68,6 +68,11 @@ fn search(_: Agent, request: http.Request, paging: Paging, query: Query) -> Page
       })
   }
 
+  // A reply with nothing in it never stands for a hotel that isn't there.
+  claim if succeeds and result.items.is_empty() and query.hotel_id is some(id) {
+    any hotels.find(_, found) returned _ { found == id }
+  }
+
   query.party.validate()
   nights = Stay(query.check_in, query.check_out, stay.today())
 
