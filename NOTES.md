@@ -94,6 +94,8 @@ whoever drops out.
 - A guest's name is unique in the party, has no NUL, and is matched exactly.
 - A city is matched ignoring its accents, its case and spaces at its ends, with ñ as n and ü as u. A hotel
   shows its city as it was recorded.
+- A search for a `hotel_id` that doesn't exist gets 404, after any other refusal. If the hotel is only in
+  another city than the one that's asked for, it gets 200 with no items.
 - A room's number has up to 20 ASCII letters, digits and hyphens, and any other gets 404.
 - A party has at most 60 guests, 60 households and 60 requests to share, and a stay or a hold at most
   366 nights. A hotel has at most 3,000 rooms, and a room at most 30 guests, 30 beds and 8 doors.

@@ -79,6 +79,9 @@ fn search(_: Agent, request: http.Request, paging: Paging, query: Query) -> Page
   var wanted = if query.city is some(city) { hotels.in_city(city) } else { access.hotels() }
   if query.hotel_id is some(id) { wanted = wanted.where("id = {id}") }
   page = db.page<Hotel>(wanted, "id", paging.page())
+  if page.items.is_empty() and query.hotel_id is some(id) {
+    _ = db.snapshot(tx => hotels.find(edit tx, id))
+  }
 
   // The database's connection is given back before each hotel's long computation.
   answers = page.items.map(hotel => {
