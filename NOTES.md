@@ -85,8 +85,8 @@ whoever drops out.
 - A room that they leave empty is free at once, for the whole stay.
 - An adult whom a child relies on can't drop out, and gets 409 `breaks_booking`.
 - A removal is refused for the first of these: an unknown booking, `booking_canceled`, `stay_has_begun`,
-  `unknown_guest`, `last_guest` and `breaks_booking`. Removals that arrive together take effect one after
-  another.
+  `unknown_guest`, `last_guest` and `breaks_booking`. Removals and cancels that reach a booking together
+  take effect one after another, with no pause.
 - A door works both ways, and joins two rooms on one floor. A room's doors and holds go when it's
   removed.
 - For a day, a booking or a removal that's sent again with its `idempotency-key` gets the first reply, even

@@ -157,7 +157,7 @@ fn show_booking(employee: Employee, edit tx: Tx, id: Int) -> Booking {
 
 // Frees the rooms, and keeps the record. Canceling twice does no harm.
 fn cancel(agent: Agent, edit tx: Tx, id: Int) -> Booking {
-  booking = error.found(tx.find<Booking>(agent.bookings(), id))
+  booking = find_to_change(edit tx, agent, id)
   if booking.status == :canceled { return booking }
   if booking.check_out <= stay.today() {
     fail error.conflict("The stay's last night has passed.", code: "stay_is_over")
@@ -215,7 +215,8 @@ fn remove_guest(agent: Agent, edit tx: Tx, id: Int, leaving: Leaving) -> Booking
   smaller
 }
 
-// The lock has removals that arrive together wait here, and not do work that's then thrown away.
+// The lock has changes that arrive together wait here, before they can deadlock over the holds or
+// do work that's then thrown away.
 fn find_to_change(edit tx: Tx, agent: Agent, id: Int) -> Booking {
   error.found(tx.find_for_update<Booking>(agent.bookings(), id))
 }
