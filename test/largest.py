@@ -100,3 +100,16 @@ with server(PORT):
     assert len(client.must("GET", "/bookings")["items"]) == 7
     status, refusal = client.call("PUT", f"/hotels/{maze}", {"name": "Maze", "city": "Cancún", "step_free_floors": []})
     assert status == 409 and refusal["code"] == "breaks_booking"
+
+    # Two of the fullest rooms have the most children to trade, and the most beds to rearrange.
+    camp = client.must("POST", "/hotels", {"name": "Camp", "city": "Cancún", "step_free_floors": [0]})["id"]
+    dormitory = {"floor": 0, "max_guests": 30, "beds": ["king", "upper_bunk"] * 15, "nightly_rate": 1}
+    for number in [1, 2]:
+        client.must("PUT", f"/hotels/{camp}/rooms/{number}", dormitory)
+    client.must("PUT", f"/hotels/{camp}/rooms/1/doors/2")
+    campers = adults[:1] + [dict(guest, age=17 - n % 18) for n, guest in enumerate(adults[1:])]
+    [offer] = search(client, {"guests": campers}, hotel_id=camp)[0]["arrangements"]
+    room_of = {place["guest"]: place["room"] for place in offer["places"]}
+    close = [child["age"] for child in campers[1:] if room_of[child["name"]] == room_of[campers[0]["name"]]]
+    assert sorted(close) == sorted(child["age"] for child in campers[1:])[:29]
+    book(client, camp, {"guests": campers}, offer)
