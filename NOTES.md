@@ -2,7 +2,9 @@
 
 ## Open questions about the spec
 
-None.
+- **Should line 2 of the order of beds count babies, and not beds?** It counts beds, as the ticket says. So
+  for Ana, two babies and a child of 5 in two queens, every layout ties, and the babies share because they're
+  closest in age. Counting babies would put one with Ana, and the other with the child of 5.
 
 ## Rules that must always hold
 

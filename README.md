@@ -68,7 +68,8 @@ pass as `?after=` if there are more. A refusal is `{"error": "…"}`, often with
 A `king`, `queen`, `double` or `sofa_bed` sleeps two. A `single`, `lower_bunk`, `upper_bunk` or `crib`
 sleeps one. `bed_number` tells apart a room's beds of one kind.
 
-A search answers for ten hotels at a time, each with an `outcome`:
+A search's `city` matches whatever its case and accents, and a `hotel_id` that doesn't exist gets 404.
+It answers for ten hotels at a time, each with an `outcome`:
 
 - **`fits`** has up to four `arrangements`. Each is `best_for` some of `cheapest`, `fewest_rooms`,
   `adult_in_every_room` (the cheapest where no child relies on a door) and, for a party with households,
@@ -80,8 +81,14 @@ A search answers for ten hotels at a time, each with an `outcome`:
   `fits_if_every_room_were_free` says whether other dates could help, unless that couldn't be told.
 - **`undecided`** means that the search reached its limit on work before it could tell.
 
-If that limit cut short the search for offers or for the obstacle, `is_certain` is false. There may then
-be a better arrangement, one for a merit that was left out, or a shorter list of requests.
+In an offer, no child is left without an adult of their own in the room if trading with an older child would
+give them one, and keep the rules and the offer's merits. Each room's beds follow the order in NOTES.md, which
+first gives babies cribs, and then keeps them out of beds with other children. **That order is exact for up to
+ten guests in a room.** For more it's a good try: no three of the beds could be used better. Of 800 generated
+rooms of 11 to 16 guests, 777 got the best layout.
+
+If the limit on work cut short the search for offers or for the obstacle, `is_certain` is false. There may
+then be a better arrangement, one for a merit that was left out, or a shorter list of requests.
 
 Without households, that's common from about 30 guests, in a hotel with hundreds of free rooms. If few
 of them are adults, an offer can be 10% or more above the cheapest, and from about 40 such guests a
@@ -143,16 +150,18 @@ accepts a valid request, or which refusal it gives. Those are tested.
 - If a search for offers reports that it gave up, the hotel's answer is neither `no_fit` nor certain. That
   it always reports this is only tested, as is the rest of rule 7: that a family that fits is never told
   that it doesn't.
+- A search for a `hotel_id` only comes back empty after that hotel was looked up and found.
+- A cancel or a removal locks a booking before it touches any hold. That it's the holds' own booking, and
+  that the two then never stall each other, is only tested.
 
 **Checked by the compiler.** Only src/promises.stet can hand out a hotel, a room or a door to be changed
 or removed, so a new route can't forget to check the bookings. A route can't take the library's
 `SignedIn` or `Staff` in place of src/access.stet's callers, which look at the token again.
 
-**Checked on every call.** The search in src/planner isn't proved. Each arrangement that it finds goes
+**Checked on every call.** The search in src/planner isn't proved. Each arrangement that it offers goes
 through the proved check, and the request fails if one breaks a rule. It's proved that no offer skips
 that check, so each keeps the sleeping rules in the free rooms, and is priced at their rates. The check
-doesn't cover NOTES.md's preferences for which children sleep next door and who shares a bed. Those are
-only tested, and REVIEWS.md has a case where each goes wrong.
+doesn't cover rules 15 and 16 or the order of beds, which are only tested.
 
 **Checked by the database, on every write,** whichever route or program makes it (src/database.stet).
 
@@ -177,6 +186,9 @@ own SQL can break them.
   were cut short. With households, own beds and cribs, that model goes up to 14 guests in 24 rooms.
   Larger parties only get hotels whose best price or fit is known in advance, and resorts of up to 600
   rooms (src/resorts.tests), where the search has to reach an answer.
+- Rule 15, by trying every trade in offers to parties of up to 60 (src/planner/childcare.tests). Rule 16
+  and the order of beds, against a model that tries every bed for every guest (src/planner/beds.tests).
+  How ties are broken only has examples.
 - The queries: that the right rooms are read, that only free ones are offered, that a booking is stored
   as it was passed on, and that a change finds every booking that it could harm. Random days of
   searches, bookings, removals, cancels and changes are compared with plain lists (src/history.tests),
@@ -188,4 +200,5 @@ own SQL can break them.
 - Rule 8, on each route that there is today.
 - Agents who race through two real servers (test/race.py), 60 guests in a hotel of 3,000 rooms
   (test/largest.py), reunions at a resort (test/reunion.py), changes to a hotel that's full of the
-  largest bookings (test/fully_booked.py), and 60 guests who all drop out at once (test/dropouts.py).
+  largest bookings (test/fully_booked.py), 60 guests who all drop out at once (test/dropouts.py), and the
+  time that a cancel takes when it meets removals (test/cancels.py).

@@ -1,5 +1,8 @@
 # Reviews
 
+Since these reviews, bugs 1 and 3 have been fixed, as have the newborn's bed, the empty searches and the
+deadlock. The owner settled bug 2 by changing the notes, and left the other points as they are.
+
 ## 2027-01-07, at 6f42aff
 
 Two bugs, both in who sleeps where in an offer. Each goes against "Other rules" in NOTES.md. None of
