@@ -117,13 +117,7 @@ fn save(
   party: Party,
   arranged: Arrangement,
 ) -> Booking {
-  booking = row.required(tx.execute_one<Booking>("""
-    insert into {agent.bookings()} (hotel_id, agent_id, check_in, check_out, party, arrangement)
-    values ({hotel_id}, {agent.id}, {nights.check_in}, {nights.check_out}, {AsText(party)},
-      {AsText(arranged)})
-    returning *
-    """))
-
+  booking = insert(edit tx, agent, hotel_id, nights, party, arranged)
   numbers = arranged.rooms.map(room => room.number)
   held = tx.execute_all<Int>("""
     insert into {agent.holds()} (room_id, booking_id, check_in, check_out)
@@ -136,6 +130,22 @@ fn save(
   // Another booking may have taken a room since this one looked.
   if held.size < numbers.size { fail holds.room_taken() }
   booking
+}
+
+fn insert(
+  edit tx: Tx,
+  agent: Agent,
+  hotel_id: Int,
+  nights: Stay,
+  party: Party,
+  arranged: Arrangement,
+) -> Booking {
+  row.required(tx.execute_one<Booking>("""
+    insert into {agent.bookings()} (hotel_id, agent_id, check_in, check_out, party, arrangement)
+    values ({hotel_id}, {agent.id}, {nights.check_in}, {nights.check_out}, {AsText(party)},
+      {AsText(arranged)})
+    returning *
+    """))
 }
 
 data Filter is http.Query { hotel_id: Int? = none }

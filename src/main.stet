@@ -35,7 +35,7 @@ claim never uses bookings.save_smaller except [bookings.remove_guest]
 // A booking is locked before any of its holds, unless it's new. Two changes that took those locks
 // in different orders would deadlock, and Postgres takes a second to notice.
 claim before access.Agent.holds(_) inside db.change {
-  bookings.find_to_change returned _ or bookings.save called
+  bookings.find_to_change returned _ or bookings.insert returned _
 }
 
 // The rows that a booking relies on are only handed out between finding the bookings and checking
