@@ -119,7 +119,7 @@ a child would be left without an adult, or without one of their household's, in 
 
 The rules are numbered as in NOTES.md.
 
-The **sleeping rules** are rules 1 to 4 and 9 to 11. Each guest has one suitable sleeping place, and no
+The **sleeping rules** are rules 1 to 4, 9 and 10. Each guest has one suitable sleeping place, and no
 room is over its limit. Each child is with an adult or one door from one, and if the child is in a
 household, so is that adult. No bed is shared outside a household, and every request is met.
 
@@ -161,7 +161,7 @@ or removed, so a new route can't forget to check the bookings. A route can't tak
 **Checked on every call.** The search in src/planner isn't proved. Each arrangement that it offers goes
 through the proved check, and the request fails if one breaks a rule. It's proved that no offer skips
 that check, so each keeps the sleeping rules in the free rooms, and is priced at their rates. The check
-doesn't cover rules 15 and 16 or the order of beds, which are only tested.
+doesn't cover rules 12 and 13 or the order of beds, which are only tested.
 
 **Checked by the database, on every write,** whichever route or program makes it (src/database.stet).
 
@@ -186,7 +186,7 @@ own SQL can break them.
   were cut short. With households, own beds and cribs, that model goes up to 14 guests in 24 rooms.
   Larger parties only get hotels whose best price or fit is known in advance, and resorts of up to 600
   rooms (src/resorts.tests), where the search has to reach an answer.
-- Rule 15, by trying every trade in offers to parties of up to 60 (src/planner/childcare.tests). Rule 16
+- Rule 12, by trying every trade in offers to parties of up to 60 (src/planner/childcare.tests). Rule 13
   and the order of beds, against a model that tries every bed for every guest (src/planner/beds.tests).
   How ties are broken only has examples.
 - The queries: that the right rooms are read, that only free ones are offered, that a booking is stored
