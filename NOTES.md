@@ -77,6 +77,9 @@ happens to other bookings, and whoever drops out.
   order of beds only bind offers.
 - A booking that breaks several rules is told of the first. Rules 1 to 4 come first, apart from what rule 3
   says of households. Then come `child_near_own_adult`, `bed_in_household`, `own_bed` and `needs_crib`.
+- A booking checks only the quoted total, and not each room's price. If rates have changed but add up to
+  the same, it's made at the new prices, and those are what a removal takes off.
+- A booking shows each room's floor as it was booked, even if a manager later corrects it.
 - A room is free again on the day of check-out. A night has passed once it's midnight at UTC-8.
 - A booking can be canceled, as a whole, until its last night has passed, and a guest can drop out until
   its first night has. For any other change, cancel and book again.
@@ -93,6 +96,9 @@ happens to other bookings, and whoever drops out.
 
 - A door works both ways, and joins two rooms on one floor. A room's doors and holds go when it's
   removed.
+- A broken elevator can't be recorded while a booking relies on it. Taking that floor out of
+  `step_free_floors` gets 409 `breaks_booking`, so searches still offer it to guests who can't use stairs.
+  A manager can't cancel or move the booking, but can hold the floor's free rooms, which stops any sale.
 - A room's number has up to 20 ASCII letters, digits and hyphens, and any other gets 404.
 - A party has at most 60 guests, 60 households and 60 requests to share, and a stay or a hold at most
   366 nights. A hotel has at most 3,000 rooms, and a room at most 30 guests, 30 beds and 8 doors.
