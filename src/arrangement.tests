@@ -1,4 +1,4 @@
-import ./samples
+import ./samples { place }
 
 fn three_rooms() -> List<Room> {
   [
@@ -12,13 +12,10 @@ fn three_adults() -> Party {
   Party { guests: ["A", "B", "C"].map(name => samples.guest(name, 30)) }
 }
 
-const couple: List<Place> = [
-  Place { guest: "A", room: "1", bed: :king, bed_number: 1 },
-  Place { guest: "B", room: "1", bed: :king, bed_number: 1 },
-]
+const couple: List<Place> = [place("A", "1", :king), place("B", "1", :king)]
 
 test "each occupied room is paid for once for each night" {
-  places = couple + [Place { guest: "C", room: "3", bed: :single, bed_number: 1 }]
+  places = couple + [place("C", "3", :single)]
   week = arrange(three_adults(), three_rooms(), places, 7)
   expect week.total == 14_353.50
   expect json.encode(week.rooms)
@@ -28,7 +25,7 @@ test "each occupied room is paid for once for each night" {
 expect arrange(three_adults(), three_rooms(), couple, 7) fails Broken { rule: :one_place_each }
 
 test "a room goes with the last guest to leave it, and so does its price" {
-  places = couple + [Place { guest: "C", room: "3", bed: :single, bed_number: 1 }]
+  places = couple + [place("C", "3", :single)]
   week = arrange(three_adults(), three_rooms(), places, 7)
   expect week.without("A") == Arrangement { ..copy week, places: places[1..] }
   expect week.without("C")

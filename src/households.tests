@@ -5,10 +5,11 @@ import sql
 import server/db
 import server/scenarios { Reply, kill, start }
 import server/test_db
-import ./floor_plan { Bed }
 import ./party { Guest, Households, Party }
 import ./rules { Place }
+import ./samples { place }
 import ./scenes { TestHotel, admin, new_hotel, room_json, test_keys, with_server }
+import ./trips { one_night }
 
 with scenarios
 with Keys, KeyChecks = test_keys()
@@ -19,27 +20,9 @@ const cris = Guest { name: "Cris", age: 9 }
 const dani = Guest { name: "Dani", age: 7 }
 const luz = Guest { name: "Luz", age: 0 }
 
-fn trip(party: Party) -> json.Writer {
-  json.object()
-    .put("hotel_id", 1)
-    .put("check_in", "2027-07-10")
-    .put("check_out", "2027-07-11")
-    .put("party", party)
-}
-
-fn search(party: Party) -> Reply { admin().post("/searches", trip(party).finish()) }
-
-fn book(party: Party, places: [Place], total: Int) -> Reply {
-  admin().post("/bookings", trip(party).put("places", places).put("total", total).finish())
-}
-
-fn place(guest: Guest, room: Str, bed: Bed, bed_number: Int = 1) -> Place {
-  Place { guest: guest.name, room, bed, bed_number }
-}
-
 // Each offer's merits and total.
 fn offers_for(party: Party) -> List<Text> {
-  reply = search(party)
+  reply = one_night.search(party)
   expect reply.json_at("items.0.is_certain") == "true"
   List.filled_by(reply.int_at("items.0.arrangements.size"), at => {
     merits = json.decode<List<Text>>(reply.json_at("items.0.arrangements.{at}.best_for"))
@@ -53,7 +36,7 @@ fn expect_broken(rule: Str, reply: Reply) {
 
 // Returns the obstacle's message.
 fn expect_blamed(requests: Str, party: Party) -> Text {
-  reply = search(party)
+  reply = one_night.search(party)
   expect reply.text_at("items.0.outcome") == "no_fit"
   expect reply.json_at("items.0.obstacle.requests") == requests
   reply.text_at("items.0.obstacle.message")
@@ -68,16 +51,17 @@ fn hotel_b() {
   hotel.add_room("2", ["single", "single"], 2, 1_200)
 }
 
-fn both_in_the_king() -> List<Place> { [place(ana, "1", :king), place(beto, "1", :king)] }
+fn both_in_the_king() -> List<Place> { [place("Ana", "1", :king), place("Beto", "1", :king)] }
 
 test "a guest who asks for their own bed has one" {
   with_server(() => {
     hotel_b()
     party = Party { guests: [ana, Guest { ..beto, own_bed: true }], households: [["Ana", "Beto"]] }
     expect offers_for(party) == ["{all_four} 1200.00"]
-    expect_broken("own_bed", book(party, both_in_the_king(), 900))
+    expect_broken("own_bed", one_night.book(party, both_in_the_king(), 900))
 
-    booked = book(party, [place(ana, "2", :single), place(beto, "2", :single, 2)], 1_200)
+    booked =
+      one_night.book(party, [place("Ana", "2", :single), place("Beto", "2", :single, 2)], 1_200)
     expect booked.json_at("party.guests.1.own_bed") == "true"
     expect expect_blamed(`[{"own_bed":"Beto"}]`, party)
       == "The party would fit if not for this: Beto must have a bed alone."
@@ -92,7 +76,7 @@ test "a bed is only shared within a household" {
 
     party = Party { guests: [ana, beto], households: each([["Ana"], ["Beto"]], [["Beto"]]) }
     expect offers_for(party) == ["{all_three} 1200.00", "households_apart 2100.00"]
-    expect_broken("bed_in_household", book(party, both_in_the_king(), 900))
+    expect_broken("bed_in_household", one_night.book(party, both_in_the_king(), 900))
   })
 }
 
@@ -102,7 +86,8 @@ fn four_in(households: Households) -> Party {
 
 // Who's in each place of an offer, as in "1 king1 Ana".
 fn places_for(party: Party, offer: Int = 0) -> List<Text> {
-  places = json.decode<List<Place>>(search(party).json_at("items.0.arrangements.{offer}.places"))
+  places =
+    json.decode<List<Place>>(one_night.search(party).json_at("items.0.arrangements.{offer}.places"))
   places.map(place => "{place.room} {place.bed}{place.bed_number} {place.guest}").sorted()
 }
 
@@ -118,7 +103,8 @@ fn ana_with_both() -> Party { four_in([["Ana", "Cris", "Dani"], ["Beto"]]) }
 
 // Who's in each room of an offer, as in "Ana+Cris".
 fn roommates(party: Party, offer: Int = 0) -> List<Text> {
-  places = json.decode<List<Place>>(search(party).json_at("items.0.arrangements.{offer}.places"))
+  places =
+    json.decode<List<Place>>(one_night.search(party).json_at("items.0.arrangements.{offer}.places"))
   rooms = places.group_by(place => place.room)
   rooms.map((_, inside) => inside.map(place => place.guest).sorted().join("+")).sorted()
 }
@@ -148,15 +134,15 @@ test "a booking needs the door between a child and their own adult, until it's c
   with_server(() => {
     hotel = hotel_a()
     places = [
-      place(ana, "1", :single),
-      place(dani, "1", :single, 2),
-      place(beto, "2", :single),
-      place(cris, "2", :single, 2),
+      place("Ana", "1", :single),
+      place("Dani", "1", :single, 2),
+      place("Beto", "2", :single),
+      place("Cris", "2", :single, 2),
     ]
 
-    expect_broken("child_near_own_adult", book(ana_with_both(), places, 2_000))
+    expect_broken("child_near_own_adult", one_night.book(ana_with_both(), places, 2_000))
     hotel.add_door("1", "2")
-    booked = book(ana_with_both(), places, 2_000)
+    booked = one_night.book(ana_with_both(), places, 2_000)
     expect booked.status() == 201
     expect booked.json_at("party.households") == `[["Ana","Cris","Dani"],["Beto"]]`
 
@@ -212,12 +198,16 @@ test "a baby who needs a crib has one, or the crib is blamed" {
 
     party = Party { guests: [ana, Guest { ..luz, needs_crib: true }] }
     expect offers_for(party) == ["{all_three} 1400.00"]
-    expect_broken("needs_crib", book(party, [place(ana, "1", :king), place(luz, "1", :king)], 900))
+    expect_broken(
+      "needs_crib",
+      one_night.book(party, [place("Ana", "1", :king), place("Luz", "1", :king)], 900),
+    )
 
     _ = hotel.hold("2", "2027-07-10", "2027-07-11")
     expect expect_blamed(`[{"needs_crib":"Luz"}]`, party)
       == "The party would fit if not for this: Luz needs a crib."
-    expect search(party).json_at("items.0.obstacle.fits_if_every_room_were_free") == "true"
+    expect one_night.search(party).json_at("items.0.obstacle.fits_if_every_room_were_free")
+      == "true"
   })
 }
 
@@ -229,8 +219,8 @@ test "a manager can't take away a booked crib, or a bed that someone has to them
       guests: [ana, Guest { ..beto, own_bed: true }, Guest { ..luz, needs_crib: true }],
     }
 
-    places = [place(ana, "1", :king), place(beto, "1", :single), place(luz, "1", :crib)]
-    expect book(party, places, 1_400).json_at("party.guests.2.needs_crib") == "true"
+    places = [place("Ana", "1", :king), place("Beto", "1", :single), place("Luz", "1", :crib)]
+    expect one_night.book(party, places, 1_400).json_at("party.guests.2.needs_crib") == "true"
     for beds in [["king", "single", "single"], ["king", "king", "crib"]] {
       refused = hotel.manager.put("{hotel.path}/rooms/1", room_json(beds, 3, 1_400))
       expect refused.status() == 409 and refused.text_at("code") == "breaks_booking"
@@ -275,17 +265,17 @@ test "a booking from before there were households still opens, is protected and 
 test "a search and a booking both refuse a party that makes no sense" {
   with_server(() => {
     new_hotel("A").add_room("1", ["king", "single"], 3, 900)
-    places = [place(ana, "1", :king), place(beto, "1", :king), place(cris, "1", :single)]
+    places = [place("Ana", "1", :king), place("Beto", "1", :king), place("Cris", "1", :single)]
     for age in [2, 9] {
       party = Party { guests: [ana, beto, Guest { ..cris, age, needs_crib: true }] }
-      for reply in [search(party), book(party, places, 900)] {
+      for reply in [one_night.search(party), one_night.book(party, places, 900)] {
         expect reply.status() == 400 and reply.text_at("field") == "party.guests[2].needs_crib"
       }
     }
 
-    body = trip(Party { guests: [ana, beto, cris] }).finish()
-    booking =
-      trip(Party { guests: [ana, beto, cris] }).put("places", places).put("total", 900).finish()
+    sensible = Party { guests: [ana, beto, cris] }
+    (body, booking) =
+      (one_night.search_body(sensible), one_night.booking_body(sensible, places, 900))
     for households in [
       `[["Ana","Zoe"]]`,
       `[["Cris"],["Zoe"]]`,

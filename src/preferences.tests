@@ -4,23 +4,15 @@ import keys { KeyChecks }
 import server/scenarios
 import ./arrangement { Arrangement }
 import ./party { Guest, Household, Party }
-import ./rules { Place }
-import ./samples { guest }
-import ./scenes { admin, new_hotel, test_keys, with_server }
+import ./samples { guest, place }
+import ./scenes { new_hotel, test_keys, with_server }
+import ./trips { two_nights }
 
 with scenarios
 with Keys, KeyChecks = test_keys()
 
-fn trip(party: Party) -> json.Writer {
-  json.object()
-    .put("hotel_id", 1)
-    .put("check_in", "2027-04-10")
-    .put("check_out", "2027-04-12")
-    .put("party", party)
-}
-
 fn only_offer(party: Party) -> Arrangement {
-  reply = admin().post("/searches", trip(party).finish())
+  reply = two_nights.search(party)
   expect reply.text_at("items.0.outcome") == "fits"
   expect reply.int_at("items.0.arrangements.size") == 1
   json.decode<Arrangement>(reply.json_at("items.0.arrangements.0"))
@@ -88,13 +80,8 @@ test "a newborn shares a bed with another child only if there's no other way, or
     expect beds_for(Party { guests: [Guest { ..ana, own_bed: true }, cris, luz] })
       == ["king Cris+Luz", "single Ana"]
 
-    places = [
-      Place { guest: "Ana", room: "1", bed: :single, bed_number: 1 },
-      Place { guest: "Cris", room: "1", bed: :king, bed_number: 1 },
-      Place { guest: "Luz", room: "1", bed: :king, bed_number: 1 },
-    ]
-    booking = trip(party).put("places", places).put("total", 2_000)
-    expect admin().post("/bookings", booking.finish()).status() == 201
+    places = [place("Ana", "1", :single), place("Cris", "1", :king), place("Luz", "1", :king)]
+    expect two_nights.book(party, places, 2_000).status() == 201
   })
 }
 

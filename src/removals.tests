@@ -7,19 +7,15 @@ import server/scenarios { Reply, TestClient, day, kill, start, wait }
 import server/test_db
 import ./arrangement { Arrangement }
 import ./database
-import ./floor_plan { Bed }
 import ./main
 import ./party { Guest, Households, Party }
 import ./rules { Place }
-import ./samples { guest }
+import ./samples { guest, place }
 import ./scenes { TestHotel, admin, new_agent, new_hotel, room_json, test_keys, with_server }
+import ./trips { Trip, two_nights }
 
 with scenarios
 with Keys, KeyChecks = test_keys()
-
-fn place(name: Str, room: Str, bed: Bed, bed_number: Int = 1) -> Place {
-  Place { guest: name, room, bed, bed_number }
-}
 
 fn family() -> Party {
   Party {
@@ -47,18 +43,6 @@ fn familys_places() -> List<Place> {
   ]
 }
 
-fn trip(party: Party) -> json.Writer {
-  json.object()
-    .put("hotel_id", 1)
-    .put("check_in", "2027-04-10")
-    .put("check_out", "2027-04-12")
-    .put("party", party)
-}
-
-fn book(party: Party, places: [Place], total: Int) -> Reply {
-  admin().post("/bookings", trip(party).put("places", places).put("total", total).finish())
-}
-
 fn three_rooms(name: Str = "Playa") -> TestHotel {
   hotel = new_hotel(name)
   hotel.add_room("1", ["king", "single"], 3, 1_500)
@@ -71,7 +55,7 @@ fn three_rooms(name: Str = "Playa") -> TestHotel {
 fn with_family(scene: fn(TestHotel)) {
   with_server(() => {
     hotel = three_rooms()
-    expect book(family(), familys_places(), 6_400).status() == 201
+    expect two_nights.book(family(), familys_places(), 6_400).status() == 201
     scene(hotel)
   })
 }
@@ -129,16 +113,16 @@ test "a guest drops out, and everyone else stays in the same bed" {
 test "a room that's left empty can be booked at once, and then isn't the family's to cancel" {
   with_family(hotel => {
     zoe = Party { guests: [guest("Zoe", 30)] }
-    expect admin().post("/searches", trip(zoe).finish()).text_at("items.0.outcome") == "no_fit"
+    expect two_nights.search(zoe).text_at("items.0.outcome") == "no_fit"
 
     reply = removed("Memo")
     expect bill(reply) == "1=3000.00 2=2000.00 total=5000.00"
     expect reply.int_at("party.households.size") == 2
 
-    offer = admin().post("/searches", trip(zoe).finish())
+    offer = two_nights.search(zoe)
     expect offer.json_at("items.0.arrangements.0.rooms")
       == `[{"number":"3","floor":0,"price":1400.00}]`
-    expect book(zoe, [place("Zoe", "3", :single)], 1_400).status() == 201
+    expect two_nights.book(zoe, [place("Zoe", "3", :single)], 1_400).status() == 201
     expect admin().post("/bookings/1/cancel", "").status() == 200
     expect hotel.hold("3", "2027-04-10", "2027-04-12").status() == 409
   })
@@ -148,8 +132,10 @@ test "other families keep that room on other nights, and its namesake at another
   with_family(hotel => {
     _ = three_rooms("Sierra")
     memo = Party { guests: [guest("Memo", 45)] }
-    body = trip(memo).put("places", [place("Memo", "3", :single)]).put("total", 1_400).finish()
-    neighbors = [body.replace("2027-04", "2027-05"), body.replace(`"hotel_id":1`, `"hotel_id":2`)]
+    neighbors = [
+      Trip { check_in: "2027-05-10", check_out: "2027-05-12" },
+      Trip { ..two_nights, hotel_id: 2 },
+    ].map(trip => trip.booking_body(memo, [place("Memo", "3", :single)], 1_400))
     booked = neighbors.map(neighbor => admin().post("/bookings", neighbor))
     repair = hotel.hold("3", "2027-04-12", "2027-04-13").int_at("id")
 
@@ -269,7 +255,7 @@ fn with_child_next_door(households: Households, scene: fn(TestHotel)) {
     for other in ["1", "2"] { hotel.add_door("3", other) }
     guests: List<Guest> = [guest("Ana", 40), guest("Memo", 45), guest("Cris", 9)]
     places = [place("Ana", "1", :king), place("Memo", "2", :single), place("Cris", "3", :single)]
-    expect book(Party { guests, households }, places, 6_400).status() == 201
+    expect two_nights.book(Party { guests, households }, places, 6_400).status() == 201
     scene(hotel)
   })
 }

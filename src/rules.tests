@@ -1,4 +1,4 @@
-import ./samples
+import ./samples { place }
 
 // Rooms 1, 2 and 3 are in a row, with a door between each and the next.
 fn rooms_in_a_row() -> List<Room> {
@@ -8,10 +8,6 @@ fn rooms_in_a_row() -> List<Room> {
     samples.room("3", [:queen, :queen], 4, connects_to: ["2"]),
     samples.room("up", [:king], 2, floor: 1),
   ]
-}
-
-fn place(guest: Str, room: Str, bed: Bed, bed_number: Int = 1) -> Place {
-  Place { guest, room, bed, bed_number }
 }
 
 // Ana is in room 1's king bed, and Leo is at `leos_place`.

@@ -1,6 +1,7 @@
-// Short ways to write guests and rooms in the tests that need no server.
+// Short ways to write guests, rooms and places in the tests.
 import ./floor_plan { Bed, NightlyRate, Pesos, Room }
 import ./party { Age, Guest }
+import ./rules { Place }
 
 pub fn guest(name: Str, age: Age, cannot_use_stairs: Bool = false) -> Guest {
   Guest { name, age, cannot_use_stairs }
@@ -24,4 +25,8 @@ pub fn room(
     nightly_rate: Pesos.units(pesos * 100),
     connects_to: connects_to.map(other => "{other}"),
   }
+}
+
+pub fn place(name: Str, room_number: Str, bed: Bed, bed_number: Int = 1) -> Place {
+  Place { guest: name, room: room_number, bed, bed_number }
 }
