@@ -1,10 +1,12 @@
 import keys { KeyChecks }
 import tasks
 import server/scenarios { anonymous, wait }
+import ./samples { guest }
 import ./scenes {
-  TestHotel, admin, beach_hotel, couples_booking, new_admin, new_agent, new_hotel, room_json,
-  test_keys, with_server, with_token,
+  TestHotel, admin, beach_hotel, new_admin, new_agent, new_hotel, room_json, test_keys, with_server,
+  with_token,
 }
+import ./trips { one_night }
 
 with scenarios
 with Keys, KeyChecks = test_keys()
@@ -71,6 +73,7 @@ test "an admin who loses their token can't get another by a request that they ha
 fn a_request_to_each_route(hotel: TestHotel) -> List<(Text, Text, Text)> {
   (path, padding) = (hotel.path, `{"padding":true}`)
   stay = `"check_in":"2027-07-10","check_out":"2027-07-11"`
+  couple = [guest("Abuela", 70), guest("Abuelo", 70)]
   [
     ("GET", "/accounts", padding),
     ("POST", "/accounts", `{"name":"Mo","role":"admin"}`),
@@ -88,7 +91,7 @@ fn a_request_to_each_route(hotel: TestHotel) -> List<(Text, Text, Text)> {
     ("GET", "{path}/holds", padding),
     ("DELETE", "{path}/holds/1", padding),
     ("POST", "/searches", `{"party":{"guests":[{"name":"Ana","age":40}]},` + stay + "}"),
-    ("POST", "/bookings", couples_booking(hotel, "Abuela", "Abuelo")),
+    ("POST", "/bookings", one_night.at(hotel).king_booking("101", couple, 1_500)),
     ("GET", "/bookings", padding),
     ("GET", "/bookings/1", padding),
     ("POST", "/bookings/1/remove-guest", `{"guest":"Abuelo"}`),

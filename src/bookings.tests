@@ -2,10 +2,8 @@ import keys { KeyChecks }
 import tasks
 import server/scenarios { day, kill, start, wait }
 import server/test_db
-import ./scenes {
-  beach_hotel, booking_of, family, new_agent, new_hotel, offered_booking, room_json, search_for,
-  test_keys, with_server,
-}
+import ./scenes { beach_hotel, new_agent, new_hotel, room_json, test_keys, with_server }
+import ./trips { Trip, family, grandmother, offered_booking, one_night, week_anywhere }
 
 with scenarios
 with Keys, KeyChecks = test_keys()
@@ -13,7 +11,7 @@ with Keys, KeyChecks = test_keys()
 test "an offer is booked as it stands, and its rooms are then taken" {
   with_server(() => {
     (hotel, ana) = (beach_hotel(), new_agent("ana"))
-    offer = search_for(ana, family)
+    offer = week_anywhere.search(family, ana)
     booked = ana.post("/bookings", offered_booking(ana))
     expect booked.status() == 201
     for field in ["total", "rooms", "places"] {
@@ -21,7 +19,7 @@ test "an offer is booked as it stands, and its rooms are then taken" {
         == offer.json_at("items.0.arrangements.0.{field}")
     }
 
-    expect search_for(ana, family).text_at("items.0.outcome") == "no_fit"
+    expect week_anywhere.search(family, ana).text_at("items.0.outcome") == "no_fit"
     expect test_db.rows(
       "select 1 from hold where booking_id = 1 and check_in = '2027-07-10' and check_out = '2027-07-17'"
     ).size == 3
@@ -46,13 +44,12 @@ test "whatever name a search takes can be booked, and comes back as it was sent"
     var refused = List<Int>()
     for character in awkward_characters() {
       name = "A{character}na"
-      party = "\{\"guests\":[\{\"name\":{json.quote(name)},\"age\":81}]}"
-      if search_for(ana, party).status() == 400 {
+      if week_anywhere.search(Party { guests: [grandmother(name)] }, ana).status() == 400 {
         refused.push(Int(character))
         continue
       }
 
-      body = booking_of(hotel, "101", "2027-07-10", "2027-07-17", 10_500, name)
+      body = week_anywhere.at(hotel).king_booking("101", [grandmother(name)], 10_500)
       booked = ana.post("/bookings", body)
       expect booked.status() == 201 and booked.text_at("party.guests.0.name") == name
       expect ana.post("/bookings/{booked.int_at("id")}/cancel", "").status() == 200
@@ -105,9 +102,9 @@ test "a booking is refused unless each name stands for exactly one guest" {
   with_server(() => {
     (_, ana) = (beach_hotel(), new_agent("ana"))
     body = offered_booking(ana)
-    namesake = body.replace(`"guests": [`, `"guests": [{"name": "Ana", "age": 70},`)
+    namesake = body.replace(`"guests":[`, `"guests":[{"name":"Ana","age":70},`)
     expect ana.post("/bookings", namesake).text_at("code") == "duplicate_guest"
-    misspelled = body.replace(`["Ana", "Beto", "Bebé"]`, `["Ana", "Beto", "Bebe"]`)
+    misspelled = body.replace(`["Ana","Beto","Bebé"]`, `["Ana","Beto","Bebe"]`)
     expect ana.post("/bookings", misspelled).text_at("code") == "unknown_guest"
   })
 }
@@ -118,12 +115,12 @@ test "a booking is checked, priced and held in the hotel that it names" {
     for number in ["1", "2"] { first.add_room(number, ["king"], 2, 1_000) }
     second.add_room("1", ["king"], 2, 700)
     second.add_room("2", ["queen"], 2, 1_000)
-    for (room, total, code) in [("2", 1_000, "bed_exists"), ("1", 1_000, "price_changed")] {
-      body = booking_of(second, room, "2027-07-10", "2027-07-11", total)
+    for (room, code) in [("2", "bed_exists"), ("1", "price_changed")] {
+      body = one_night.at(second).king_booking(room, [grandmother()], 1_000)
       expect ana.post("/bookings", body).text_at("code") == code
     }
 
-    booked = ana.post("/bookings", booking_of(second, "1", "2027-07-10", "2027-07-11", 700))
+    booked = ana.post("/bookings", one_night.at(second).king_booking("1", [grandmother()], 700))
     expect booked.int_at("hotel_id") == second.id
     expect second.hold("1", "2027-07-10", "2027-07-11").text_at("code") == "room_taken"
     expect first.hold("1", "2027-07-10", "2027-07-11").status() == 201
@@ -143,7 +140,7 @@ test "every agent sees a booking, and of the managers only its hotel's" {
 
     expect other.manager.get("/bookings/1").status() == 404
     expect other.manager.get("/bookings?hotel_id=1").int_at("items.size") == 0
-    expect search_for(ana, family).text_at("items.1.outcome") == "fits"
+    expect week_anywhere.search(family, ana).text_at("items.1.outcome") == "fits"
   })
 }
 
@@ -186,10 +183,10 @@ test "canceling frees that booking's rooms, and no others" {
 test "other families keep their rooms when one cancels" {
   with_server(() => {
     (own, other, ana) = (beach_hotel(), beach_hotel("Sierra"), new_agent("ana"))
-    neighbors = [
-      booking_of(own, "101", "2027-07-17", "2027-07-18", 1_500),
-      booking_of(other, "101", "2027-07-10", "2027-07-11", 1_500),
-    ]
+    next_night = Trip { check_in: "2027-07-17", check_out: "2027-07-18" }
+    neighbors = [next_night.at(own), one_night.at(other)].map(
+      trip => trip.king_booking("101", [grandmother()], 1_500)
+    )
 
     id = ana.post("/bookings", offered_booking(ana)).int_at("id")
     for body in neighbors { expect ana.post("/bookings", body).status() == 201 }

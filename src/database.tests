@@ -7,7 +7,8 @@ import server/scenarios { day, kill, start, wait }
 import server/test_db
 import ./arrangement { Arrangement }
 import ./party { Party }
-import ./scenes { admin, beach_hotel, new_agent, offered_booking, test_keys, with_server }
+import ./scenes { admin, beach_hotel, new_agent, test_keys, with_server }
+import ./trips { offered_booking }
 
 with scenarios
 with Keys, KeyChecks = test_keys()

@@ -2,7 +2,9 @@ import keys { KeyChecks }
 import server/access_test { Customer }
 import server/scenarios
 import server/two_worlds
-import ./scenes { admin, booking_of, couples_booking, new_agent, new_hotel, test_keys, with_server }
+import ./samples { guest }
+import ./scenes { admin, new_agent, new_hotel, test_keys, with_server }
+import ./trips { Trip, grandmother, one_night }
 
 with scenarios
 with Keys, KeyChecks = test_keys()
@@ -16,7 +18,8 @@ fn set_up_hotel(name: Str) -> Customer {
   hotel.add_door("301", "302")
   _ = hotel.hold("301", "2027-08-01", "2027-08-02")
 
-  booked = agent.post("/bookings", couples_booking(hotel, "Señora {name}", "Señor {name}"))
+  couple = [guest("Señora {name}", 70), guest("Señor {name}", 70)]
+  booked = agent.post("/bookings", one_night.at(hotel).king_booking("101", couple, 1_500))
   expect booked.status() == 201
 
   Customer {
@@ -41,18 +44,14 @@ test "nothing that a manager is sent depends on who stays at another hotel, or w
   two_worlds.run(with_server, worlds => {
     (own, other, ana) = (new_hotel("Playa"), new_hotel("Sierra"), new_agent("ana"))
     for hotel in [own, other] { hotel.add_room("101", ["king"], 2, 1_500) }
-    _ = ana.post("/bookings", booking_of(other, "101", "2027-07-10", "2027-07-11", 1_500))
+    _ = ana.post("/bookings", one_night.at(other).king_booking("101", [grandmother()], 1_500))
+    (july, august) =
+      (one_night.at(own), Trip { check_in: "2027-08-01", check_out: "2027-08-03" }.at(own))
     _ = worlds.secretly_either(
       owner: own.manager,
       outsiders: [other.manager],
-      () => ana.post(
-        "/bookings",
-        booking_of(own, "101", "2027-07-10", "2027-07-11", 1_500, "Frida"),
-      ),
-      () => ana.post(
-        "/bookings",
-        booking_of(own, "101", "2027-08-01", "2027-08-03", 3_000, "Diego"),
-      ),
+      () => ana.post("/bookings", july.king_booking("101", [grandmother("Frida")], 1_500)),
+      () => ana.post("/bookings", august.king_booking("101", [grandmother("Diego")], 3_000)),
     )
 
     worlds.also_get(["/bookings?hotel_id={own.id}", "/bookings?limit=1"])

@@ -2,9 +2,9 @@ import keys { KeyChecks }
 import tasks
 import time
 import server/scenarios { Reply, day, kill, start, wait }
-import ./scenes {
-  TestHotel, beach_hotel, new_agent, offered_booking, room_json, test_keys, with_server,
-}
+import ./samples { guest, place }
+import ./scenes { TestHotel, beach_hotel, new_agent, room_json, test_keys, with_server }
+import ./trips { Trip, offered_booking }
 
 with scenarios
 with Keys, KeyChecks = test_keys()
@@ -44,16 +44,10 @@ test "a manager can't take away what a booking relies on, until it's canceled" {
 // Three adults in the family's rooms, for one night. Only the loss of a room would harm them.
 fn easy_booking(days_ahead: Int) -> Text {
   night = Clock.now() + day * (200 + days_ahead)
-  (check_in, check_out) = (time.date(night), time.date(night + day))
-  """
-    \{"hotel_id": 1, "check_in": "{check_in}", "check_out": "{check_out}", "total": 4300,
-     "party": \{"guests": [
-       \{"name": "A", "age": 30}, \{"name": "B", "age": 30}, \{"name": "C", "age": 30}]},
-     "places": [
-       \{"guest": "A", "room": "101", "bed": "king", "bed_number": 1},
-       \{"guest": "B", "room": "201", "bed": "king", "bed_number": 1},
-       \{"guest": "C", "room": "202", "bed": "lower_bunk", "bed_number": 1}]}
-    """
+  trip = Trip { check_in: "{time.date(night)}", check_out: "{time.date(night + day)}" }
+  adults = Party { guests: ["A", "B", "C"].map(name => guest(name, 30)) }
+  places = [place("A", "101", :king), place("B", "201", :king), place("C", "202", :lower_bunk)]
+  trip.booking_body(adults, places, 4_300)
 }
 
 test "the one booking that a change would harm is found among many, wherever it comes" {

@@ -76,7 +76,6 @@ pub fn TestHotel.hold(self, room: Str, check_in: Str, check_out: Str) -> Reply {
   @manager.post("{@path}/holds", body.finish())
 }
 
-// For `family`, the cheapest is rooms 101, 201 and 202, at 4,300 pesos a night.
 pub fn beach_hotel(name: Str = "Playa") -> TestHotel {
   hotel = new_hotel(name)
   hotel.add_room("101", ["king"], 2, 1_500)
@@ -85,58 +84,4 @@ pub fn beach_hotel(name: Str = "Playa") -> TestHotel {
   hotel.add_room("301", ["king", "queen", "crib"], 5, 3_900, floor: 2)
   hotel.add_door("201", "202")
   hotel
-}
-
-pub const family: Str = """
-  \{"guests": [
-    \{"name": "Abuela", "age": 81, "cannot_use_stairs": true},
-    \{"name": "Ana", "age": 40}, \{"name": "Beto", "age": 42},
-    \{"name": "Cris", "age": 12}, \{"name": "Dani", "age": 9}, \{"name": "Bebé", "age": 1}],
-   "must_share": [["Ana", "Beto", "Bebé"]]}
-  """
-
-// For the week from 2027-07-10.
-pub fn search_for(client: TestClient, party: Str) -> Reply {
-  client.post(
-    "/searches",
-    `{"check_in":"2027-07-10","check_out":"2027-07-17","party":` + party + "}",
-  )
-}
-
-// The body that books the first hotel's cheapest offer for `family`.
-pub fn offered_booking(agent: TestClient) -> Text {
-  offer = search_for(agent, family)
-  """
-    \{"hotel_id": 1, "check_in": "2027-07-10", "check_out": "2027-07-17", "party": {family},
-     "places": {offer.json_at("items.0.arrangements.0.places")},
-     "total": {offer.json_at("items.0.arrangements.0.total")}}
-    """
-}
-
-// The body that books a room's king bed for Abuela, who can't use stairs.
-pub fn booking_of(
-  hotel: TestHotel,
-  room: Str,
-  check_in: Str,
-  check_out: Str,
-  total: Int,
-  guest: Str = "Abuela",
-) -> Text {
-  name = json.quote(guest)
-  """
-    \{"hotel_id": {hotel.id}, "check_in": "{check_in}", "check_out": "{check_out}", "total": {total},
-     "party": \{"guests": [\{"name": {name}, "age": 81, "cannot_use_stairs": true}]},
-     "places": [\{"guest": {name}, "room": "{room}", "bed": "king", "bed_number": 1}]}
-    """
-}
-
-// The body that books room 101's king bed for two, for one night at 1,500 pesos.
-pub fn couples_booking(hotel: TestHotel, name: Str, other_name: Str) -> Text {
-  (guest, other) = (json.quote(name), json.quote(other_name))
-  """
-    \{"hotel_id": {hotel.id}, "check_in": "2027-07-10", "check_out": "2027-07-11", "total": 1500,
-     "party": \{"guests": [\{"name": {guest}, "age": 70}, \{"name": {other}, "age": 70}]},
-     "places": [\{"guest": {guest}, "room": "101", "bed": "king", "bed_number": 1},
-       \{"guest": {other}, "room": "101", "bed": "king", "bed_number": 1}]}
-    """
 }

@@ -1,12 +1,16 @@
 import keys { KeyChecks }
-import server/scenarios { Reply, anonymous }
+import server/scenarios { anonymous }
 import ./rules
-import ./scenes {
-  admin, beach_hotel, family, new_agent, new_hotel, search_for, test_keys, with_server,
-}
+import ./samples { guest }
+import ./scenes { beach_hotel, new_agent, new_hotel, test_keys, with_server }
+import ./trips { Trip, family, week_anywhere }
 
 with scenarios
 with Keys, KeyChecks = test_keys()
+
+fn week_in(city: Str) -> Trip { Trip { ..week_anywhere, city } }
+fn week_at(hotel_id: Int) -> Trip { Trip { ..week_anywhere, hotel_id } }
+fn as_written(party: Str) -> json.RawJson { json.decode<json.RawJson>(party) }
 
 test "each hotel shows who sleeps where and the price, or says what's in the way" {
   with_server(() => {
@@ -14,7 +18,7 @@ test "each hotel shows who sleeps where and the price, or says what's in the way
     tower = new_hotel("Torre", "Acapulco")
     for number in ["1", "2", "3"] { tower.add_room(number, ["queen", "queen"], 4, 900, floor: 3) }
 
-    reply = search_for(new_agent("ana"), family)
+    reply = week_anywhere.search(family, new_agent("ana"))
     expect reply.text_at("items.0.outcome") == "fits"
       and reply.json_at("items.0.is_certain") == "true"
     best = "items.0.arrangements.0"
@@ -43,10 +47,10 @@ test "a room that's taken on one night isn't offered, and the dates are blamed" 
     (hotel, ana) = (beach_hotel(), new_agent("ana"))
     _ = hotel.hold("101", "2027-07-03", "2027-07-10")
     _ = hotel.hold("101", "2027-07-17", "2027-07-20")
-    expect search_for(ana, family).text_at("items.0.outcome") == "fits"
+    expect week_anywhere.search(family, ana).text_at("items.0.outcome") == "fits"
 
     _ = hotel.hold("101", "2027-07-16", "2027-07-17")
-    reply = search_for(ana, family)
+    reply = week_anywhere.search(family, ana)
     expect reply.json_at("items.0.obstacle.requests") == `[{"cannot_use_stairs":"Abuela"}]`
     expect reply.json_at("items.0.obstacle.fits_if_every_room_were_free") == "true"
   })
@@ -58,7 +62,7 @@ test "the party doesn't change rooms partway through" {
     for number in ["1", "2"] { hotel.add_room(number, ["king"], 2, 900) }
     _ = hotel.hold("1", "2027-07-10", "2027-07-13")
     _ = hotel.hold("2", "2027-07-13", "2027-07-17")
-    reply = search_for(new_agent("ana"), `{"guests":[{"name":"Ana","age":40}]}`)
+    reply = week_anywhere.search(Party { guests: [guest("Ana", 40)] }, new_agent("ana"))
     expect reply.text_at("items.0.obstacle.reason") == "no_free_rooms"
   })
 }
@@ -70,13 +74,12 @@ test "a search can be narrowed, and comes in pages" {
     }
 
     ana = new_agent("ana")
-    body = `{"check_in":"2027-07-10","check_out":"2027-07-17","party":` + family
-    first = ana.post("/searches?limit=1", body + `,"city":"cancún"}`)
-    second = ana.post("/searches?limit=1&after={first.text_at("next")}", body + `,"city":"cancún"}`)
+    first = week_in("cancún").search(family, ana, "?limit=1")
+    second = week_in("cancún").search(family, ana, "?limit=1&after={first.text_at("next")}")
     expect first.text_at("items.0.hotel.name") == "A"
       and second.text_at("items.0.hotel.name") == "C"
 
-    one = ana.post("/searches", body + `,"hotel_id":2}`)
+    one = week_at(2).search(family, ana)
     expect one.int_at("items.size") == 1 and one.text_at("items.0.hotel.name") == "B"
   })
 }
@@ -89,60 +92,52 @@ test "a city is found however its accents, case and outer spaces were typed" {
     )
     for at, city in spellings[..] + ["Cancún Sur", "Tulum"] { _ = new_hotel("{at}", city) }
     ana = new_agent("ana")
-    body = `{"check_in":"2027-07-10","check_out":"2027-07-17","party":` + family
     for city in spellings {
-      reply = ana.post("/searches", body + ",\"city\":{json.quote(city)}}")
+      reply = week_in(city).search(family, ana)
       expect reply.int_at("items.size") == spellings.size
     }
   })
 }
 
-// `narrowing` has the body's other fields.
-fn search_where(narrowing: Str, path: Str = "/searches") -> Reply {
-  dates = `"check_in":"2027-07-10","check_out":"2027-07-17"`
-  admin().post(path, "\{{dates},\"party\":{family},{narrowing}}")
-}
-
-fn cities_found(narrowing: Str) -> List<Text> {
-  reply = search_where(narrowing)
+fn cities_found(trip: Trip) -> List<Text> {
+  reply = trip.search(family)
   List.filled_by(reply.int_at("items.size"), at => reply.text_at("items.{at}.hotel.city"))
 }
 
 test "a city is found with or without its accents, and is shown as it was recorded" {
   with_server(() => {
     for at, city in ["Cancún", "Cancun", "Merida", "Puerto Peñasco"] { _ = new_hotel("{at}", city) }
-    expect cities_found(`"city":"Cancun"`) == ["Cancún", "Cancun"]
-    expect cities_found(`"city":" CANCÚN "`) == ["Cancún", "Cancun"]
-    expect cities_found(`"city":"Mérida"`) == ["Merida"]
-    expect cities_found(`"city":"puerto penasco"`) == ["Puerto Peñasco"]
-    expect cities_found(`"city":"Tulum"`).is_empty()
-    expect cities_found(`"city":"Merida","hotel_id":1`).is_empty()
+    expect cities_found(week_in("Cancun")) == ["Cancún", "Cancun"]
+    expect cities_found(week_in(" CANCÚN ")) == ["Cancún", "Cancun"]
+    expect cities_found(week_in("Mérida")) == ["Merida"]
+    expect cities_found(week_in("puerto penasco")) == ["Puerto Peñasco"]
+    expect cities_found(week_in("Tulum")).is_empty()
+    expect cities_found(Trip { ..week_in("Merida"), hotel_id: 1 }).is_empty()
   })
 }
 
 test "a hotel that doesn't exist gets 404, after any other refusal" {
   with_server(() => {
     (hotel, _) = (new_hotel("Playa"), new_hotel("Sierra"))
-    expect search_where(`"hotel_id":9999`).status() == 404
-    expect search_where(`"hotel_id":0,"city":"Cancún"`).status() == 404
-    expect search_where(`"hotel_id":9999`, "/searches?after=nonsense").status() == 400
+    expect week_at(9_999).search(family).status() == 404
+    expect Trip { ..week_in("Cancún"), hotel_id: 0 }.search(family).status() == 404
+    expect week_at(9_999).search(family, paging: "?after=nonsense").status() == 400
 
-    backward =
-      `{"hotel_id":9999,"check_in":"2027-07-10","check_out":"2027-07-09","party":` + family + "}"
-    refused = admin().post("/searches", backward)
+    backward = Trip { ..week_at(9_999), check_out: "2027-07-09" }
+    refused = backward.search(family)
     expect refused.status() == 400 and refused.text_at("code") == "bad_dates"
-    expect hotel.manager.post("/searches", backward).status() == 403
+    expect backward.search(family, hotel.manager).status() == 403
 
     // A hotel that's on an earlier page does exist.
-    next = search_where(`"city":"Cancún"`, "/searches?limit=1").text_at("next")
-    expect search_where(`"hotel_id":1`, "/searches?after={next}").int_at("items.size") == 0
+    next = week_in("Cancún").search(family, paging: "?limit=1").text_at("next")
+    expect week_at(1).search(family, paging: "?after={next}").int_at("items.size") == 0
   })
 }
 
 test "a name that can't be stored is refused by the search, which says whose it is" {
   with_server(() => {
     _ = beach_hotel()
-    reply = search_for(new_agent("ana"), `{"guests":[{"name":"A\u0000na","age":40}]}`)
+    reply = week_anywhere.search(Party { guests: [guest("A\0na", 40)] }, new_agent("ana"))
     expect reply.status() == 400 and reply.text_at("field") == "party.guests[0].name"
   })
 }
@@ -150,8 +145,8 @@ test "a name that can't be stored is refused by the search, which says whose it 
 test "only an agent searches, and for a party that makes sense" {
   with_server(() => {
     (hotel, ana) = (beach_hotel(), new_agent("ana"))
-    expect search_for(anonymous(), family).status() == 401
-    expect search_for(hotel.manager, family).status() == 403
+    expect week_anywhere.search(family, anonymous()).status() == 401
+    expect week_anywhere.search(family, hotel.manager).status() == 403
     for party in [
       `{"guests":[]}`,
       `{"guests":[{"name":"Ana"}]}`,
@@ -160,10 +155,10 @@ test "only an agent searches, and for a party that makes sense" {
       `{"guests":[{"name":"Ana","age":40},{"name":"Ana","age":4}]}`,
       `{"guests":[{"name":"Ana","age":40}],"must_share":[["Ana","Eva"]]}`,
     ] {
-      expect search_for(ana, party).status() == 400
+      expect week_anywhere.search(as_written(party), ana).status() == 400
     }
 
-    children = search_for(ana, `{"guests":[{"name":"Cris","age":17}]}`)
+    children = week_anywhere.search(as_written(`{"guests":[{"name":"Cris","age":17}]}`), ana)
     expect children.text_at("items.0.obstacle.reason") == "too_few_adults"
   })
 }
