@@ -1,9 +1,12 @@
 import keys { KeyChecks }
 import tasks
-import server/scenarios { day, kill, start, wait }
+import server/scenarios { Reply, day, kill, start, wait }
 import server/test_db
-import ./scenes { beach_hotel, new_agent, new_hotel, room_json, test_keys, with_server }
-import ./trips { Trip, family, grandmother, offered_booking, one_night, week_anywhere }
+import ./samples { guest, place }
+import ./scenes {
+  TestHotel, admin, beach_hotel, new_agent, new_hotel, room_json, test_keys, with_server,
+}
+import ./trips { Trip, family, grandmother, offered_booking, one_night, two_nights, week_anywhere }
 
 with scenarios
 with Keys, KeyChecks = test_keys()
@@ -162,6 +165,89 @@ test "a retry gets the first booking, even if its reply was lost" {
     _ = simulate(only: [:lost_reply], () => retrying.post("/bookings", body))
     expect retrying.post("/bookings", body).status() == 201
     expect ana.get("/bookings").int_at("items.size") == 1
+  })
+}
+
+fn hotel_with_a_king() -> TestHotel {
+  hotel = new_hotel("Playa")
+  hotel.add_room("1", ["king"], 2, 1_000)
+  hotel
+}
+
+test "a retry after a cancel gets the first reply, and doesn't bring the booking back" {
+  with_server(() => {
+    (hotel, retrying) = (hotel_with_a_king(), admin().with_header("idempotency-key", "k"))
+    body = two_nights.king_booking("1", [guest("Ana", 40)], 2_000)
+    first = retrying.post("/bookings", body)
+    expect admin().post("/bookings/1/cancel", "").status() == 200
+
+    again = retrying.post("/bookings", body)
+    expect again.status() == 201 and again.body == first.body
+    expect again.text_at("status") == "confirmed"
+    expect admin().get("/bookings/1").text_at("status") == "canceled"
+    expect hotel.manager.get("{hotel.path}/holds").json_at("items") == "[]"
+
+    older = retrying.post("/bookings", two_nights.king_booking("1", [guest("Ana", 41)], 2_000))
+    expect older.status() == 409 and older.text_at("code") == "key_reused"
+  })
+}
+
+test "only the quoted total is checked, so rooms whose rates were swapped have their new prices" {
+  with_server(() => {
+    hotel = hotel_with_a_king()
+    hotel.add_room("2", ["king"], 2, 2_000)
+    for (number, rate) in [("1", 2_000), ("2", 1_000)] {
+      swapped = hotel.manager.put("{hotel.path}/rooms/{number}", room_json(["king"], 2, rate))
+      expect swapped.status() == 200
+    }
+
+    party = Party { guests: [guest("Ana", 40), guest("Memo", 45)] }
+    booked = two_nights.book(party, [place("Ana", "1", :king), place("Memo", "2", :king)], 6_000)
+    expect booked.status() == 201
+    expect booked.json_at("arrangement.rooms.0.price") == "4000.00"
+    expect booked.json_at("arrangement.rooms.1.price") == "2000.00"
+
+    smaller = admin().post("/bookings/1/remove-guest", `{"guest":"Memo"}`)
+    expect smaller.json_at("arrangement.total") == "4000.00"
+  })
+}
+
+test "a booking shows the floor as it was booked" {
+  with_server(() => {
+    hotel = hotel_with_a_king()
+    body = two_nights.king_booking("1", [guest("Ana", 40)], 2_000)
+    expect admin().post("/bookings", body).status() == 201
+    upstairs = room_json(["king"], 2, 1_000, floor: 1)
+    expect hotel.manager.put("{hotel.path}/rooms/1", upstairs).status() == 200
+    expect admin().get("/bookings/1").int_at("arrangement.rooms.0.floor") == 0
+  })
+}
+
+fn expect_refusal(reply: Reply, status: Int, code: Str) {
+  expect reply.status() == status and reply.text_at("code") == code
+}
+
+test "a booking with many faults is told of them one at a time, in a fixed order" {
+  with_server(() => {
+    hotel = hotel_with_a_king()
+    hold = hotel.hold("1", two_nights.check_in, two_nights.check_out).int_at("id")
+    ana = Party { guests: [guest("Ana", 40)] }
+    twice = Party { guests: [guest("Ana", 40), guest("Ana", 40)] }
+    (in_queen, in_king) = ([place("Ana", "1", :queen)], [place("Ana", "1", :king)])
+    nowhere = Trip { ..two_nights, hotel_id: 9_999 }
+    backward = Trip { ..copy nowhere, check_out: "2027-04-08" }
+
+    expect_refusal(backward.book(twice, in_queen, 1), 400, "duplicate_guest")
+    expect_refusal(backward.book(ana, in_queen, 1), 400, "bad_dates")
+    expect nowhere.book(ana, in_queen, 1).status() == 404
+    expect_refusal(two_nights.book(ana, in_queen, 1), 422, "bed_exists")
+    expect_refusal(two_nights.book(ana, in_king, 1), 409, "room_taken")
+    expect hotel.manager.delete("{hotel.path}/holds/{hold}").status() == 204
+    expect_refusal(two_nights.book(ana, in_king, 1), 409, "price_changed")
+    expect two_nights.book(ana, in_king, 2_000).status() == 201
+
+    listed = admin().get("/bookings?hotel_id=9999")
+    expect listed.status() == 200 and listed.json_at("items") == "[]"
   })
 }
 

@@ -96,6 +96,14 @@ test "a couple sleeps apart to keep a child under 2 out of a bed with another" {
   })
 }
 
+test "it's beds that are counted, so two babies may share one while their adult has a child" {
+  with_server(() => {
+    new_hotel("Playa").add_room("1", ["queen", "queen"], 4, 1_000)
+    guests = [guest("Ana", 30), guest("Cris", 5), guest("Luz", 0), guest("Sol", 0)]
+    expect beds_for(Party { guests }) == ["queen Ana+Cris", "queen Luz+Sol"]
+  })
+}
+
 fn add_room_with_bunks() {
   new_hotel("Playa").add_room("1", ["queen", "lower_bunk", "upper_bunk"], 4, 2_200)
 }

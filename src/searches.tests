@@ -1,9 +1,10 @@
 import keys { KeyChecks }
-import server/scenarios { anonymous }
+import server/scenarios { Reply, anonymous }
+import ./party { Guest }
 import ./rules
 import ./samples { guest }
 import ./scenes { beach_hotel, new_agent, new_hotel, test_keys, with_server }
-import ./trips { Trip, family, week_anywhere }
+import ./trips { Trip, family, two_nights, week_anywhere }
 
 with scenarios
 with Keys, KeyChecks = test_keys()
@@ -64,6 +65,63 @@ test "the party doesn't change rooms partway through" {
     _ = hotel.hold("2", "2027-07-13", "2027-07-17")
     reply = week_anywhere.search(Party { guests: [guest("Ana", 40)] }, new_agent("ana"))
     expect reply.text_at("items.0.obstacle.reason") == "no_free_rooms"
+  })
+}
+
+// The party has to get `no_fit`, with no request to blame.
+fn expect_obstacle(guests: [Guest], reason: Str, message: Str, other_dates_help: Bool) {
+  reply = two_nights.search(Party { guests })
+  expect reply.text_at("items.0.outcome") == "no_fit"
+  expect reply.text_at("items.0.obstacle.reason") == reason
+  expect reply.text_at("items.0.obstacle.message") == message
+  expect reply.json_at("items.0.obstacle.requests") == "[]"
+  expect reply.json_at("items.0.obstacle.fits_if_every_room_were_free") == "{other_dates_help}"
+}
+
+test "where no request is in the way, the reason is given in words" {
+  with_server(() => {
+    hotel = new_hotel("Playa")
+    for number in ["1", "2"] { hotel.add_room(number, ["single"], 1, 1_000) }
+    expect_obstacle(
+      [guest("Ana", 40), guest("Cris", 9)],
+      "too_few_adults",
+      "There are enough beds, but not every child can be with an adult or one door from one.",
+      other_dates_help: false,
+    )
+    expect_obstacle(
+      [guest("Ana", 40), guest("Beto", 42), guest("Memo", 45)],
+      "too_few_places",
+      "The free rooms can't sleep everyone within their limits, in beds that suit their ages.",
+      other_dates_help: false,
+    )
+
+    for number in ["1", "2"] {
+      _ = hotel.hold(number, two_nights.check_in, two_nights.check_out)
+    }
+
+    expect_obstacle(
+      [guest("Ana", 40)],
+      "no_free_rooms",
+      "No room is free for every night of the stay.",
+      other_dates_help: true,
+    )
+  })
+}
+
+fn ids_in(reply: Reply) -> List<Int> {
+  List.filled_by(reply.int_at("items.size"), at => reply.int_at("items.{at}.hotel.id"))
+}
+
+test "a page has ten hotels, in the order of their ids" {
+  with_server(() => {
+    for at in 0..11 { _ = new_hotel("{11 - at}", "Tulum") }
+    in_tulum = Trip { ..two_nights, hotel_id: none, city: "Tulum" }
+    first = in_tulum.search(family)
+    expect ids_in(first) == [1, 2, 3, 4, 5, 6, 7, 8, 9, 10]
+
+    last = in_tulum.search(family, paging: "?after={first.text_at("next")}")
+    expect ids_in(last) == [11]
+    expect json.parse(last.body).at("next").opt_text() is none
   })
 }
 
