@@ -2,6 +2,7 @@
 import /src/floor_plan { Bed, Room }
 import /src/party { Guest, Party }
 import /src/rules { Place }
+import ./guest_set { GuestSet, only }
 
 // All that matters about some guests' need for beds. Babies fit a crib and climbers may have an
 // upper bunk, and nobody is both. `cribs` counts the babies who have to have one.
@@ -159,7 +160,7 @@ pub fn assign(room: Room, guests: [Guest], party: Party) -> List<Place> {
   var places = List<Place>()
   for at, bed in beds {
     bed_number = 1 + beds[..at].count(earlier => earlier == bed)
-    for sleeper in reverse roommates.among(layout[at]) {
+    for sleeper in reverse guest_set.members(layout[at], roommates.guests) {
       places.push(Place { guest: sleeper.name, room: room.number, bed, bed_number })
     }
   }
@@ -167,11 +168,8 @@ pub fn assign(room: Room, guests: [Guest], party: Party) -> List<Place> {
   places
 }
 
-// A bit for each of a room's guests, from the youngest.
-type Sleepers = u64
-
 // Who might have one bed.
-data Choice { sleepers: Sleepers = 0, cost: Int = 0 }
+data Choice { sleepers: GuestSet = 0, cost: Int = 0 }
 
 // What a family would rather avoid, from the worst, with one for each line of the order in
 // NOTES.md. The last two are about shared beds, whose number the fourth has settled.
@@ -188,7 +186,7 @@ table Drawback     | cost: Int {
 // Each list of choices is in the order that breaks ties. The youngest get the cribs and the upper
 // bunks, and the eldest the widest of the beds that aren't shared.
 type Roommates {
-  guests: List<Guest>,
+  guests: List<Guest>,  // From the youngest. A GuestSet here has positions in this list.
   in_crib: List<Choice>,
   in_upper_bunk: List<Choice>,
   alone: List<Choice>,
@@ -199,7 +197,7 @@ fn Roommates.of(unsorted: [Guest], party: Party) -> Roommates {
   guests = unsorted.sorted_by(guest => guest.age)
   var in_crib = List<Choice>(), in_upper_bunk = List<Choice>(), alone = List<Choice>()
   for at, guest in guests {
-    sleepers = u64(1) << at
+    sleepers = only(at)
     if guest.fits_crib() { in_crib.push(Choice { sleepers }) }
     if not guest.needs_crib { alone.insert(0, Choice { sleepers }) }
     if guest.may_climb_to_bunk() {
@@ -232,7 +230,7 @@ fn pairs_among(guests: [Guest], party: Party) -> List<Choice> {
       if adults > 0 { cost += Drawback.not_two_children.cost }
 
       reluctance = (awkwardness(asked_to_share, adults), elder.age - younger.age)
-      pairs.push((reluctance, Choice { sleepers: (u64(1) << first) | (u64(1) << second), cost }))
+      pairs.push((reluctance, Choice { sleepers: only(first) | only(second), cost }))
     }
   }
 
@@ -257,20 +255,11 @@ table awkwardness(asked_to_share: Bool, adults: Int) -> Int {
   false | _ => 4
 }
 
-fn Roommates.everyone(self) -> Sleepers { (u64(1) << @guests.size) - 1 }
-
-fn Roommates.among(self, sleepers: Sleepers) -> List<Guest> {
-  var guests = List<Guest>()
-  for at, guest in @guests {
-    if ((sleepers >> at) & 1) == 1 { guests.push(guest) }
-  }
-
-  guests
-}
+fn Roommates.everyone(self) -> GuestSet { guest_set.matching(@guests, _ => true) }
 
 // Who of those `standing` might have the first of `beds`, which are in `assign`'s order. It's only
 // shared if there aren't enough for one each.
-fn Roommates.choices(self, beds: [Bed], standing: Sleepers) -> List<Choice> {
+fn Roommates.choices(self, beds: [Bed], standing: GuestSet) -> List<Choice> {
   match beds[0] {
     :crib => open_to(@in_crib, standing)
     :upper_bunk => open_to(@in_upper_bunk, standing)
@@ -280,13 +269,13 @@ fn Roommates.choices(self, beds: [Bed], standing: Sleepers) -> List<Choice> {
   }
 }
 
-fn open_to(choices: [Choice], standing: Sleepers) -> List<Choice> {
+fn open_to(choices: [Choice], standing: GuestSet) -> List<Choice> {
   choices.filter(choice => (choice.sleepers & ~standing) == 0)
 }
 
 // Returns who's in each bed, in the way that costs least. The beds have to sleep those guests.
-fn Roommates.best_layout(self, beds: [Bed], guests: Sleepers) -> List<Sleepers> {
-  var known = Map<(Int, Sleepers), Choice?>(), layout = List<Sleepers>(), standing = guests
+fn Roommates.best_layout(self, beds: [Bed], guests: GuestSet) -> List<GuestSet> {
+  var known = Map<(Int, GuestSet), Choice?>(), layout = List<GuestSet>(), standing = guests
   for at in 0..beds.size {
     best = @best_choice(beds[at..], standing, edit known) else panic("the beds sleep these guests")
     layout.push(best.sleepers)
@@ -301,8 +290,8 @@ fn Roommates.best_layout(self, beds: [Bed], guests: Sleepers) -> List<Sleepers> 
 fn Roommates.best_choice(
   self,
   beds: [Bed],
-  standing: Sleepers,
-  edit known: Map<(Int, Sleepers), Choice?>,
+  standing: GuestSet,
+  edit known: Map<(Int, GuestSet), Choice?>,
 ) -> Choice? {
   if beds.is_empty() {
     return if standing == 0 { Choice {} } else { none }
@@ -324,7 +313,7 @@ fn Roommates.best_choice(
 
 // Begins with a layout that fits, and goes on until each three beds are at their best. A change
 // lowers the cost, or else wins a tie, so this ends.
-fn Roommates.good_layout(self, beds: [Bed], party: Party) -> List<Sleepers> {
+fn Roommates.good_layout(self, beds: [Bed], party: Party) -> List<GuestSet> {
   var layout = @first_layout(beds, party)
   loop {
     before = copy layout
@@ -345,13 +334,15 @@ fn Roommates.good_layout(self, beds: [Bed], party: Party) -> List<Sleepers> {
 }
 
 // Fills each bed in turn, at the least cost that leaves the other guests able to sleep in the rest.
-fn Roommates.first_layout(self, beds: [Bed], party: Party) -> List<Sleepers> {
-  var layout = List<Sleepers>(), standing = @everyone()
+fn Roommates.first_layout(self, beds: [Bed], party: Party) -> List<GuestSet> {
+  var layout = List<GuestSet>(), standing = @everyone()
   for at in 0..beds.size {
     spare = Space.of_beds(beds[at + 1..], @guests.size)
     choices = @choices(beds[at..], standing).sorted_by(choice => choice.cost)
-    chosen = choices.first_where(choice => spare.sleeps(@among(standing ^ choice.sleepers), party))
-      else panic("the beds sleep these guests")
+    chosen = choices.first_where(choice => {
+      spare.sleeps(guest_set.members(standing ^ choice.sleepers, @guests), party)
+    }) else panic("the beds sleep these guests")
+
     layout.push(chosen.sleepers)
     standing ^= chosen.sleepers
   }

@@ -1,7 +1,8 @@
 // Lower bounds on what it costs to house the guests who are left, in the rooms from some stop on.
 // Each comes from an easier problem that forgets most of the rules, so it's never too high.
+import ./guest_set { GuestSet, only }
 import ./route { Stop }
-import ./units { GuestSet, Unit, Units, only }
+import ./units { Unit, Units }
 
 pub type Bounds { demands: List<Demand>, supervision: Supervision, pub readonly work: Int }
 

@@ -4,8 +4,9 @@
 import /src/floor_plan { Room }
 import /src/party { Party }
 import ./beds { Space }
+import ./guest_set { GuestSet, only }
 import ./search { Filling }
-import ./units { GuestSet, Units, only }
+import ./units { Units }
 
 // Every way to divide two rooms' units is tried, so two large rooms are left to `trade_children`.
 const most_units_to_divide = 10

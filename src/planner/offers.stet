@@ -4,14 +4,15 @@ import format
 import json { Json }
 import /src/arrangement { Arrangement }
 import /src/floor_plan { Pesos, Room }
-import /src/party { Guest, Party }
+import /src/party { Party }
 import /src/rules { Place }
 import /src/stay { Nights }
 import ./beds
 import ./childcare
+import ./guest_set
 import ./piecemeal
 import ./search { Filling, Goal }
-import ./units { GuestSet, Units, only }
+import ./units { Units }
 
 // `adult_in_every_room` is the cheapest where no child relies on a connecting door, and
 // `households_apart` the cheapest where no room mixes households.
@@ -129,14 +130,7 @@ fn Finder.places_for(self, candidate: Candidate, merits: [Merit], rooms: [Room])
   units = Units { ..copy @units, keeps_homes_apart: merits.has(:households_apart) }
   var fillings = copy candidate.fillings
   childcare.trade_children(@party, units, rooms, edit fillings)
-  fillings.flat_map(filling => beds.assign(rooms[filling.room], @guests_in(filling.guests), @party))
-}
-
-fn Finder.guests_in(self, set: GuestSet) -> List<Guest> {
-  var guests = List<Guest>()
-  for position, guest in @party.guests {
-    if (set & only(position)) != 0 { guests.push(guest) }
-  }
-
-  guests
+  fillings.flat_map(filling => {
+    beds.assign(rooms[filling.room], guest_set.members(filling.guests, @party.guests), @party)
+  })
 }

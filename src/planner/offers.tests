@@ -2,7 +2,7 @@ import random
 import /src/floor_plan { Bed, Pesos }
 import /src/large_model { Best }
 import /src/model
-import /src/party { Group }
+import /src/party { Group, Guest }
 import /src/resorts
 import /src/samples
 

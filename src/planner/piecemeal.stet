@@ -7,8 +7,9 @@
 // households in the rooms that the others leave. What effort remains goes into beating that draft
 // with the whole party, which is the only way to be certain.
 import /src/floor_plan { Room }
+import ./guest_set { GuestSet }
 import ./search { Filling, Finding, Goal }
-import ./units { GuestSet, Unit, Units }
+import ./units { Unit, Units }
 
 // Any other party goes straight to the search. If no draft can be made, this may use nearly twice
 // its `effort`.

@@ -15,9 +15,7 @@ fn find(world: World, goal: Goal, effort: Int = ample) -> Finding {
 fn Draft.expect_to_keep_the_rules(self, party: Party) {
   expect @is_whole()
   places = @fillings.flat_map(filling => {
-    positions = List.filled_by(party.guests.size, at => at)
-    inside = positions.filter(at => (filling.guests & units.only(at)) != 0)
-    beds.assign(@rooms[filling.room], inside.map(at => party.guests[at]), party)
+    beds.assign(@rooms[filling.room], guest_set.members(filling.guests, party.guests), party)
   })
 
   expect rules.broken_rule(party, @rooms, places) is none

@@ -10,8 +10,9 @@
 import /src/floor_plan { Room }
 import ./beds { Load }
 import ./bounds { Bounds, Watch }
+import ./guest_set { GuestSet }
 import ./route { Stop }
-import ./units { GuestSet, Home, Unit, Units }
+import ./units { Home, Unit, Units }
 
 // Among arrangements with the fewest rooms, the cheapest is the best.
 pub type Goal = cheapest | fewest_rooms | any_fit

@@ -3,11 +3,7 @@
 import /src/floor_plan { Room }
 import /src/party { Guest, Party }
 import ./beds { Circle, Circles, Load, Space }
-
-// A bit for each guest, by their position in the party.
-pub type GuestSet = u64
-
-pub fn only(position: Int) -> GuestSet { u64(1) << position }
+import ./guest_set { GuestSet, only }
 
 // Two units with the same needs can trade places. They have the same `makeup` if their guests are
 // in the same households and ask the same of a bed, one for one.
@@ -41,15 +37,15 @@ pub fn Units.of(party: Party, rooms: [Room]) -> Units {
   has_cribs = rooms.any(room => room.beds.has(:crib))
   has_bunks = rooms.any(room => room.beds.has(:upper_bunk))
   has_stairs = rooms.any(room => not room.is_step_free)
-  adults = guests_where(party, guest => guest.is_adult())
-  stair_avoiders = guests_where(party, guest => has_stairs and guest.cannot_use_stairs)
+  adults = guest_set.matching(party.guests, guest => guest.is_adult())
+  stair_avoiders = guest_set.matching(party.guests, guest => has_stairs and guest.cannot_use_stairs)
 
   sets = tied_together(party)
   var units = Units {
     all: [],
-    babies: guests_where(party, guest => has_cribs and guest.fits_crib()),
-    climbers: guests_where(party, guest => has_bunks and guest.may_climb_to_bunk()),
-    in_cribs: guests_where(party, guest => guest.needs_crib),
+    babies: guest_set.matching(party.guests, guest => has_cribs and guest.fits_crib()),
+    climbers: guest_set.matching(party.guests, guest => has_bunks and guest.may_climb_to_bunk()),
+    in_cribs: guest_set.matching(party.guests, guest => guest.needs_crib),
     circles: circles_in(party),
     homes: homes_in(party, sets),
     is_particular: not party.households.is_empty()
@@ -228,15 +224,6 @@ pub fn Units.let_children_stay_alone(edit self) {
   for edit home in @homes { home.children = 0 }
 }
 
-fn guests_where(party: Party, is_wanted: fn(Guest) -> Bool) -> GuestSet {
-  var guests: GuestSet = 0
-  for position, guest in party.guests {
-    if is_wanted(guest) { guests |= only(position) }
-  }
-
-  guests
-}
-
 fn circles_in(party: Party) -> List<GuestSet> {
   var circles = Map<Circle, GuestSet>()
   for position, guest in party.guests {
@@ -247,7 +234,7 @@ fn circles_in(party: Party) -> List<GuestSet> {
 }
 
 fn homes_in(party: Party, sets: [GuestSet]) -> List<Home> {
-  all_adults = guests_where(party, guest => guest.is_adult())
+  all_adults = guest_set.matching(party.guests, guest => guest.is_adult())
   var members = List.filled(party.households.size + 1, u64(0))
   for position, guest in party.guests { members[party.household_of(guest)] |= only(position) }
 
@@ -270,7 +257,7 @@ fn homes_in(party: Party, sets: [GuestSet]) -> List<Home> {
 fn tied_together(party: Party) -> List<GuestSet> {
   var sets = List.filled_by(party.guests.size, position => only(position))
   for group in party.must_share {
-    named = guests_where(party, guest => group.has(guest.name))
+    named = guest_set.matching(party.guests, guest => group.has(guest.name))
     var merged: GuestSet = 0
     for set in sets {
       if (set & named) != 0 { merged |= set }
