@@ -5,15 +5,15 @@ import /src/rules { Place }
 import ./guest_set { GuestSet, only }
 
 // All that matters about some guests' need for beds. Babies fit a crib and climbers may have an
-// upper bunk, and nobody is both. `cribs` counts the babies who have to have one.
-pub data Load { guests: Int = 0, babies: Int = 0, climbers: Int = 0, cribs: Int = 0 }
+// upper bunk, and nobody is both. Only babies can be `needing_cribs`.
+pub data Load { guests: Int = 0, babies: Int = 0, climbers: Int = 0, needing_cribs: Int = 0 }
 
 pub fn Load.of(guests: [Guest]) -> Load {
   Load {
     guests: guests.size,
     babies: guests.count(guest => guest.fits_crib()),
     climbers: guests.count(guest => guest.may_climb_to_bunk()),
-    cribs: guests.count(guest => guest.needs_crib),
+    needing_cribs: guests.count(guest => guest.needs_crib),
   }
 }
 
@@ -22,7 +22,7 @@ pub fn Load.plus(self, other: Load) -> Load {
     guests: @guests + other.guests,
     babies: @babies + other.babies,
     climbers: @climbers + other.climbers,
-    cribs: @cribs + other.cribs,
+    needing_cribs: @needing_cribs + other.needing_cribs,
   }
 }
 
@@ -51,7 +51,7 @@ pub fn Space.most_of(self, load: Load) -> Int {
 
 // This supposes that any two guests may share a bed.
 pub fn Space.holds(self, load: Load) -> Bool {
-  load.guests <= @most_of(load) and load.cribs <= @cribs
+  load.guests <= @most_of(load) and load.needing_cribs <= @cribs
 }
 
 // Two guests may share a bed if they're in the same circle.
@@ -83,8 +83,8 @@ pub fn Circles.new() -> Circles { Circles {} }
 pub fn Circles.add(edit self, circle: Load) {
   bit = u64(1) << @count
   @count += 1
-  if (circle.guests - circle.cribs) % 2 == 1 { @odd |= bit }
-  @babies.add(bit, circle.babies - circle.cribs)
+  if (circle.guests - circle.needing_cribs) % 2 == 1 { @odd |= bit }
+  @babies.add(bit, circle.babies - circle.needing_cribs)
   @climbers.add(bit, circle.climbers)
 }
 
@@ -105,8 +105,8 @@ fn Spread.limits(self, guests: Int, beds: Int) -> [Limit; 3] {
 // alone. Leaving the fewest is a maximum matching, and by the Tutte-Berge formula the strictest of
 // these limits can be met. The search asks this far too often to try the ways themselves.
 pub fn Space.has_beds_for(self, load: Load, circles: Circles) -> Bool {
-  babies = load.babies - load.cribs
-  (cribs, bunks) = (min(@cribs - load.cribs, babies), min(@upper_bunks, load.climbers))
+  babies = load.babies - load.needing_cribs
+  (cribs, bunks) = (min(@cribs - load.needing_cribs, babies), min(@upper_bunks, load.climbers))
   var alone = 0
   for by_cribs in circles.babies.limits(babies, cribs) {
     for by_bunks in circles.climbers.limits(load.climbers, bunks) {
@@ -126,7 +126,7 @@ pub fn Space.has_beds_for(self, load: Load, circles: Circles) -> Bool {
     )
   }
 
-  load.guests - load.cribs - cribs - bunks + alone <= 2 * @ordinary_beds
+  load.guests - load.needing_cribs - cribs - bunks + alone <= 2 * @ordinary_beds
 }
 
 fn Space.sleeps(self, guests: [Guest], party: Party) -> Bool {

@@ -119,7 +119,7 @@ test "a room sleeps a particular party just if some choice of beds does, and eac
 fn fewest_ordinary_beds(circles: [Load], cribs: Int, bunks: Int) -> Int? {
   circle = circles.first() else return 0
   var counts = List<Int>()
-  for in_cribs in circle.cribs..=min(circle.babies, cribs) {
+  for in_cribs in circle.needing_cribs..=min(circle.babies, cribs) {
     for in_bunks in 0..=min(circle.climbers, bunks) {
       rest = fewest_ordinary_beds(circles[1..], cribs - in_cribs, bunks - in_bunks) else continue
       counts.push(rest + (circle.guests - in_cribs - in_bunks).ceil_div(2))
@@ -140,7 +140,7 @@ test "in a dormitory, the formula needs as many beds as the best choice of cribs
         guests: babies + climbers + rng.below(3),
         babies,
         climbers,
-        cribs: min(babies, rng.below(6) / 4),
+        needing_cribs: min(babies, rng.below(6) / 4),
       }
 
       circles.add(circle)
@@ -148,7 +148,7 @@ test "in a dormitory, the formula needs as many beds as the best choice of cribs
       load = load.plus(circle)
     }
 
-    (cribs, upper_bunks) = (load.cribs + rng.below(5), rng.below(6))
+    (cribs, upper_bunks) = (load.needing_cribs + rng.below(5), rng.below(6))
     fewest = fewest_ordinary_beds(loads, cribs, upper_bunks) else panic("there are enough cribs")
     for ordinary_beds in [fewest - 1, fewest] {
       space = Space { limit: 60, cribs, upper_bunks, for_anyone: 2 * ordinary_beds, ordinary_beds }

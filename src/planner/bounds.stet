@@ -58,7 +58,7 @@ fn scarce_sets(units: Units) -> List<GuestSet> {
     }
   }
 
-  if units.in_cribs != 0 { sets.add(units.in_cribs) }
+  if units.needing_cribs != 0 { sets.add(units.needing_cribs) }
   sets.keys()
 }
 
@@ -72,7 +72,7 @@ fn most_taken(stop: Stop, units: Units, guests: GuestSet) -> Int {
   }
 
   load = units.load_of(guests)
-  most = min(stop.space.most_of(load), load.guests - load.cribs + stop.space.cribs)
+  most = min(stop.space.most_of(load), load.guests - load.needing_cribs + stop.space.cribs)
   (totals & ((u64(2) << most) - 1)).bit_width() - 1
 }
 
@@ -141,8 +141,10 @@ type Supervision { flocks: List<Flock>, places: List<Int>, most_housed: List<Lis
 fn Supervision.of(units: Units, stops: [Stop], places: [Int]) -> Supervision {
   var flocks: List<Flock> = [Flock.of(units, units.everyone(), unit => unit.needs.has_adult)]
   for home in units.homes {
-    if home.children == 0 { continue }
-    flocks.push_unique(Flock.of(units, home.children, unit => (unit.guests & home.adults) != 0))
+    if home.separable_children == 0 { continue }
+    flocks.push_unique(
+      Flock.of(units, home.separable_children, unit => (unit.guests & home.adults) != 0)
+    )
   }
 
   leaders = flocks[0].leaders

@@ -38,7 +38,7 @@ pub fn trade_children(party: Party, units: Units, rooms: [Room], edit fillings: 
   children = List
     .filled_by(party.guests.size, at => (party.guests[at].age, only(at)))
     .filter(
-      ((_, child)) => (child & units.children()) != 0
+      ((_, child)) => (child & units.separable_children()) != 0
         and units.all.any(unit => unit.guests == child)
     )
     .sorted()

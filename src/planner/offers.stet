@@ -42,7 +42,7 @@ pub fn find(party: Party, rooms: [Room], nights: Nights, effort: Int) -> Offers 
 
   finder.look(rooms, :cheapest)
   finder.look(rooms, :fewest_rooms)
-  if finder.units.children() != 0 {
+  if finder.units.separable_children() != 0 {
     finder.look(rooms.map(room => Room { ..copy room, connects_to: [] }), :cheapest)
   }
 

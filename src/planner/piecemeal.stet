@@ -104,7 +104,7 @@ fn Draft.with_their_adults(self, guests: GuestSet) -> GuestSet {
   loop {
     var wanted = all
     for home in @units.homes {
-      if (home.children & all) != 0 { wanted |= home.own_adults() }
+      if (home.separable_children & all) != 0 { wanted |= home.own_adults() }
     }
 
     wanted = @units.guests_where(unit => (unit.guests & wanted) != 0)
@@ -116,7 +116,7 @@ fn Draft.with_their_adults(self, guests: GuestSet) -> GuestSet {
 // Says whether some household with children wouldn't fit even with the hotel to itself.
 fn Draft.has_hopeless_home(edit self) -> Bool {
   for home in @units.homes {
-    if home.children == 0 { continue }
+    if home.separable_children == 0 { continue }
 
     // That shows nothing if an adult who's left out could have looked after one of the children.
     guests = @with_their_adults(home.members)
@@ -152,7 +152,7 @@ fn Draft.turn_of(self, unit: Unit) -> (Bool, Bool, Bool, Bool, Int) {
   (
     unit.home is not none,
     not needs.avoids_stairs,
-    needs.load.cribs == 0,
+    needs.load.needing_cribs == 0,
     any_adult_will_do,
     -needs.load.guests,
   )

@@ -35,7 +35,7 @@ pub fn run(
 ) -> Finding {
   stops = route.through(rooms, units, room => cost_of(room, goal))
   bounds = Bounds.of(units, stops)
-  problem = Problem { units, stops, bounds, goal, children: units.children() }
+  problem = Problem { units, stops, bounds, goal, separable_children: units.separable_children() }
 
   var search = Search { effort: effort - bounds.work - rooms.size, best_cost: to_beat }
   var width = 2, is_certain = false
@@ -64,7 +64,7 @@ type Problem {
   stops: [Stop],
   bounds: read Bounds,
   goal: Goal,
-  children: GuestSet,
+  separable_children: GuestSet,
 }
 
 // Each try goes through the circles, which takes longer than the rest of it if there are dozens.
@@ -97,7 +97,7 @@ fn Task.after(self, problem: Problem, at: Int, guests: GuestSet) -> Task? {
     if children != 0 { next.waiting.push(Watch { stop: wait.stop, children }) }
   }
 
-  alone = guests & problem.children & ~minded & ~@watched_at(at)
+  alone = guests & problem.separable_children & ~minded & ~@watched_at(at)
   if alone != 0 {
     next.waiting.push(Watch { stop: at, children: problem.units.kin_of(alone) })
   }
@@ -130,7 +130,7 @@ fn Task.watch(edit self, stop: Int, minded: GuestSet) {
 // Decides between plans with the same estimate. It's children who make for dead ends, when the
 // adults have all been placed.
 fn Task.difficulty(self, problem: Problem) -> (Int, Int, Int) {
-  (@waiting.size, (@left & problem.children).count_ones(), @left.count_ones())
+  (@waiting.size, (@left & problem.separable_children).count_ones(), @left.count_ones())
 }
 
 // ## Ways to fill a room
@@ -176,7 +176,7 @@ fn Doorway.strands(self, home: Home, inside: GuestSet) -> Bool {
     stranded |= outside & ~@watched_later
   }
 
-  (stranded & home.children) != 0
+  (stranded & home.separable_children) != 0
 }
 
 // Of units that are alike, only the first that are left get tried. And children are never left

@@ -13,9 +13,9 @@ pub data Needs { load: Load, has_adult: Bool, avoids_stairs: Bool, makeup: Int }
 pub data Unit { guests: GuestSet, needs: Needs, home: Int? }
 
 // A household, or the guests who are in none. Any of `adults` will do for its children, so for
-// those in none that's every adult. `children` leaves out any who must share with one of them
-// anyway.
-pub data Home { members: GuestSet, adults: GuestSet, children: GuestSet }
+// those in none that's every adult. A child is separable if they could be put in a room without one
+// of those adults, because they needn't share with any of them.
+pub data Home { members: GuestSet, adults: GuestSet, separable_children: GuestSet }
 
 pub fn Home.own_adults(self) -> GuestSet { @adults & @members }
 
@@ -25,7 +25,7 @@ pub data Units {
   all: List<Unit>,
   babies: GuestSet,
   climbers: GuestSet,
-  in_cribs: GuestSet,
+  needing_cribs: GuestSet,
   circles: List<GuestSet>,
   homes: List<Home>,
   is_particular: Bool,  // The party has households, or asks for own beds or cribs.
@@ -45,7 +45,7 @@ pub fn Units.of(party: Party, rooms: [Room]) -> Units {
     all: [],
     babies: guest_set.matching(party.guests, guest => has_cribs and guest.fits_crib()),
     climbers: guest_set.matching(party.guests, guest => has_bunks and guest.may_climb_to_bunk()),
-    in_cribs: guest_set.matching(party.guests, guest => guest.needs_crib),
+    needing_cribs: guest_set.matching(party.guests, guest => guest.needs_crib),
     circles: circles_in(party),
     homes: homes_in(party, sets),
     is_particular: not party.households.is_empty()
@@ -158,7 +158,7 @@ pub fn Units.load_of(self, guests: GuestSet) -> Load {
     guests: guests.count_ones(),
     babies: (guests & @babies).count_ones(),
     climbers: (guests & @climbers).count_ones(),
-    cribs: (guests & @in_cribs).count_ones(),
+    needing_cribs: (guests & @needing_cribs).count_ones(),
   }
 }
 
@@ -174,28 +174,27 @@ pub fn Units.guests_where(self, is_wanted: fn(Unit) -> Bool) -> GuestSet {
 
 pub fn Units.everyone(self) -> GuestSet { @guests_where(_ => true) }
 
-// The children who may be put in a room without an adult of theirs.
-pub fn Units.children(self) -> GuestSet { @children_where(_ => true) }
+pub fn Units.separable_children(self) -> GuestSet { @separable_where(_ => true) }
 
-// The children whom an adult among `guests` can look after.
+// The separable children whom an adult among `guests` can look after.
 pub fn Units.minded_by(self, guests: GuestSet) -> GuestSet {
-  @children_where(home => (home.adults & guests) != 0)
+  @separable_where(home => (home.adults & guests) != 0)
 }
 
-// The children who are looked after wherever all of `guests` are.
+// The separable children who are looked after wherever all of `guests` are.
 pub fn Units.kin_of(self, guests: GuestSet) -> GuestSet {
-  @children_where(home => ((home.adults | home.children) & guests) != 0)
+  @separable_where(home => ((home.adults | home.separable_children) & guests) != 0)
 }
 
 // The children who'd rely on a door, if `guests` had a room to themselves.
 pub fn Units.unminded_among(self, guests: GuestSet) -> GuestSet {
-  guests & @children_where(home => (home.adults & guests) == 0)
+  guests & @separable_where(home => (home.adults & guests) == 0)
 }
 
-fn Units.children_where(self, is_wanted: fn(Home) -> Bool) -> GuestSet {
+fn Units.separable_where(self, is_wanted: fn(Home) -> Bool) -> GuestSet {
   var children: GuestSet = 0
   for home in @homes {
-    if is_wanted(home) { children |= home.children }
+    if is_wanted(home) { children |= home.separable_children }
   }
 
   children
@@ -207,12 +206,12 @@ pub fn Units.among(self, guests: GuestSet) -> Units {
     all: @all.filter(unit => (unit.guests & guests) != 0),
     babies: @babies & guests,
     climbers: @climbers & guests,
-    in_cribs: @in_cribs & guests,
+    needing_cribs: @needing_cribs & guests,
     circles: @circles.map(circle => circle & guests).filter(circle => circle != 0),
     homes: @homes.map(home => Home {
       members: home.members & guests,
       adults: home.adults & guests,
-      children: home.children & guests,
+      separable_children: home.separable_children & guests,
     }),
     is_particular: @is_particular,
     keeps_homes_apart: @keeps_homes_apart,
@@ -221,7 +220,7 @@ pub fn Units.among(self, guests: GuestSet) -> Units {
 
 pub fn Units.let_children_stay_alone(edit self) {
   for edit unit in @all { unit.needs.has_adult = true }
-  for edit home in @homes { home.children = 0 }
+  for edit home in @homes { home.separable_children = 0 }
 }
 
 fn circles_in(party: Party) -> List<GuestSet> {
@@ -247,7 +246,7 @@ fn homes_in(party: Party, sets: [GuestSet]) -> List<Home> {
       if (set & adults) != 0 { children &= ~set }
     }
 
-    homes.push(Home { members: guests, adults, children })
+    homes.push(Home { members: guests, adults, separable_children: children })
   }
 
   homes
