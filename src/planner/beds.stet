@@ -26,11 +26,20 @@ pub fn Load.plus(self, other: Load) -> Load {
   }
 }
 
-// A room's limit, and how many sleeping places it has of each sort. Those for anyone are in its
-// `ordinary_beds`.
-pub data Space { limit: Int, cribs: Int, upper_bunks: Int, for_anyone: Int, ordinary_beds: Int }
+// A room's limit, how many sleeping places it has of each sort, and whether it needs no stairs. The
+// places for anyone are in its `ordinary_beds`.
+pub data Space {
+  limit: Int,
+  cribs: Int,
+  upper_bunks: Int,
+  for_anyone: Int,
+  ordinary_beds: Int,
+  is_step_free: Bool = false,
+}
 
-pub fn Space.of(room: Room) -> Space { Space.of_beds(room.beds, room.max_guests) }
+pub fn Space.of(room: Room) -> Space {
+  Space { ..Space.of_beds(room.beds, room.max_guests), is_step_free: room.is_step_free }
+}
 
 fn Space.of_beds(beds: [Bed], limit: Int) -> Space {
   Space {
@@ -50,7 +59,7 @@ pub fn Space.most_of(self, load: Load) -> Int {
 }
 
 // This supposes that any two guests may share a bed.
-pub fn Space.holds(self, load: Load) -> Bool {
+pub fn Space.has_places_for(self, load: Load) -> Bool {
   load.guests <= @most_of(load) and load.needing_cribs <= @cribs
 }
 
@@ -98,13 +107,13 @@ fn Spread.limits(self, guests: Int, beds: Int) -> [Limit; 3] {
   [Limit { others: beds }, Limit { free: @present }, Limit { flipped: @odd, others: guests - beds }]
 }
 
-// For a load that the room `holds`, says whether it still does if each circle keeps to its own
-// beds.
+// For a load that the room has places for, says whether they're still enough if each circle keeps
+// to its own beds.
 //
 // The cribs and upper bunks are filled, and each circle that's then odd has a guest who sleeps
 // alone. Leaving the fewest is a maximum matching, and by the Tutte-Berge formula the strictest of
 // these limits can be met. The search asks this far too often to try the ways themselves.
-pub fn Space.has_beds_for(self, load: Load, circles: Circles) -> Bool {
+pub fn Space.has_beds_by_circle(self, load: Load, circles: Circles) -> Bool {
   babies = load.babies - load.needing_cribs
   (cribs, bunks) = (min(@cribs - load.needing_cribs, babies), min(@upper_bunks, load.climbers))
   var alone = 0
@@ -129,14 +138,14 @@ pub fn Space.has_beds_for(self, load: Load, circles: Circles) -> Bool {
   load.guests - load.needing_cribs - cribs - bunks + alone <= 2 * @ordinary_beds
 }
 
-fn Space.sleeps(self, guests: [Guest], party: Party) -> Bool {
+fn Space.has_places_and_beds_for(self, guests: [Guest], party: Party) -> Bool {
   var circles = Circles {}
   for _, circle in guests.group_by(guest => Circle.of(guest, party)) {
     circles.add(Load.of(circle))
   }
 
   load = Load.of(guests)
-  @holds(load) and @has_beds_for(load, circles)
+  @has_places_for(load) and @has_beds_by_circle(load, circles)
 }
 
 // ## Who gets which bed
@@ -146,7 +155,7 @@ const most_guests_to_solve = 10
 
 // Gives each guest a bed, with the least of the `Drawback`s.
 pub fn assign(room: Room, guests: [Guest], party: Party) -> List<Place> {
-  require Space.of(room).sleeps(guests, party)
+  require Space.of(room).has_places_and_beds_for(guests, party)
 
   // Cribs are filled first, then upper bunks, and then the widest of the rest.
   beds = room.beds.sorted_by(bed => (bed != :crib, bed != :upper_bunk, -bed.sleeps, Int(bed)))
@@ -340,7 +349,7 @@ fn Roommates.first_layout(self, beds: [Bed], party: Party) -> List<GuestSet> {
     spare = Space.of_beds(beds[at + 1..], @guests.size)
     choices = @choices(beds[at..], standing).sorted_by(choice => choice.cost)
     chosen = choices.first_where(choice => {
-      spare.sleeps(guest_set.members(standing ^ choice.sleepers, @guests), party)
+      spare.has_places_and_beds_for(guest_set.members(standing ^ choice.sleepers, @guests), party)
     }) else panic("the beds sleep these guests")
 
     layout.push(chosen.sleepers)

@@ -69,7 +69,7 @@ test "a room holds whoever can be given a bed, and each then gets one" (
   guests = List.filled_by(ages.size, at => samples.guest("{at}", ages[at]))
   room = samples.room("1", beds, 5)
   spots = beds.flat_map(bed => List.filled(bed.sleeps, bed))
-  fits = Space.of(room).holds(Load.of(guests))
+  fits = Space.of(room).has_places_for(Load.of(guests))
   expect fits == (guests.size <= 5 and can_seat(ages, spots))
   if fits {
     expect rules.broken_rule(Party { guests }, [room], assign(room, guests, Party { guests }))
@@ -105,7 +105,7 @@ test "a room sleeps a particular party just if some choice of beds does, and eac
       + List.filled_by(rng.below(7), at => samples.guest("{at}", [0, 1, 4, 9, 40][rng.below(5)]))
     party = model.made_particular(Party { guests }, edit rng)
     fits = model.can_take(room, party.guests, party)
-    expect Space.of(room).sleeps(party.guests, party) == fits
+    expect Space.of(room).has_places_and_beds_for(party.guests, party) == fits
     if not fits { continue }
 
     slept += 1
@@ -152,7 +152,7 @@ test "in a dormitory, the formula needs as many beds as the best choice of cribs
     fewest = fewest_ordinary_beds(loads, cribs, upper_bunks) else panic("there are enough cribs")
     for ordinary_beds in [fewest - 1, fewest] {
       space = Space { limit: 60, cribs, upper_bunks, for_anyone: 2 * ordinary_beds, ordinary_beds }
-      expect space.has_beds_for(load, circles) == (ordinary_beds == fewest)
+      expect space.has_beds_by_circle(load, circles) == (ordinary_beds == fewest)
     }
   }
 }
@@ -232,7 +232,7 @@ fn roomful(size: Int, edit rng: random.Rng) -> (Room, Party) {
   party = if rng.below(2) == 0 { plain } else { model.made_particular(plain, edit rng) }
   kinds = [Bed.king, :king, :king, :single, :crib, :upper_bunk, :upper_bunk]
   var room = samples.room("1", [:queen], 30)
-  while not Space.of(room).sleeps(party.guests, party) or rng.below(4) == 0 {
+  while not Space.of(room).has_places_and_beds_for(party.guests, party) or rng.below(4) == 0 {
     room.beds = room.beds.last_items(29) + [kinds[rng.below(kinds.size)]]
   }
 

@@ -66,7 +66,7 @@ fn scarce_sets(units: Units) -> List<GuestSet> {
 fn most_taken(stop: Stop, units: Units, guests: GuestSet) -> Int {
   var totals: u64 = 1  // Bit n is set if some units have n of the guests between them.
   for unit in units.all {
-    if units.fits(unit, stop.space, stop.is_step_free) {
+    if units.may_occupy(unit.guests, unit.needs.load, stop.space) {
       totals |= totals << (unit.guests & guests).count_ones()
     }
   }

@@ -76,7 +76,7 @@ fn Family.divide_again(self, first: Int, second: Int, edit fillings: List<Fillin
     var divided = copy fillings
     divided[first].guests = chosen
     divided[second].guests = both ^ chosen
-    if @fits(divided[first]) and @fits(divided[second]) and @is_supervised(divided) {
+    if @may_occupy(divided[first]) and @may_occupy(divided[second]) and @is_supervised(divided) {
       fillings = divided
       least_worry = worry
     }
@@ -93,7 +93,9 @@ fn Family.trade(self, child: GuestSet, older: GuestSet, edit fillings: List<Fill
 
   var traded = copy fillings
   for at in [here, there] { traded[at].guests ^= child | older }
-  if not (@fits(traded[here]) and @fits(traded[there]) and @is_supervised(traded)) { return false }
+  if not (@may_occupy(traded[here]) and @may_occupy(traded[there]) and @is_supervised(traded)) {
+    return false
+  }
 
   fillings = traded
   true
@@ -116,13 +118,8 @@ fn Family.worry(self, guests: GuestSet) -> Int {
   worry
 }
 
-fn Family.fits(self, filling: Filling) -> Bool {
-  room = @rooms[filling.room]
-  @units.can_sleep(filling.guests, @units.load_of(filling.guests), Space.of(room))
-    and (room.is_step_free
-      or not @units.all.any(
-        unit => unit.needs.avoids_stairs and (unit.guests & filling.guests) != 0
-      ))
+fn Family.may_occupy(self, filling: Filling) -> Bool {
+  @units.may_occupy(filling.guests, @units.load_of(filling.guests), Space.of(@rooms[filling.room]))
 }
 
 fn Family.is_supervised(self, fillings: [Filling]) -> Bool {

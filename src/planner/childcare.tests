@@ -41,7 +41,7 @@ fn crowded_world(seed: Int) -> World {
 // beds.tests compares with the model.
 fn can_take(room: Room, guests: [Guest], party: Party) -> Bool {
   units = Units.of(Party { guests, households: party.households }, [room])
-  units.can_sleep(units.everyone(), units.load_of(units.everyone()), Space.of(room))
+  units.may_occupy(units.everyone(), units.load_of(units.everyone()), Space.of(room))
     and (room.is_step_free or not guests.any(guest => guest.cannot_use_stairs))
 }
 

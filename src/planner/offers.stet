@@ -36,24 +36,24 @@ pub fn find(party: Party, rooms: [Room], nights: Nights, effort: Int) -> Offers 
     every piecemeal.run(_, _, _, _) returned finding { finding.is_certain }
   }
 
-  var finder = Finder { party, units: Units.of(party, rooms), effort }
-  finder.look(rooms, :any_fit)
+  units = Units.of(party, rooms)
+  var finder = Finder { party, effort }
+  finder.look(units, rooms, :any_fit)
   if finder.found.is_empty() { return Offers { all: [], is_certain: finder.is_certain } }
 
-  finder.look(rooms, :cheapest)
-  finder.look(rooms, :fewest_rooms)
-  if finder.units.separable_children() != 0 {
-    finder.look(rooms.map(room => Room { ..copy room, connects_to: [] }), :cheapest)
+  finder.look(units, rooms, :cheapest)
+  finder.look(units, rooms, :fewest_rooms)
+  if units.separable_children() != 0 {
+    finder.look(units, rooms.map(room => Room { ..copy room, connects_to: [] }), :cheapest)
   }
 
-  if finder.units.homes.size > 1 {
-    finder.units.keeps_homes_apart = true
-    finder.look(rooms, :cheapest)
-  }
+  apart = units.with_homes_apart()
+  if units.homes.size > 1 { finder.look(apart, rooms, :cheapest) }
 
   merits = award_merits(finder.found, has_households: not party.households.is_empty())
   all = merits.map((at, best_for) => {
-    places = finder.places_for(finder.found[at], best_for, rooms)
+    bound_by = if best_for.has(:households_apart) { apart } else { units }
+    places = places_for(finder.found[at], party, bound_by, rooms)
     arranged = arrangement.arrange(party, rooms, places, nights) catch broken {
       panic("the search broke the rule {broken.rule}")
     }
@@ -102,35 +102,28 @@ fn rank(candidate: Candidate, merit: Merit) -> (Int, Int, Int, Int) {
   }
 }
 
-type Finder {
-  party: read Party,
-  units: Units,
-  effort: Int,
-  found: List<Candidate> = [],
-  is_certain: Bool = true,
-}
+type Finder { party: read Party, effort: Int, found: List<Candidate> = [], is_certain: Bool = true }
 
 // `rooms` are the free rooms, perhaps without their doors.
-fn Finder.look(edit self, rooms: [Room], goal: Goal) {
+fn Finder.look(edit self, units: Units, rooms: [Room], goal: Goal) {
   var effort = @effort
-  finding = piecemeal.run(@units, rooms, goal, edit effort)
+  finding = piecemeal.run(units, rooms, goal, edit effort)
   if not finding.is_certain { @is_certain = false }
   var fillings = copy (finding.best else return)
   fillings.sort_by(filling => filling.room)
-  childcare.keep_youngest_close(@party, @units, rooms, edit fillings)
+  childcare.keep_youngest_close(@party, units, rooms, edit fillings)
 
   nightly_rate = fillings.sum(filling => rooms[filling.room].nightly_rate)
-  relies_on_doors = fillings.any(filling => @units.unminded_among(filling.guests) != 0)
-  mixes_homes = fillings.any(filling => @units.mixes_homes(filling.guests))
+  relies_on_doors = fillings.any(filling => units.unminded_among(filling.guests) != 0)
+  mixes_homes = fillings.any(filling => units.mixes_homes(filling.guests))
   @found.push(Candidate { fillings, nightly_rate, relies_on_doors, mixes_homes })
 }
 
 // Children trade once the merits are known, since those say whether a trade may mix households.
-fn Finder.places_for(self, candidate: Candidate, merits: [Merit], rooms: [Room]) -> List<Place> {
-  units = Units { ..copy @units, keeps_homes_apart: merits.has(:households_apart) }
+fn places_for(candidate: Candidate, party: Party, units: Units, rooms: [Room]) -> List<Place> {
   var fillings = copy candidate.fillings
-  childcare.trade_children(@party, units, rooms, edit fillings)
+  childcare.trade_children(party, units, rooms, edit fillings)
   fillings.flat_map(filling => {
-    beds.assign(rooms[filling.room], guest_set.members(filling.guests, @party.guests), @party)
+    beds.assign(rooms[filling.room], guest_set.members(filling.guests, party.guests), party)
   })
 }

@@ -12,7 +12,6 @@ import ./units { Units }
 pub data Stop {
   room: Int,
   space: Space,
-  is_step_free: Bool,
   cost: Int,
   doors: List<Int>,
   suite_start: Int,
@@ -22,7 +21,7 @@ pub data Stop {
 }
 
 // `doors` are positions in the room's suite.
-data Shape { space: Space, is_step_free: Bool, doors: List<Int> }
+data Shape { space: Space, doors: List<Int> }
 
 data Suite { rooms: List<Int>, shapes: List<Shape>, costs: List<Int> }
 
@@ -35,7 +34,7 @@ pub fn through(rooms: [Room], units: Units, cost_of: fn(Room) -> Int) -> List<St
   are_scarce =
     step_free_places < party_load.guests and units.all.any(unit => unit.needs.avoids_stairs)
   suites.sort_by(suite => {
-    is_needed = are_scarce and suite.shapes.any(shape => shape.is_step_free)
+    is_needed = are_scarce and suite.shapes.any(shape => shape.space.is_step_free)
     places = suite.shapes.sum(shape => shape.space.most_of(party_load))
     (not is_needed, suite.costs.sum() / places, -places)
   })
@@ -49,7 +48,6 @@ pub fn through(rooms: [Room], units: Units, cost_of: fn(Room) -> Int) -> List<St
       stops.push(Stop {
         room: suite.rooms[member],
         space: shape.space,
-        is_step_free: shape.is_step_free,
         cost: suite.costs[member],
         doors: shape.doors.map(door => suite_start + door),
         suite_start,
@@ -69,12 +67,12 @@ pub fn through(rooms: [Room], units: Units, cost_of: fn(Room) -> Int) -> List<St
   stops
 }
 
-// A room that none of the units fits is in no suite, and a door into it doesn't count.
+// A room that none of the units may occupy is in no suite, and a door into it doesn't count.
 fn find_suites(rooms: [Room], units: Units, cost_of: fn(Room) -> Int) -> List<Suite> {
   spaces = rooms.map(room => units.space_in(room))
   var usable = Map<Text, Int>()
   for at, room in rooms {
-    if units.all.any(unit => units.fits(unit, spaces[at], room.is_step_free)) {
+    if units.all.any(unit => units.may_occupy(unit.guests, unit.needs.load, spaces[at])) {
       usable[room.number] = at
     }
   }
@@ -100,7 +98,6 @@ fn find_suites(rooms: [Room], units: Units, cost_of: fn(Room) -> Int) -> List<Su
 
     shapes = members.map(at => Shape {
       space: spaces[at],
-      is_step_free: rooms[at].is_step_free,
       doors: doors[at].map(next => position_in_suite[next]).sorted(),
     })
 

@@ -187,7 +187,7 @@ type Fillings { doorway: Doorway, found: List<GuestSet> = [], tried: Int = 0, mo
 fn Fillings.is_cut_short(self) -> Bool { @tried > @most_tries }
 
 // Adds the ways to join `inside` with units from `first` on. `candidates` are the units that are
-// left and fit the room on their own.
+// left and may occupy the room on their own.
 fn Fillings.extend(
   edit self,
   units: Units,
@@ -218,7 +218,7 @@ fn Fillings.extend(
 
     if at > first and unit.needs == candidates[at - 1].needs { continue }
     joined = load.plus(unit.needs.load)
-    if units.can_sleep(inside | unit.guests, joined, stop.space) {
+    if units.may_occupy(inside | unit.guests, joined, stop.space) {
       // allow(may-not-terminate): each call adds a later unit, and a party has at most 60.
       @extend(units, stop, candidates, at + 1, inside | unit.guests, joined)
     }
@@ -228,7 +228,7 @@ fn Fillings.extend(
   leaves_children_behind = candidates.any(unit => {
     not unit.needs.has_adult
       and (unit.guests & ~welcome) == 0
-      and units.can_sleep(inside | unit.guests, load.plus(unit.needs.load), stop.space)
+      and units.may_occupy(inside | unit.guests, load.plus(unit.needs.load), stop.space)
   })
 
   if inside != 0 and not leaves_children_behind { @found.push(inside) }
@@ -265,7 +265,8 @@ fn Search.make_pass(edit self, problem: Problem, width: Int) -> Bool {
 
       var fillings = Fillings { doorway: Doorway.of(problem, at, task), most_tries: 128 * width }
       candidates = problem.units.all.filter(unit => {
-        (unit.guests & task.left) != 0 and problem.units.fits(unit, stop.space, stop.is_step_free)
+        (unit.guests & task.left) != 0
+          and problem.units.may_occupy(unit.guests, unit.needs.load, stop.space)
       })
 
       fillings.extend(problem.units, stop, candidates, 0, 0, Load {})

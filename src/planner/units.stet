@@ -26,10 +26,11 @@ pub data Units {
   babies: GuestSet,
   climbers: GuestSet,
   needing_cribs: GuestSet,
+  avoiding_stairs: GuestSet,
   circles: List<GuestSet>,
   homes: List<Home>,
-  is_particular: Bool,  // The party has households, or asks for own beds or cribs.
-  keeps_homes_apart: Bool = false,
+  is_particular: Bool,              // The party has households, or asks for own beds or cribs.
+  keeps_homes_apart: Bool = false,  // No room may have guests of two homes.
 }
 
 // A need that makes no difference among `rooms` is left out, so that more units are alike.
@@ -38,7 +39,6 @@ pub fn Units.of(party: Party, rooms: [Room]) -> Units {
   has_bunks = rooms.any(room => room.beds.has(:upper_bunk))
   has_stairs = rooms.any(room => not room.is_step_free)
   adults = guest_set.matching(party.guests, guest => guest.is_adult())
-  stair_avoiders = guest_set.matching(party.guests, guest => has_stairs and guest.cannot_use_stairs)
 
   sets = tied_together(party)
   var units = Units {
@@ -46,6 +46,10 @@ pub fn Units.of(party: Party, rooms: [Room]) -> Units {
     babies: guest_set.matching(party.guests, guest => has_cribs and guest.fits_crib()),
     climbers: guest_set.matching(party.guests, guest => has_bunks and guest.may_climb_to_bunk()),
     needing_cribs: guest_set.matching(party.guests, guest => guest.needs_crib),
+    avoiding_stairs: guest_set.matching(
+      party.guests,
+      guest => has_stairs and guest.cannot_use_stairs,
+    ),
     circles: circles_in(party),
     homes: homes_in(party, sets),
     is_particular: not party.households.is_empty()
@@ -57,7 +61,7 @@ pub fn Units.of(party: Party, rooms: [Room]) -> Units {
     needs = Needs {
       load: units.load_of(guests),
       has_adult: (guests & adults) != 0,
-      avoids_stairs: (guests & stair_avoiders) != 0,
+      avoids_stairs: (guests & units.avoiding_stairs) != 0,
       makeup: makeups.get_or_insert(units.traits_of(guests, party), makeups.size),
     }
 
@@ -117,28 +121,30 @@ pub fn Units.space_in(self, room: Room) -> Space {
   if @circles.size > 1 { space } else { Space { ..space, ordinary_beds: space.for_anyone } }
 }
 
-pub fn Units.fits(self, unit: Unit, space: Space, is_step_free: Bool) -> Bool {
-  (is_step_free or not unit.needs.avoids_stairs) and @can_sleep(unit.guests, unit.needs.load, space)
-}
+// The same party, for an offer in which no room mixes households.
+pub fn Units.with_homes_apart(self) -> Units { Units { ..copy self, keeps_homes_apart: true } }
 
-// Says whether some unit fits none of the rooms.
-pub fn Units.has_misfit(self, rooms: [Room]) -> Bool {
-  @all.any(unit => not rooms.any(room => @fits(unit, Space.of(room), room.is_step_free)))
-}
-
-// `load` is that of `guests`.
-pub inline fn Units.can_sleep(self, guests: GuestSet, load: Load, space: Space) -> Bool {
-  space.holds(load)
+// Says whether these guests may have the room to themselves. That covers all that one room can
+// decide, and leaves out just whether their children are near an adult. `load` is that of `guests`.
+pub inline fn Units.may_occupy(self, guests: GuestSet, load: Load, space: Space) -> Bool {
+  space.has_places_for(load)
+    and (space.is_step_free or (guests & @avoiding_stairs) == 0)
     and not (@keeps_homes_apart and @mixes_homes(guests))
-    and (@circles.size == 1 or @have_beds(guests, load, space))
+    and (@circles.size == 1 or @has_beds_by_circle(guests, load, space))
+}
+
+// Says whether some unit may occupy none of the rooms.
+pub fn Units.has_misfit(self, rooms: [Room]) -> Bool {
+  @all.any(unit => not rooms.any(room => @may_occupy(unit.guests, unit.needs.load, Space.of(room))))
 }
 
 pub fn Units.mixes_homes(self, guests: GuestSet) -> Bool {
   @homes.count(home => (home.members & guests) != 0) > 1
 }
 
-// Counting is usually enough to tell, and is far quicker than asking the space.
-fn Units.have_beds(self, guests: GuestSet, load: Load, space: Space) -> Bool {
+// Gives the same answer as `Space.has_beds_by_circle`. Counting is usually enough to tell, and is
+// far quicker than asking that.
+fn Units.has_beds_by_circle(self, guests: GuestSet, load: Load, space: Space) -> Bool {
   if load.guests <= space.ordinary_beds { return true }
   beds = load.guests - @circles.sum(circle => (circle & guests).count_ones() >> 1)
   if beds <= space.ordinary_beds { return true }
@@ -150,7 +156,7 @@ fn Units.have_beds(self, guests: GuestSet, load: Load, space: Space) -> Bool {
     if (circle & guests) != 0 { circles.add(@load_of(circle & guests)) }
   }
 
-  space.has_beds_for(load, circles)
+  space.has_beds_by_circle(load, circles)
 }
 
 pub fn Units.load_of(self, guests: GuestSet) -> Load {
@@ -207,6 +213,7 @@ pub fn Units.among(self, guests: GuestSet) -> Units {
     babies: @babies & guests,
     climbers: @climbers & guests,
     needing_cribs: @needing_cribs & guests,
+    avoiding_stairs: @avoiding_stairs & guests,
     circles: @circles.map(circle => circle & guests).filter(circle => circle != 0),
     homes: @homes.map(home => Home {
       members: home.members & guests,
