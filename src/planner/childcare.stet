@@ -3,7 +3,7 @@
 // same, and every rule still holds.
 import /src/floor_plan { Room }
 import /src/party { Party }
-import ./beds { Space }
+import ./capacity { Space }
 import ./guest_set { GuestSet, only }
 import ./search { Filling }
 import ./units { Units }

@@ -4,7 +4,7 @@
 // too few for the whole party, those come before the rest. The guests are then placed while there
 // are still adults to put with them.
 import /src/floor_plan { Room }
-import ./beds { Space }
+import ./capacity { Space }
 import ./units { Units }
 
 // A room on the route. `room` is its position in the caller's list, and all the other positions are

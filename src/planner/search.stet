@@ -8,7 +8,7 @@
 // promising, and each is wider than the last. If one cuts nothing, its answer is certain. If the
 // effort runs out first, the answer is the best so far, and says that it isn't certain.
 import /src/floor_plan { Room }
-import ./beds { Load }
+import ./capacity { Load }
 import ./bounds { Bounds, Watch }
 import ./guest_set { GuestSet }
 import ./route { Stop }

@@ -2,7 +2,7 @@
 // tied together by requests to share.
 import /src/floor_plan { Room }
 import /src/party { Guest, Party }
-import ./beds { Circle, Circles, Load, Space }
+import ./capacity { Circle, Circles, Load, Space }
 import ./guest_set { GuestSet, only }
 
 // Two units with the same needs can trade places. They have the same `makeup` if their guests are
