@@ -32,7 +32,7 @@ pub fn assign(room: Room, guests: [Guest], party: Party) -> List<Place> {
   places
 }
 
-// Who might have one bed.
+// Who might have one bed, and the cost of that bed's `Drawback`s.
 data Choice { sleepers: GuestSet = 0, cost: Int = 0 }
 
 // What a family would rather avoid, from the worst, with one for each line of the order in
@@ -77,6 +77,17 @@ fn Roommates.of(unsorted: [Guest], party: Party) -> Roommates {
   Roommates { pairs: pairs_among(guests, party), guests, in_crib, in_upper_bunk, alone }
 }
 
+// Who might share a bed, from those who'd least mind. This order breaks ties.
+type Pairing = couple | two_children | adult_and_child_who_asked | two_adults | adult_and_child
+
+table pairing_of(adults: Int, asked_to_share: Bool) -> Pairing {
+  0 | _     => :two_children
+  2 | true  => :couple
+  2 | false => :two_adults
+  _ | true  => :adult_and_child_who_asked
+  _ | false => :adult_and_child
+}
+
 // Each two guests who may share a bed, beginning with those who'd least mind.
 fn pairs_among(guests: [Guest], party: Party) -> List<Choice> {
   circles = guests.map(guest => Circle.of(guest, party))
@@ -86,14 +97,14 @@ fn pairs_among(guests: [Guest], party: Party) -> List<Choice> {
     for first, younger in guests[..second] {
       if circles[first] != circles[second] or younger.needs_crib or elder.needs_crib { continue }
 
-      asked_to_share = (requests[first] & requests[second]) != 0
       adults = Int(younger.is_adult()) + Int(elder.is_adult())
+      pairing = pairing_of(adults, asked_to_share: (requests[first] & requests[second]) != 0)
       var cost = Drawback.shared_bed.cost
-      if adults == 0 and younger.fits_crib() { cost += Drawback.baby_with_child.cost }
-      if adults < 2 or not asked_to_share { cost += Drawback.not_a_couple.cost }
-      if adults > 0 { cost += Drawback.not_two_children.cost }
+      if pairing == :two_children and younger.fits_crib() { cost += Drawback.baby_with_child.cost }
+      if pairing != :couple { cost += Drawback.not_a_couple.cost }
+      if pairing != :two_children { cost += Drawback.not_two_children.cost }
 
-      reluctance = (awkwardness(asked_to_share, adults), elder.age - younger.age)
+      reluctance = (Int(pairing), elder.age - younger.age)
       pairs.push((reluctance, Choice { sleepers: only(first) | only(second), cost }))
     }
   }
@@ -111,14 +122,6 @@ fn requests_naming(guest: Guest, party: Party) -> u64 {
   requests
 }
 
-table awkwardness(asked_to_share: Bool, adults: Int) -> Int {
-  true  | 2 => 0
-  _     | 0 => 1
-  true  | _ => 2
-  false | 2 => 3
-  false | _ => 4
-}
-
 fn Roommates.everyone(self) -> GuestSet { guest_set.matching(@guests, _ => true) }
 
 // Who of those `standing` might have the first of `beds`, which are in `assign`'s order. It's only
@@ -127,6 +130,9 @@ fn Roommates.choices(self, beds: [Bed], standing: GuestSet) -> List<Choice> {
   match beds[0] {
     :crib => open_to(@in_crib, standing)
     :upper_bunk => open_to(@in_upper_bunk, standing)
+
+    // Only ordinary beds are left, and nobody has to share, so every choice would cost nothing. The
+    // first is the one that wins the tie: the eldest, or an empty bed if nobody is left.
     _ if standing.count_ones() <= beds.size => open_to(@alone, standing).first_items(1)
     _ if standing.count_ones() <= beds.sum(bed => bed.sleeps) => open_to(@pairs, standing)
     else => []
@@ -137,38 +143,43 @@ fn open_to(choices: [Choice], standing: GuestSet) -> List<Choice> {
   choices.filter(choice => (choice.sleepers & ~standing) == 0)
 }
 
+// The best way to use some beds: who has the first, and what all of those beds then cost together.
+data Solution { in_first_bed: GuestSet, total_cost: Int }
+
 // Returns who's in each bed, in the way that costs least. The beds have to sleep those guests.
 fn Roommates.best_layout(self, beds: [Bed], guests: GuestSet) -> List<GuestSet> {
-  var known = Map<(Int, GuestSet), Choice?>(), layout = List<GuestSet>(), standing = guests
+  var known = Map<(Int, GuestSet), Solution?>(), layout = List<GuestSet>(), standing = guests
   for at in 0..beds.size {
-    best = @best_choice(beds[at..], standing, edit known) else panic("the beds sleep these guests")
-    layout.push(best.sleepers)
-    standing ^= best.sleepers
+    best = @solve(beds[at..], standing, edit known) else panic("the beds sleep these guests")
+    layout.push(best.in_first_bed)
+    standing ^= best.in_first_bed
   }
 
   layout
 }
 
-// Returns who should have the first of `beds`, with the cost of them all, or none if they can't
-// sleep those `standing`. `known` has the answers so far, by how many beds were left.
-fn Roommates.best_choice(
+// Returns none if the beds can't sleep those `standing`. `known` has the answers so far, by how
+// many beds were left.
+fn Roommates.solve(
   self,
   beds: [Bed],
   standing: GuestSet,
-  edit known: Map<(Int, GuestSet), Choice?>,
-) -> Choice? {
+  edit known: Map<(Int, GuestSet), Solution?>,
+) -> Solution? {
   if beds.is_empty() {
-    return if standing == 0 { Choice {} } else { none }
+    return if standing == 0 { Solution { in_first_bed: 0, total_cost: 0 } } else { none }
   }
 
   if known.get((beds.size, standing)) is some(answer) { return answer }
 
-  var best: Choice? = none
+  var best: Solution? = none
   for choice in @choices(beds, standing) {
     // allow(may-not-terminate): each call has one bed fewer, and a room has at most 30.
-    rest = @best_choice(beds[1..], standing ^ choice.sleepers, edit known) else continue
-    cost = choice.cost + rest.cost
-    if best is not some(earlier) or cost < earlier.cost { best = Choice { ..choice, cost } }
+    rest = @solve(beds[1..], standing ^ choice.sleepers, edit known) else continue
+    total_cost = choice.cost + rest.total_cost
+    if best is not some(earlier) or total_cost < earlier.total_cost {
+      best = Solution { in_first_bed: choice.sleepers, total_cost }
+    }
   }
 
   known[(beds.size, standing)] = best
