@@ -111,7 +111,9 @@ fn Finder.look(edit self, units: Units, rooms: [Room], goal: Goal) {
   if not finding.is_certain { @is_certain = false }
   var fillings = copy (finding.best else return)
   fillings.sort_by(filling => filling.room)
-  childcare.keep_youngest_close(@party, units, rooms, edit fillings)
+
+  // This comes before the candidate is judged, since it may end a child's reliance on a door.
+  childcare.try_redividing_small_rooms(@party, units, rooms, edit fillings)
 
   nightly_rate = fillings.sum(filling => rooms[filling.room].nightly_rate)
   relies_on_doors = fillings.any(filling => units.unminded_among(filling.guests) != 0)
@@ -119,10 +121,10 @@ fn Finder.look(edit self, units: Units, rooms: [Room], goal: Goal) {
   @found.push(Candidate { fillings, nightly_rate, relies_on_doors, mixes_homes })
 }
 
-// Children trade once the merits are known, since those say whether a trade may mix households.
+// Settles who sleeps where in a winner. If it won for keeping households apart, so must `units`.
 fn places_for(candidate: Candidate, party: Party, units: Units, rooms: [Room]) -> List<Place> {
   var fillings = copy candidate.fillings
-  childcare.trade_children(party, units, rooms, edit fillings)
+  childcare.make_every_helpful_trade(party, units, rooms, edit fillings)
   fillings.flat_map(filling => {
     beds.assign(rooms[filling.room], guest_set.members(filling.guests, party.guests), party)
   })
