@@ -21,8 +21,9 @@ pub fn add_routes(edit router: http.Router<Login>) {
   router.with(http.Options { slow: :finish }, group => group.read("POST /searches", search))
 }
 
-// The most work for one of the planner's searches, which is about a tenth of a second. A hotel
-// takes at most five of those, and a page has at most ten hotels.
+// The work for one of the planner's searches, which is about a tenth of a second. For a party with
+// households, own beds or cribs, one may use nearly twice that (`piecemeal.run`). A hotel takes at
+// most five searches' worth, and a page has at most ten hotels.
 const effort = 1_000_000
 type Paging = owned.Wanted<10>
 

@@ -23,7 +23,7 @@ pub data Offer is Json { best_for: List<Merit>, arrangement: format.Flat<Arrange
 // If it isn't certain, a search was cut short, and there may be better offers than these.
 pub data Offers { all: List<Offer>, is_certain: Bool }
 
-// `effort` is the limit for each search, of which there are at most five.
+// `effort` is what `piecemeal.run` is given for each search, of which there are at most five.
 pub fn find(party: Party, rooms: [Room], nights: Nights, effort: Int) -> Offers {
   // Each offer keeps the rules in these rooms, and is priced at their rates.
   claim every offer in result.all {

@@ -11,8 +11,22 @@ import ./guest_set { GuestSet }
 import ./search { Filling, Finding, Goal }
 import ./units { Unit, Units }
 
+// The effort stands in for a time limit, so a change to any of these shares changes which offers
+// are found, and the figures in README.md.
+//
+// The draft gets most of the effort, since a large party's offers come from it. The rest is kept
+// for the last search, of the whole party.
+const percent_for_the_draft = 80
+
+// A draft is made of many short searches, so one that gets stuck mustn't use much. Each may have
+// one of this many shares of the effort.
+const shares_of_effort = 40
+
+// It matters more to find a place for a guest who has none than to find a better one.
+const shares_to_place_a_guest = 5
+
 // Any other party goes straight to the search. If no draft can be made, this may use nearly twice
-// its `effort`.
+// its `effort`: the draft's part of it, and then all of it again.
 pub fn run(units: Units, rooms: [Room], goal: Goal, edit effort: Int) -> Finding {
   claim if not units.is_particular {
     every search.run(_, _, _, _, _) returned finding { finding == result }
@@ -21,33 +35,32 @@ pub fn run(units: Units, rooms: [Room], goal: Goal, edit effort: Int) -> Finding
   if not units.is_particular { return search.run(units, rooms, goal, edit effort) }
   if units.has_misfit(rooms) { return Finding { best: none, is_certain: true } }
 
-  allowed = effort * 4 / 5
-  var draft = Draft { units, rooms, goal, effort: allowed, effort_for_each: effort / 40 }
-  settled = draft.work_out()
-  spent = allowed - draft.effort
-
-  // A draft that came to nothing mustn't cost the party a fit that the search alone would find.
-  if settled is none and not draft.is_whole() {
-    finding = search.run(units, rooms, goal, edit effort)
-    effort -= spent
-    return finding
+  var draft = Draft {
+    units,
+    rooms,
+    goal,
+    effort: effort * percent_for_the_draft / 100,
+    effort_for_each: effort / shares_of_effort,
   }
 
-  effort -= spent
-  if settled is some(finding) { return finding }
-  last = search.run(units, rooms, goal, edit effort, draft.cost_of(draft.fillings))
-  Finding { best: last.best else draft.fillings, is_certain: last.is_certain }
+  finding = draft.work_out() else draft.search_last(effort)
+  effort -= draft.spent
+  finding
 }
 
-// The `fillings` keep every rule for the guests who are in them.
+// The `fillings` keep every rule for the guests who are in them. Drafting stops once it has `spent`
+// its `effort`.
 type Draft {
   units: read Units,
   rooms: [Room],
   goal: Goal,
   effort: Int,
   effort_for_each: Int,
+  spent: Int = 0,
   fillings: List<Filling> = [],
 }
+
+fn Draft.is_out_of_effort(self) -> Bool { @spent >= @effort }
 
 fn Draft.placed(self) -> GuestSet {
   var guests: GuestSet = 0
@@ -80,6 +93,18 @@ fn Draft.work_out(edit self) -> Finding? {
   none
 }
 
+// Searches for the whole party, to beat the draft or to do without one.
+fn Draft.search_last(edit self, whole_effort: Int) -> Finding {
+  // A draft that came to nothing mustn't cost the party a fit that the search alone would find.
+  if not @is_whole() {
+    return @spend(whole_effort, @units, @rooms, @goal, Int.max_value())
+  }
+
+  last = @spend(whole_effort - @spent, @units, @rooms, @goal, @cost_of(@fillings))
+  Finding { best: last.best else @fillings, is_certain: last.is_certain }
+}
+
+// One of the short searches that a draft is made from.
 fn Draft.search_for(
   edit self,
   guests: GuestSet,
@@ -88,11 +113,22 @@ fn Draft.search_for(
   limit: Int,
   to_beat: Int = Int.max_value(),
 ) -> Finding {
-  if @effort <= 0 { return Finding { best: none, is_certain: false } }
-  allowed = min(@effort, limit)
+  if @is_out_of_effort() { return Finding { best: none, is_certain: false } }
+  @spend(min(@effort - @spent, limit), @units.among(guests), rooms, goal, to_beat)
+}
+
+// Runs the search with the effort that it's `allowed`, and counts what it used.
+fn Draft.spend(
+  edit self,
+  allowed: Int,
+  units: Units,
+  rooms: [Room],
+  goal: Goal,
+  to_beat: Int,
+) -> Finding {
   var left = allowed
-  finding = search.run(@units.among(guests), rooms, goal, edit left, to_beat)
-  @effort -= allowed - left
+  finding = search.run(units, rooms, goal, edit left, to_beat)
+  @spent += allowed - left
   finding
 }
 
@@ -194,11 +230,11 @@ fn Draft.improve(edit self) {
   while has_improved {
     has_improved = false
     for guests in @choices() {
-      if @effort <= 0 { return }
+      if @is_out_of_effort() { return }
       moved = @with_those_tied_to(guests)
       if tried.has(moved) { continue }
       tried.add(moved)
-      @effort -= effort_for_a_room * @rooms.size
+      @spent += effort_for_a_room * @rooms.size
       if @place_again(moved) { has_improved = true }
     }
   }
@@ -234,14 +270,13 @@ fn Draft.choices(self) -> List<GuestSet> {
 // Looks for rooms for the guests, and those tied to them, while all the others stay where they are.
 // Returns whether that placed more guests, or the same for less.
 fn Draft.place_again(edit self, guests: GuestSet) -> Bool {
-  if @effort <= 0 { return false }
+  if @is_out_of_effort() { return false }
   moved = @with_those_tied_to(guests)
   kept = @fillings.filter(filling => (filling.guests & moved) == 0)
   were_placed = (moved & ~@placed()) == 0
   to_beat = if were_placed { @cost_of(@fillings) - @cost_of(kept) } else { Int.max_value() }
+  limit = if were_placed { @effort_for_each } else { shares_to_place_a_guest * @effort_for_each }
 
-  // It matters more to find a place for a guest who has none than to find a better one.
-  limit = if were_placed { @effort_for_each } else { 5 * @effort_for_each }
   free = List.filled_by(@rooms.size, at => at).filter(at => kept.all(filling => filling.room != at))
   found =
     @search_for(moved, free.map(at => @rooms[at]), @goal, limit, to_beat).best else return false
