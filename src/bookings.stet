@@ -64,22 +64,22 @@ data NewBooking is Json {
 
 fn book(agent: Agent, edit tx: Tx, new: NewBooking) -> Created<Booking> {
   // What's saved is what the agent sent, for the hotel and at the price that they sent.
-  claim before save(_, by, hotel_id, nights, party, arranged) {
+  claim before save(_, by, hotel_id, dates, party, arranged) {
     by.id == agent.id
       and hotel_id == new.hotel_id
       and party == new.party
       and arranged.places == new.places
       and arranged.total == new.total
-      and nights.check_in == new.check_in
-      and nights.check_out == new.check_out
+      and dates.check_in == new.check_in
+      and dates.check_out == new.check_out
   }
 
   // It keeps the rules in that hotel's rooms, as they were just read, and is priced at their rates.
-  claim before save(_, _, hotel_id, nights, party, arranged) {
+  claim before save(_, _, hotel_id, dates, party, arranged) {
     any rooms.numbered(_, read_at, _) returned found {
       read_at == hotel_id
         and rules.keeps_every_rule(party, found, arranged.places)
-        and arranged.is_priced_for(found, nights.nights)
+        and arranged.is_priced_for(found, dates.nights)
     }
   }
 
@@ -88,16 +88,16 @@ fn book(agent: Agent, edit tx: Tx, new: NewBooking) -> Created<Booking> {
   claim if succeeds { save returned _ }
 
   new.party.validate()
-  nights = Stay(new.check_in, new.check_out, stay.today())
+  dates = Stay(new.check_in, new.check_out, stay.today())
   _ = hotels.find(edit tx, new.hotel_id)
 
   numbers = new.places.map(place => place.room)
   chosen = rooms.numbered(edit tx, new.hotel_id, numbers)
-  arranged = arrangement.arrange(new.party, chosen, new.places, nights.nights) catch broken {
+  arranged = arrangement.arrange(new.party, chosen, new.places, dates.nights) catch broken {
     fail error.new(422, "That breaks a rule. {broken.rule.sentence}", code: "{broken.rule}")
   }
 
-  taken = holds.taken_among(edit tx, new.hotel_id, numbers, nights)
+  taken = holds.taken_among(edit tx, new.hotel_id, numbers, dates)
   if numbers.find_where(number => taken.has(number)) is some(at) {
     fail error.with_field(holds.room_taken(), "places[{at}].room")
   }
@@ -106,22 +106,22 @@ fn book(agent: Agent, edit tx: Tx, new: NewBooking) -> Created<Booking> {
     fail error.conflict("The total is now {arranged.total}.", code: "price_changed")
   }
 
-  Created(save(edit tx, agent, new.hotel_id, nights, new.party, arranged))
+  Created(save(edit tx, agent, new.hotel_id, dates, new.party, arranged))
 }
 
 fn save(
   edit tx: Tx,
   agent: Agent,
   hotel_id: Int,
-  nights: Stay,
+  dates: Stay,
   party: Party,
   arranged: Arrangement,
 ) -> Booking {
-  booking = insert(edit tx, agent, hotel_id, nights, party, arranged)
+  booking = insert(edit tx, agent, hotel_id, dates, party, arranged)
   numbers = arranged.rooms.map(room => room.number)
   held = tx.execute_all<Int>("""
     insert into {agent.holds()} (room_id, booking_id, check_in, check_out)
-    select room.id, {booking.id}, {nights.check_in}::date, {nights.check_out}::date
+    select room.id, {booking.id}, {dates.check_in}::date, {dates.check_out}::date
     from {access.rooms()}
     where room.hotel_id = {hotel_id} and room.number = any({numbers}) order by room.id
     on conflict do nothing returning room_id
@@ -136,13 +136,13 @@ fn insert(
   edit tx: Tx,
   agent: Agent,
   hotel_id: Int,
-  nights: Stay,
+  dates: Stay,
   party: Party,
   arranged: Arrangement,
 ) -> Booking {
   row.required(tx.execute_one<Booking>("""
     insert into {agent.bookings()} (hotel_id, agent_id, check_in, check_out, party, arrangement)
-    values ({hotel_id}, {agent.id}, {nights.check_in}, {nights.check_out}, {AsText(party)},
+    values ({hotel_id}, {agent.id}, {dates.check_in}, {dates.check_out}, {AsText(party)},
       {AsText(arranged)})
     returning *
     """))
@@ -167,7 +167,7 @@ fn show_booking(employee: Employee, edit tx: Tx, id: Int) -> Booking {
 
 // Frees the rooms, and keeps the record. Canceling twice does no harm.
 fn cancel(agent: Agent, edit tx: Tx, id: Int) -> Booking {
-  booking = find_to_change(edit tx, agent, id)
+  booking = find_and_lock(edit tx, agent, id)
   if booking.status == :canceled { return booking }
   if booking.check_out <= stay.today() {
     fail error.conflict("The stay's last night has passed.", code: "stay_is_over")
@@ -184,7 +184,7 @@ data Leaving is Json { guest: Text }
 fn remove_guest(agent: Agent, edit tx: Tx, id: Int, leaving: Leaving) -> Booking {
   // What's saved is the booking that was read, less the guest whom the agent named.
   claim before save_smaller(_, _, saved) {
-    any find_to_change(_, _, asked) returned found {
+    any find_and_lock(_, _, asked) returned found {
       asked == id and saved.is_what_remains(found, leaving.guest)
     }
   }
@@ -208,7 +208,7 @@ fn remove_guest(agent: Agent, edit tx: Tx, id: Int, leaving: Leaving) -> Booking
     any save_smaller(_, _, saved) returned _ { saved == result }
   }
 
-  booking = find_to_change(edit tx, agent, id)
+  booking = find_and_lock(edit tx, agent, id)
   smaller = booking.without(leaving.guest, stay.today())
 
   // A child may have relied on that guest, as the adult in their room or next door.
@@ -227,7 +227,7 @@ fn remove_guest(agent: Agent, edit tx: Tx, id: Int, leaving: Leaving) -> Booking
 
 // The lock has changes that arrive together wait here, before they can deadlock over the holds or
 // do work that's then thrown away.
-fn find_to_change(edit tx: Tx, agent: Agent, id: Int) -> Booking {
+fn find_and_lock(edit tx: Tx, agent: Agent, id: Int) -> Booking {
   error.found(tx.find_for_update<Booking>(agent.bookings(), id))
 }
 

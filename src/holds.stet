@@ -60,11 +60,11 @@ data NewHold is Json { room: RoomNumber, check_in: Date, check_out: Date }
 data Added is Json, Row { id: Int }
 
 fn add_hold(manager: Manager, edit tx: Tx, new: NewHold) -> Created<Added> {
-  nights = Stay(new.check_in, new.check_out, stay.today())
+  dates = Stay(new.check_in, new.check_out, stay.today())
   room_id = error.found(tx.one<Int>("select id from {manager.rooms()} where number = {new.room}"))
   added = tx.execute_one<Added>("""
     insert into {manager.holds()} (room_id, check_in, check_out)
-    values ({room_id}, {nights.check_in}, {nights.check_out})
+    values ({room_id}, {dates.check_in}, {dates.check_out})
     on conflict do nothing returning id
     """)
   Created(added else fail room_taken())

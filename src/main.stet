@@ -25,7 +25,7 @@ import ./searches
 claim never uses access.Agent.bookings except [
   bookings.save,
   bookings.cancel,
-  bookings.find_to_change,
+  bookings.find_and_lock,
   bookings.save_smaller,
 ]
 
@@ -35,7 +35,7 @@ claim never uses bookings.save_smaller except [bookings.remove_guest]
 // A booking is locked before any of its holds, unless it's new. Two changes that took those locks
 // in different orders would deadlock, and Postgres takes a second to notice.
 claim before access.Agent.holds(_) inside db.change {
-  bookings.find_to_change returned _ or bookings.insert returned _
+  bookings.find_and_lock returned _ or bookings.insert returned _
 }
 
 // The rows that a booking relies on are only handed out between finding the bookings and checking

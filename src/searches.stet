@@ -57,15 +57,15 @@ data Explanation {
 
 fn search(_: Agent, request: http.Request, paging: Paging, query: Query) -> Page<Answer> {
   // Each hotel answers for the party and the dates that were sent, from its own rooms and holds.
-  claim before answer(hotel, all_rooms, taken, party, nights) {
+  claim before answer(hotel, all_rooms, taken, party, dates) {
     party == query.party
-      and nights.check_in == query.check_in
-      and nights.check_out == query.check_out
+      and dates.check_in == query.check_in
+      and dates.check_out == query.check_out
       and (any rooms.all(_, read_at) returned found {
         read_at == hotel.id.value and found == all_rooms
       })
       and (any holds.taken_rooms(_, read_at, during) returned found {
-        read_at == hotel.id.value and during == nights and found == taken
+        read_at == hotel.id.value and during == dates and found == taken
       })
   }
 
@@ -75,7 +75,7 @@ fn search(_: Agent, request: http.Request, paging: Paging, query: Query) -> Page
   }
 
   query.party.validate()
-  nights = Stay(query.check_in, query.check_out, stay.today())
+  dates = Stay(query.check_in, query.check_out, stay.today())
 
   var wanted = if query.city is some(city) { hotels.in_city(city) } else { access.hotels() }
   if query.hotel_id is some(id) { wanted = wanted.where("id = {id}") }
@@ -87,20 +87,20 @@ fn search(_: Agent, request: http.Request, paging: Paging, query: Query) -> Page
   // The database's connection is given back before each hotel's long computation.
   answers = page.items.map(hotel => {
     (all_rooms, taken) = db.snapshot(tx => {
-      (rooms.all(edit tx, hotel.id.value), holds.taken_rooms(edit tx, hotel.id.value, nights))
+      (rooms.all(edit tx, hotel.id.value), holds.taken_rooms(edit tx, hotel.id.value, dates))
     })
 
-    request.compute(() => answer(hotel, all_rooms, taken, query.party, nights))
+    request.compute(() => answer(hotel, all_rooms, taken, query.party, dates))
   })
 
   Page { items: answers, next: page.next }
 }
 
-fn answer(hotel: Hotel, all_rooms: [Room], taken: Set<Text>, party: Party, nights: Stay) -> Answer {
+fn answer(hotel: Hotel, all_rooms: [Room], taken: Set<Text>, party: Party, dates: Stay) -> Answer {
   // The planner is given this party and these nights, and all of the free rooms but no others.
-  claim before offers.find(asked, offered, night_count, _) {
+  claim before offers.find(asked, offered, nights, _) {
     asked == party
-      and night_count == nights.nights
+      and nights == dates.nights
       and (every room in offered { all_rooms.has(room) and not taken.has(room.number) })
       and (every room in all_rooms { offered.has(room) or taken.has(room.number) })
   }
@@ -118,7 +118,7 @@ fn answer(hotel: Hotel, all_rooms: [Room], taken: Set<Text>, party: Party, night
   }
 
   free = all_rooms.filter(room => not taken.has(room.number))
-  found = offers.find(party, free, nights.nights, effort)
+  found = offers.find(party, free, dates.nights, effort)
   if not found.all.is_empty() {
     return Answer { hotel, outcome: :fits, is_certain: found.is_certain, arrangements: found.all }
   }
