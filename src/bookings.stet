@@ -13,7 +13,7 @@ import server/row_ids { Id }
 import server/verbs { Verbs }
 import ./access { Agent, Bookings, Employee, Login }
 import ./arrangement { Arrangement }
-import ./floor_plan { Pesos }
+import ./floor_plan { Pesos, RoomNumber }
 import ./holds
 import ./hotels
 import ./party { Party }
@@ -50,6 +50,10 @@ Booking is row_ids.Searchable {
   skip arrangement
 }
 
+fn Booking.room_numbers(self) -> List<RoomNumber> {
+  @arrangement.value.rooms.map(room => room.number)
+}
+
 type Places = List<Place> where it.size <= party.max_party_size
 
 // `total` is the price that the family agreed to.
@@ -83,9 +87,13 @@ fn book(agent: Agent, edit tx: Tx, new: NewBooking) -> Created<Booking> {
     }
   }
 
-  // The agent is only told of a booking that was saved, and it's saved once.
+  // The agent is only told of a booking that was saved and given its holds, and it's saved once.
   claim save.calls.size <= 1
-  claim if succeeds { save returned _ }
+  claim if succeeds {
+    any save(_, _, _, _, _, _) returned saved {
+      any hold_rooms(_, _, held) returned _ { held == saved }
+    }
+  }
 
   new.party.validate()
   dates = Stay(new.check_in, new.check_out, stay.today())
@@ -106,33 +114,14 @@ fn book(agent: Agent, edit tx: Tx, new: NewBooking) -> Created<Booking> {
     fail error.conflict("The total is now {arranged.total}.", code: "price_changed")
   }
 
-  Created(save(edit tx, agent, new.hotel_id, dates, new.party, arranged))
+  booking = save(edit tx, agent, new.hotel_id, dates, new.party, arranged)
+  hold_rooms(edit tx, agent, booking)
+  Created(booking)
 }
 
+// Adds the booking's own row, which the database only keeps if `hold_rooms` follows. They're two
+// functions so that main.stet can claim that the row is there before any hold is touched.
 fn save(
-  edit tx: Tx,
-  agent: Agent,
-  hotel_id: Int,
-  dates: Stay,
-  party: Party,
-  arranged: Arrangement,
-) -> Booking {
-  booking = insert(edit tx, agent, hotel_id, dates, party, arranged)
-  numbers = arranged.rooms.map(room => room.number)
-  held = tx.execute_all<Int>("""
-    insert into {agent.holds()} (room_id, booking_id, check_in, check_out)
-    select room.id, {booking.id}, {dates.check_in}::date, {dates.check_out}::date
-    from {access.rooms()}
-    where room.hotel_id = {hotel_id} and room.number = any({numbers}) order by room.id
-    on conflict do nothing returning room_id
-    """)
-
-  // Another booking may have taken a room since this one looked.
-  if held.size < numbers.size { fail holds.room_taken() }
-  booking
-}
-
-fn insert(
   edit tx: Tx,
   agent: Agent,
   hotel_id: Int,
@@ -146,6 +135,20 @@ fn insert(
       {AsText(arranged)})
     returning *
     """))
+}
+
+fn hold_rooms(edit tx: Tx, agent: Agent, booking: Booking) {
+  numbers = booking.room_numbers()
+  held = tx.execute_all<Int>("""
+    insert into {agent.holds()} (room_id, booking_id, check_in, check_out)
+    select room.id, {booking.id}, {booking.check_in}::date, {booking.check_out}::date
+    from {access.rooms()}
+    where room.hotel_id = {booking.hotel_id} and room.number = any({numbers}) order by room.id
+    on conflict do nothing returning room_id
+    """)
+
+  // Another booking may have taken a room since this one looked.
+  if held.size < numbers.size { fail holds.room_taken() }
 }
 
 data Filter is http.Query { hotel_id: Int? = none }
@@ -212,9 +215,9 @@ fn remove_guest(agent: Agent, edit tx: Tx, id: Int, leaving: Leaving) -> Booking
   smaller = booking.without(leaving.guest, stay.today())
 
   // A child may have relied on that guest, as the adult in their room or next door.
-  kept = smaller.arrangement.value
-  occupied = rooms.numbered(edit tx, booking.hotel_id, kept.rooms.map(room => room.number))
-  if rules.broken_rule(smaller.party.value, occupied, kept.places) is some(rule) {
+  occupied = rooms.numbered(edit tx, booking.hotel_id, smaller.room_numbers())
+  places = smaller.arrangement.value.places
+  if rules.broken_rule(smaller.party.value, occupied, places) is some(rule) {
     fail error.conflict(
       "The booking would then break a rule. {rule.sentence}",
       code: "breaks_booking",
@@ -272,7 +275,7 @@ fn save_smaller(edit tx: Tx, agent: Agent, booking: Booking) {
     where id = {booking.id}
     """)
 
-  numbers = booking.arrangement.value.rooms.map(room => room.number)
+  numbers = booking.room_numbers()
   tx.execute("""
     delete from {agent.holds()} where booking_id = {booking.id} and exists (
       select 1 from {access.rooms()} where room.id = hold.room_id and room.number <> all({numbers}))

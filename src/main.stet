@@ -30,12 +30,13 @@ claim never uses access.Agent.bookings except [
 ]
 
 claim never uses bookings.save except [bookings.book]
+claim never uses bookings.hold_rooms except [bookings.book]
 claim never uses bookings.save_smaller except [bookings.remove_guest]
 
 // A booking is locked before any of its holds, unless it's new. Two changes that took those locks
 // in different orders would deadlock, and Postgres takes a second to notice.
 claim before access.Agent.holds(_) inside db.change {
-  bookings.find_and_lock returned _ or bookings.insert returned _
+  bookings.find_and_lock returned _ or bookings.save returned _
 }
 
 // The rows that a booking relies on are only handed out between finding the bookings and checking
