@@ -17,6 +17,7 @@ import ./floor_plan { Pesos, RoomNumber }
 import ./holds
 import ./hotels
 import ./party { Party }
+import ./promises
 import ./rooms
 import ./rules { Place }
 import ./stay { Stay }
@@ -97,7 +98,7 @@ fn book(agent: Agent, edit tx: Tx, new: NewBooking) -> Created<Booking> {
 
   new.party.validate()
   dates = Stay(new.check_in, new.check_out, stay.today())
-  _ = hotels.find(edit tx, new.hotel_id)
+  hotels.check_exists(edit tx, new.hotel_id)
 
   numbers = new.places.map(place => place.room)
   chosen = rooms.numbered(edit tx, new.hotel_id, numbers)
@@ -218,10 +219,7 @@ fn remove_guest(agent: Agent, edit tx: Tx, id: Int, leaving: Leaving) -> Booking
   occupied = rooms.numbered(edit tx, booking.hotel_id, smaller.room_numbers())
   places = smaller.arrangement.value.places
   if rules.broken_rule(smaller.party.value, occupied, places) is some(rule) {
-    fail error.conflict(
-      "The booking would then break a rule. {rule.sentence}",
-      code: "breaks_booking",
-    )
+    fail promises.breaks_booking("The booking", rule)
   }
 
   save_smaller(edit tx, agent, smaller)

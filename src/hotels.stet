@@ -29,6 +29,9 @@ pub Hotel is Row
 // Fails with 404 if there's no such hotel.
 pub fn find(edit tx: Tx, id: Int) -> Hotel { error.found(tx.find<Hotel>(access.hotels(), id)) }
 
+// The same, for a caller that has no use for the hotel itself.
+pub fn check_exists(edit tx: Tx, id: Int) { _ = find(edit tx, id) }
+
 // Cities are compared here, since what the database's `lower` does depends on its locale.
 pub fn in_city(city: Str) -> sql.Rows<Hotels> {
   key = city_key(city)

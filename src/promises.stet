@@ -10,7 +10,7 @@ import ./arrangement { Arrangement }
 import ./floor_plan { Floor, Room }
 import ./party { Party }
 import ./rooms
-import ./rules
+import ./rules { Rule }
 import ./stay
 
 // Each of these three fails with 409, which undoes the change, if it would leave a family that
@@ -167,10 +167,12 @@ fn refuse_if_broken(promises: [Promise], changed: [Room]) {
     places = promise.arrangement.value.places
     if rules.broken_rule(promise.party.value, rules.occupied(changed, places), places)
         is some(rule) {
-      fail error.conflict(
-        "Booking {promise.id} would then break a rule. {rule.sentence}",
-        code: "breaks_booking",
-      )
+      fail breaks_booking("Booking {promise.id}", rule)
     }
   }
+}
+
+// The refusal of a manager's change, or of a guest's dropping out. `which` names the booking.
+pub fn breaks_booking(which: error.Sentence, rule: Rule) -> error.Error {
+  error.conflict("{which} would then break a rule. {rule.sentence}", code: "breaks_booking")
 }

@@ -274,7 +274,8 @@ test "a child next door keeps an adult, through the doors as they are now" {
 test "a child in a household isn't left with only another household's adult" {
   with_child_next_door([["Ana", "Cris"]], _ => {
     expect_refused("Ana", 409, "breaks_booking")
-    expect remove("Ana").contains(rules.Rule.child_near_own_adult.sentence)
+    expect remove("Ana").text_at("error")
+      == "The booking would then break a rule. {rules.Rule.child_near_own_adult.sentence}"
     _ = removed("Memo")
   })
 }

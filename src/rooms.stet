@@ -52,7 +52,7 @@ pub fn find(edit tx: Tx, hotel_id: Int, number: Text) -> Room {
 }
 
 fn list_rooms(_: Employee, edit tx: Tx, hotel_id: Int, paging: owned.Wanted<500>) -> Page<Room> {
-  _ = hotels.find(edit tx, hotel_id)
+  hotels.check_exists(edit tx, hotel_id)
   tx.page<Room>(of_hotel(hotel_id), "number", paging.page())
 }
 

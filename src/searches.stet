@@ -76,13 +76,7 @@ fn search(_: Agent, request: http.Request, paging: Paging, query: Query) -> Page
 
   query.party.validate()
   dates = Stay(query.check_in, query.check_out, stay.today())
-
-  var wanted = if query.city is some(city) { hotels.in_city(city) } else { access.hotels() }
-  if query.hotel_id is some(id) { wanted = wanted.where("id = {id}") }
-  page = db.page<Hotel>(wanted, "id", paging.page())
-  if page.items.is_empty() and query.hotel_id is some(id) {
-    _ = db.snapshot(tx => hotels.find(edit tx, id))
-  }
+  page = hotels_to_ask(query, paging)
 
   // The database's connection is given back before each hotel's long computation.
   answers = page.items.map(hotel => {
@@ -94,6 +88,18 @@ fn search(_: Agent, request: http.Request, paging: Paging, query: Query) -> Page
   })
 
   Page { items: answers, next: page.next }
+}
+
+// Fails with 404 if the query names a hotel that doesn't exist.
+fn hotels_to_ask(query: Query, paging: Paging) -> Page<Hotel> {
+  in_area = if query.city is some(city) { hotels.in_city(city) } else { access.hotels() }
+  id = query.hotel_id else return db.page<Hotel>(in_area, "id", paging.page())
+
+  // The page comes first, so that a bad cursor gets its 400 and the usual search needs one query.
+  // If it's empty, the hotel may only be in another city, or on an earlier page.
+  page = db.page<Hotel>(in_area.where("id = {id}"), "id", paging.page())
+  if page.items.is_empty() { db.snapshot(tx => hotels.check_exists(edit tx, id)) }
+  page
 }
 
 fn answer(hotel: Hotel, all_rooms: [Room], taken: Set<Text>, party: Party, dates: Stay) -> Answer {
