@@ -1,4 +1,31 @@
 // The tables. Every statement in the program is checked against them when it's tested.
+//
+// These are the rules that stand today, besides keys and simple checks. The database keeps them on
+// every write, and each name leads to its SQL below.
+//
+// A confirmed booking has a hold on each of its rooms for its whole stay, and a canceled one has
+// none. That isn't one `always`, since that can't read the date, and a room may be removed, along
+// with its holds, once its stays are over.
+// - held_once: no two holds share a room and a night.
+// - hold_matches_its_booking: a booking's new hold is on one of its rooms, for exactly its dates,
+//   and the booking is confirmed.
+// - booking_holds_its_rooms: a new booking has a hold on each of its rooms.
+// - booked_hold_never_changes: a booking's hold is never updated.
+// - hold_lasts_while_it_is_needed: it's only deleted once the last night has passed, the booking is
+//   canceled, or the booking has given up the room.
+// - booking_frees_the_room_it_gave_up: and a room that's given up does lose its hold.
+// - room_keeps_its_number: a room stays in its hotel, under the number that bookings know it by.
+//
+// A booking only changes by being canceled, or as one guest drops out.
+// - booking_is_canceled_or_loses_a_guest: its hotel and dates never change. A cancel changes
+//   nothing else, leaves no hold and is final. Any other change takes one guest, who isn't the
+//   last.
+// - only_the_guest_leaves_the_party: the others keep their details, households and requests.
+// - the_rest_keep_their_beds_and_prices: only a room that's left empty goes, with its price.
+//
+// And of accounts:
+// - manager_has_hotel: a manager has a hotel, and nobody else does.
+// - first_admin_has_no_stored_token: account 1's only token is ADMIN_TOKEN.
 import server/db
 import server/db_rules
 import server/idempotency_sql
@@ -6,7 +33,7 @@ import server/idempotency_sql
 pub type Migrations {}
 
 // At startup the server runs any of these that it hasn't run before. To change a table, add a step
-// at the end, and never edit one that has run.
+// at the end, and never edit one that has run. If it adds or drops a rule, update the list above.
 pub Migrations is db.Schema {
   steps = [
     db.app_id("5c612c55ebdc0e6a"),
@@ -102,13 +129,8 @@ pub Migrations is db.Schema {
       "add_booking_status",
       "alter table booking add status text not null default 'confirmed'",
     ),
-
-    // Between them, the next six steps give each confirmed booking a hold on each of its rooms for
-    // its whole stay, and a canceled one none. It isn't one `always`, since that can't read the
-    // date, and a room may be removed, along with its holds, once its stays are over.
-    //
-    // The first is a plain trigger, since a rule that read both tables would have all of the
-    // chain's bookings take turns to commit.
+    // This is a plain trigger, since a rule that read both tables would have all of the chain's
+    // bookings take turns to commit.
     db.step(
       "hold_matches_its_booking",
       """
@@ -140,6 +162,7 @@ pub Migrations is db.Schema {
           from jsonb_array_elements(new.arrangement -> 'places') place)
         """,
     ),
+    // Dropped below, and replaced by `booking_is_canceled_or_loses_a_guest`.
     db_rules.on_update(
       "booking_is_only_canceled",
       "booking",
@@ -150,7 +173,7 @@ pub Migrations is db.Schema {
             = (old.id, old.hotel_id, old.check_in, old.check_out, old.party, old.arrangement)
         """,
     ),
-    // The date is `stay.today`'s. The routes wait a day longer, so the two clocks needn't agree.
+    // Dropped below, and replaced by `hold_lasts_while_it_is_needed`.
     db_rules.on_delete(
       "hold_lasts_for_the_stay",
       "hold",
@@ -180,9 +203,6 @@ pub Migrations is db.Schema {
           check (id <> 1 or token_hash is null)
         """,
     ),
-
-    // The next seven steps let a guest drop out. They replace two of the rules above, which are
-    // dropped last so that no write goes unchecked.
     db_rules.on_update(
       "booking_is_canceled_or_loses_a_guest",
       "booking",
@@ -261,7 +281,11 @@ pub Migrations is db.Schema {
           for each row execute function check_room_is_freed()
         """,
     ),
-    // With that trigger, each hold is still on one of the booking's rooms, so counting is enough.
+    // The date is `stay.today`'s. The routes wait a day longer before they remove a room with a
+    // booking's holds, so the two clocks needn't agree.
+    //
+    // Counting is enough, as `booking_frees_the_room_it_gave_up` leaves each hold on one of the
+    // booking's rooms.
     db_rules.on_delete(
       "hold_lasts_while_it_is_needed",
       "hold",
@@ -276,6 +300,7 @@ pub Migrations is db.Schema {
                   from jsonb_array_elements(booking.arrangement -> 'places') place)))
         """,
     ),
+    // These come after the rules that replace them, so that no write goes unchecked.
     db_rules.drop("booking_is_only_canceled"),
     db_rules.drop("hold_lasts_for_the_stay"),
   ]
