@@ -4,10 +4,9 @@ import json { AsText }
 import keys { KeyChecks }
 import sql
 import server/scenarios { day, kill, start, wait }
-import server/test_db
 import ./arrangement { Arrangement }
 import ./party { Party }
-import ./scenes { admin, beach_hotel, new_agent, test_keys, with_server }
+import ./scenes { admin, beach_hotel, new_agent, run_sql, test_keys, with_server }
 import ./trips { offered_booking }
 
 with scenarios
@@ -25,13 +24,7 @@ fn with_booking(scene: fn()) {
 
 // Runs the statements in one transaction, and returns the name of the rule that refuses it.
 fn refusal(statements: [sql.Statement]) -> Text? {
-  with db.Pool = db.new_pool(), db.Db = test_db.of_scene() {
-    db.transaction(tx => {
-      for statement in statements { tx.execute(statement) }
-    }) catch error.Error(e) {
-      return "{e}".trim_prefix("it broke the rule ")
-    }
-  }
+  _ = run_sql(statements) catch error.Error(e) { return "{e}".trim_prefix("it broke the rule ") }
 
   none
 }

@@ -1,8 +1,7 @@
 import error
 import keys { KeyChecks }
 import server/scenarios { day, kill, start, wait }
-import server/test_db
-import ./scenes { TestHotel, new_agent, new_hotel, test_keys, with_server }
+import ./scenes { TestHotel, new_agent, new_hotel, run_sql, test_keys, with_server }
 
 with scenarios
 with Keys, KeyChecks = test_keys()
@@ -34,11 +33,9 @@ test "holds may meet end to end, but can't share a night" {
 test "the database itself refuses holds that share a night" {
   with_server(() => {
     _ = hotel_with_a_room().hold("1", "2027-07-10", "2027-07-17")
-    with db.Pool = db.new_pool(), db.Db = test_db.of_scene() {
-      expect db.execute(
-        "insert into hold (room_id, check_in, check_out) values (1, '2027-07-16', '2027-07-18')"
-      ) fails error.Error { status: 409, .. }
-    }
+    expect run_sql([
+      "insert into hold (room_id, check_in, check_out) values (1, '2027-07-16', '2027-07-18')",
+    ]) fails error.Error { status: 409, .. }
   })
 }
 

@@ -1,14 +1,11 @@
 // Households, own beds and cribs, as an agent and a manager meet them. Each stay is one night.
 import json
 import keys { KeyChecks }
-import sql
-import server/db
 import server/scenarios { Reply, kill, start }
-import server/test_db
 import ./party { Guest, Households, Party }
 import ./rules { Place }
 import ./samples { place }
-import ./scenes { TestHotel, admin, new_hotel, room_json, test_keys, with_server }
+import ./scenes { TestHotel, admin, new_hotel, room_json, run_sql, test_keys, with_server }
 import ./trips { one_night }
 
 with scenarios
@@ -228,31 +225,27 @@ test "a manager can't take away a booked crib, or a bed that someone has to them
   })
 }
 
-fn run_sql(statement: sql.Statement) {
-  with db.Pool = db.new_pool(), db.Db = test_db.of_scene() {
-    db.transaction(tx => tx.execute(statement))
-  }
-}
-
 test "a booking from before there were households still opens, is protected and cancels" {
   with_server(() => {
     hotel = hotel_a()
     hotel.add_door("1", "2")
-    run_sql("""
-      with saved as (
-        insert into booking (hotel_id, agent_id, check_in, check_out, party, arrangement)
-        values (1, 1, '2027-07-10', '2027-07-11',
-          '\{"guests": [\{"name": "Ana", "age": 40, "cannot_use_stairs": false},
-             \{"name": "Cris", "age": 9, "cannot_use_stairs": false}], "must_share": []}',
-          '\{"total": 2000.00,
-            "rooms": [\{"number": "1", "floor": 0, "price": 1000.00},
-              \{"number": "2", "floor": 0, "price": 1000.00}],
-            "places": [\{"guest": "Ana", "room": "1", "bed": "single", "bed_number": 1},
-              \{"guest": "Cris", "room": "2", "bed": "single", "bed_number": 1}]}')
-        returning id, check_in, check_out)
-      insert into hold (room_id, booking_id, check_in, check_out)
-      select room.id, saved.id, check_in, check_out from saved, room where room.number in ('1', '2')
-      """)
+    _ = run_sql([
+      """
+        with saved as (
+          insert into booking (hotel_id, agent_id, check_in, check_out, party, arrangement)
+          values (1, 1, '2027-07-10', '2027-07-11',
+            '\{"guests": [\{"name": "Ana", "age": 40, "cannot_use_stairs": false},
+               \{"name": "Cris", "age": 9, "cannot_use_stairs": false}], "must_share": []}',
+            '\{"total": 2000.00,
+              "rooms": [\{"number": "1", "floor": 0, "price": 1000.00},
+                \{"number": "2", "floor": 0, "price": 1000.00}],
+              "places": [\{"guest": "Ana", "room": "1", "bed": "single", "bed_number": 1},
+                \{"guest": "Cris", "room": "2", "bed": "single", "bed_number": 1}]}')
+          returning id, check_in, check_out)
+        insert into hold (room_id, booking_id, check_in, check_out)
+        select room.id, saved.id, check_in, check_out from saved, room where room.number in ('1', '2')
+        """,
+    ])
 
     expect admin().get("/bookings/1").json_at("party") == json.encode(Party { guests: [ana, cris] })
     door = "{hotel.path}/rooms/1/doors/2"

@@ -2,6 +2,7 @@
 // and clock. That clock starts on 2027-03-01.
 import json
 import keys { FakeKeys }
+import sql
 import server/db { Schema }
 import server/scenarios { Reply, TestClient, as_user }
 import server/test_db
@@ -16,6 +17,14 @@ pub fn test_keys() -> FakeKeys {
 }
 
 pub fn with_server(scene: fn()) { test_db.run(main.main, database.Migrations.steps, scene) }
+
+// Runs a test's own statements in one transaction on the scene's database, and returns how many
+// rows they changed.
+pub fn run_sql(statements: [sql.Statement]) -> Int {
+  with db.Pool = db.new_pool(), db.Db = test_db.of_scene() {
+    db.transaction(tx => statements.map(statement => tx.execute_and_count(statement)).sum())
+  }
+}
 
 pub fn with_token(name: Str, token: Str) -> TestClient {
   as_user(name).with_header("authorization", "Bearer {token}")
