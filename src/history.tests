@@ -126,7 +126,7 @@ fn Office.cancel(edit self) {
   if is_valid { booking.is_canceled = true }
 }
 
-// Written from the ticket's words, so it shares nothing with `Party.without`.
+// This follows NOTES.md's words, and is kept apart from `Party.without`, which it checks.
 fn Booking.drop(edit self, name: Str) {
   var guests = copy @order.wanted.value.party.guests[..]
   guests.retain(guest => guest.name != name)

@@ -44,8 +44,9 @@ fn build(edit rng: Rng, room_count: Int, on_ground_floor: Int, rooms_per_door: I
   rooms
 }
 
-// Couples share, along with their children under 5. Half of the grandparents can't use stairs.
-pub fn households(edit rng: Rng, least_size: Int) -> Party {
+// Couples share, along with their children under 5. Half of the grandparents can't use stairs. The
+// party lists no households.
+pub fn extended_family(edit rng: Rng, least_size: Int) -> Party {
   var guests = List<Guest>(), must_share = List<Group>()
   while guests.size < least_size {
     (first, is_old) = (guests.size, rng.below(4) == 0)

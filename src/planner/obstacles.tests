@@ -4,8 +4,7 @@ import /src/large_model
 import /src/model { World }
 import /src/resorts
 import /src/samples
-
-const ample = 1_000_000
+import ./trials { ample }
 
 fn family(must_share: [Group] = []) -> Party {
   Party {

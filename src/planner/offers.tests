@@ -5,8 +5,7 @@ import /src/model
 import /src/party { Group, Guest }
 import /src/resorts
 import /src/samples
-
-const ample = 1_000_000
+import ./trials { ample }
 
 fn summary(offer: Offer) -> Text {
   chosen = offer.arrangement.value
@@ -248,7 +247,7 @@ test "a party that needs a room for each guest gets the cheapest of many that ar
 test "a family of 47 with five couples who can't use stairs is found a place in a resort" {
   var rng = random.new(90)
   rooms = resorts.hotel(edit rng)
-  party = resorts.households(edit rng, 45)
+  party = resorts.extended_family(edit rng, 45)
   expect party.guests.size == 47 and rooms.size == 300
   expect not find(party, rooms, 1, ample).all.is_empty()
 }

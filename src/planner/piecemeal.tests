@@ -4,13 +4,7 @@ import /src/party { Guest, Household, Party }
 import /src/resorts
 import /src/rules
 import ./beds
-
-const ample = 1_000_000
-
-fn find(world: World, goal: Goal, effort: Int = ample) -> Finding {
-  var left = effort
-  run(Units.of(world.party, world.rooms), world.rooms, goal, edit left)
-}
+import ./trials { ample, centavos, find }
 
 fn Draft.expect_to_keep_the_rules(self, party: Party) {
   expect @is_whole()
@@ -64,11 +58,9 @@ test "however little effort it has, it's never certain of a wrong answer" {
     world = model.particular_world(seed)
     cheapest = model.all_fits(world).map(fit => fit.centavos_a_night).min()
     for effort in [0, 30, 300, 1_000, 3_000] {
-      hurried = find(world, :cheapest, effort)
+      hurried = find(run, world, :cheapest, effort)
       if not hurried.is_certain { continue }
-      expect cheapest == hurried.best.map(best => {
-        best.sum(filling => world.rooms[filling.room].nightly_rate.units)
-      })
+      expect cheapest == hurried.best.map(best => centavos(world, best))
     }
   }
 }
@@ -81,7 +73,7 @@ test "a reunion of up to 30 is always found rooms in a resort that has plenty" {
     var rng = random.new(seed)
     rooms = resorts.roomy_hotel(edit rng)
     world = World { party: resorts.reunion(edit rng, size), rooms }
-    if find(world, :any_fit).best is none { missed.push(seed) }
+    if find(run, world, :any_fit).best is none { missed.push(seed) }
   }
 
   expect missed.is_empty()
@@ -95,7 +87,7 @@ test "so are households that were made by filling its rooms, even where doors ar
     var rng = random.new(seed)
     rooms = resorts.roomy_hotel(edit rng, rooms_per_door)
     world = World { party: resorts.households_who_fit(edit rng, rooms), rooms }
-    if find(world, :any_fit).best is none { missed.push(seed) }
+    if find(run, world, :any_fit).best is none { missed.push(seed) }
   }
 
   expect missed.is_empty()
@@ -115,5 +107,5 @@ test "one household that can't fit is enough to be certain that a reunion doesn'
 
   party.guests = party.guests + particular
   party.households = party.households + [Household(particular.map(guest => guest.name))]
-  expect find(World { party, rooms }, :any_fit) == Finding { best: none, is_certain: true }
+  expect find(run, World { party, rooms }, :any_fit) == Finding { best: none, is_certain: true }
 }

@@ -4,20 +4,12 @@ import /src/model { World }
 import /src/party { Group, Guest, Party }
 import /src/resorts
 import /src/samples
-
-fn find(world: World, goal: Goal, effort: Int = 1_000_000) -> Finding {
-  var left = effort
-  run(Units.of(world.party, world.rooms), world.rooms, goal, edit left)
-}
-
-fn centavos(world: World, fillings: [Filling]) -> Int {
-  fillings.sum(filling => world.rooms[filling.room].nightly_rate.units)
-}
+import ./trials { centavos, find }
 
 fn expect_same_as_model(world: World) {
   fits = model.all_fits(world)
   (cheapest, fewest, first) =
-    (find(world, :cheapest), find(world, :fewest_rooms), find(world, :any_fit))
+    (find(run, world, :cheapest), find(run, world, :fewest_rooms), find(run, world, :any_fit))
   expect cheapest.is_certain and fewest.is_certain and first.is_certain
   expect (first.best is none) == fits.is_empty()
   expect cheapest.best.map(best => centavos(world, best))
@@ -38,15 +30,15 @@ test "so it does in worlds that it hasn't met" (seed: u32) {
 }
 
 // It's given a tenth of a request's effort, so that a search that only just got there fails too.
-test "in a resort, it can tell whether a family of households fits, whatever its size" {
+test "in a resort, it can tell whether an extended family fits, whatever its size" {
   set_time_limit(120s)
   var undecided = List<(Int, Int)>()
   for size in [20, 30, 45, 55] {
     for seed in 0..1_000 {
       var rng = random.new(seed)
       rooms = resorts.hotel(edit rng)
-      world = World { party: resorts.households(edit rng, size), rooms }
-      if not find(world, :any_fit, 100_000).is_certain { undecided.push((size, seed)) }
+      world = World { party: resorts.extended_family(edit rng, size), rooms }
+      if not find(run, world, :any_fit, 100_000).is_certain { undecided.push((size, seed)) }
     }
   }
 
@@ -61,7 +53,7 @@ test "in a resort, it finds the fit that a party of few adults was made from" {
       var rng = random.new(seed)
       rooms = resorts.hotel(edit rng)
       world = World { party: resorts.cousins_who_fit(edit rng, rooms, size), rooms }
-      if find(world, :any_fit).best is none { missed.push((size, seed)) }
+      if find(run, world, :any_fit).best is none { missed.push((size, seed)) }
     }
   }
 
@@ -82,7 +74,7 @@ test "it finds a fit for many children among rooms that are full of doors" {
 
   ages = [75, 40, 0, 38, 4, 9, 45, 15, 1, 12]
   guests = List.filled_by(60, at => samples.guest("G{at}", ages[at % 10]))
-  expect find(World { party: Party { guests }, rooms }, :any_fit, 100_000).best is not none
+  expect find(run, World { party: Party { guests }, rooms }, :any_fit, 100_000).best is not none
 }
 
 // The first pass runs out of tries while it has the group of 11 in the room for 30. That leaves a
@@ -100,7 +92,7 @@ test "having too many ways to fill a dormitory isn't taken for a refusal" {
     samples.room("30", List.filled(15, Bed.queen), 30, pesos: 1),
     samples.room("29", List.filled(14, Bed.queen) + [:upper_bunk], 29),
   ]
-  expect find(World { party: Party { guests, must_share }, rooms }, :any_fit).best is not none
+  expect find(run, World { party: Party { guests, must_share }, rooms }, :any_fit).best is not none
 }
 
 type LittleEffort = Int where 0 <= it <= 200
@@ -110,7 +102,7 @@ test "a search that's cut short never claims to be certain of a wrong answer" (
   effort: LittleEffort,
 ) {
   world = model.small_worlds(seed)[each(0, 1)]
-  hurried = find(world, :cheapest, effort)
+  hurried = find(run, world, :cheapest, effort)
   if hurried.is_certain {
     expect hurried.best.map(best => centavos(world, best))
       == model.all_fits(world).map(fit => fit.centavos_a_night).min()
