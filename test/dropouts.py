@@ -7,21 +7,17 @@ import time
 
 sys.dont_write_bytecode = True
 sys.path.insert(0, os.path.join(os.path.dirname(os.path.abspath(__file__)), "support"))
+from largest_booking import ADULTS, DORMITORY, NAMES, in_two_dormitories, places_in
 from service import Client, day, server
 
 PORT = int(os.environ["PORT"])
 NIGHTS = 366
-NAMES = ["🌴" * 98 + f"{n:02}" for n in range(60)]  # They take the longest to tell apart.
-GUESTS = [{"name": name, "age": 40} for name in NAMES]
-IN_TWO_DORMITORIES = {"guests": GUESTS, "must_share": [NAMES[:30] * 2] * 60}, [n // 30 for n in range(60)]
-A_ROOM_EACH = {"guests": GUESTS, "households": [[name] for name in NAMES]}, list(range(60))
+A_ROOM_EACH = {"guests": ADULTS, "households": [[name] for name in NAMES]}, list(range(60))
 
 
 def book(client, party, rooms):
     """Returns the booking's path. Room n costs n + 1 pesos a night."""
-    places = [
-        {"guest": name, "room": str(rooms[n]), "bed": "king", "bed_number": 1 + n % 15} for n, name in enumerate(NAMES)
-    ]
+    places = places_in(rooms)
     stay = {"hotel_id": 1, "check_in": day(10), "check_out": day(10 + NIGHTS)}
     total = NIGHTS * sum(room + 1 for room in set(rooms))
     return f"/bookings/{client.must('POST', '/bookings', dict(stay, party=party, places=places, total=total))['id']}"
@@ -35,11 +31,10 @@ with server(PORT), server(PORT + 1):
     admin = Client(PORT)
     admin.must("POST", "/hotels", {"name": "Playa", "city": "Cancún", "step_free_floors": [0]})
     for number in range(60):
-        room = {"floor": 0, "max_guests": 30, "beds": ["king"] * 15, "nightly_rate": number + 1}
-        admin.must("PUT", f"/hotels/1/rooms/{number}", room)
+        admin.must("PUT", f"/hotels/1/rooms/{number}", dict(DORMITORY, nightly_rate=number + 1))
 
     # The second party takes 1.5 MB, so on a slow machine the last of sixty could wait out its time limit.
-    for (party, rooms), agents in [(A_ROOM_EACH, 60), (IN_TWO_DORMITORIES, 4)]:
+    for (party, rooms), agents in [(A_ROOM_EACH, 60), (in_two_dormitories(), 4)]:
         path, started = book(admin, party, rooms), time.monotonic()
         with concurrent.futures.ThreadPoolExecutor(agents) as pool:
             replies = list(pool.map(remove, [path] * 60, range(60)))

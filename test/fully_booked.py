@@ -5,18 +5,11 @@ import sys
 
 sys.dont_write_bytecode = True
 sys.path.insert(0, os.path.join(os.path.dirname(os.path.abspath(__file__)), "support"))
+from largest_booking import DORMITORY, NAMES, in_two_dormitories, places_in
 from service import Client, day, server
 
 PORT = int(os.environ["PORT"])
 NIGHTS = 55
-NAMES = ["🌴" * 98 + f"{n:02}" for n in range(60)]  # They take the longest to tell apart.
-DORMITORY = {"floor": 0, "max_guests": 30, "beds": ["king"] * 15, "nightly_rate": 100}
-
-
-def in_two_dormitories():
-    """Has the most requests to share, and each is as long as it can be."""
-    guests = [{"name": name, "age": 40} for name in NAMES]
-    return {"guests": guests, "must_share": [NAMES[:30] * 2] * 60}, [n // 30 for n in range(60)]
 
 
 def a_room_each():
@@ -42,10 +35,7 @@ def add_hotel(client, details):
 
 
 def book_every_night(client, hotel_id, party, rooms):
-    places = [
-        {"guest": name, "room": str(rooms[n]), "bed": "king", "bed_number": 1 + n % 15} for n, name in enumerate(NAMES)
-    ]
-    booking = {"hotel_id": hotel_id, "party": party, "places": places, "total": 100 * len(set(rooms))}
+    booking = {"hotel_id": hotel_id, "party": party, "places": places_in(rooms), "total": 100 * len(set(rooms))}
     for night in range(1, NIGHTS + 1):
         client.must("POST", "/bookings", dict(booking, check_in=day(night), check_out=day(night + 1)))
 

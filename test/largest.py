@@ -7,6 +7,7 @@ import time
 
 sys.dont_write_bytecode = True
 sys.path.insert(0, os.path.join(os.path.dirname(os.path.abspath(__file__)), "support"))
+from largest_booking import NAMES
 from service import Client, day, server
 
 PORT = int(os.environ["PORT"])
@@ -31,11 +32,9 @@ def add_hotel(client, name, room_count, most_beds, doors_to):
 
 
 def large_party(groups):
-    """Each name has 100 characters, and nearly 400 bytes."""
-    names = ["🌴" * 98 + f"{n:02}" for n in range(60)]
     ages = [75, 40, 0, 38, 4, 9, 45, 15, 1, 12]
-    guests = [{"name": names[n], "age": ages[n % 10], "cannot_use_stairs": n % 20 == 0} for n in range(60)]
-    return {"guests": guests, "must_share": [[names[n] for n in group] for group in groups]}
+    guests = [{"name": NAMES[n], "age": ages[n % 10], "cannot_use_stairs": n % 20 == 0} for n in range(60)]
+    return {"guests": guests, "must_share": [[NAMES[n] for n in group] for group in groups]}
 
 
 def in_households(party, size):
