@@ -257,18 +257,19 @@ fn Search.make_pass(edit self, problem: Problem, width: Int) -> Bool {
   var plans: List<(Task, Plan)> = [(start, Plan { cost: 0, estimate: 0, trail: none, guests: 0 })]
   var is_complete = true
   for at, stop in problem.stops {
+    if plans.is_empty() { break }
     var next = Map<Task, Plan>()
+    allowed_in = problem.units.guests_where(unit => {
+      problem.units.may_occupy(unit.guests, unit.needs.load, stop.space)
+    })
+
     for (task, plan) in plans {
       if @should_stop(problem) { return false }
       @extend(problem, at, task, plan, 0, edit next)
       if @skipped_twin(stop, plan) { continue }
 
       var fillings = Fillings { doorway: Doorway.of(problem, at, task), most_tries: 128 * width }
-      candidates = problem.units.all.filter(unit => {
-        (unit.guests & task.left) != 0
-          and problem.units.may_occupy(unit.guests, unit.needs.load, stop.space)
-      })
-
+      candidates = problem.units.all.filter(unit => (unit.guests & task.left & allowed_in) != 0)
       fillings.extend(problem.units, stop, candidates, 0, 0, Load {})
       @effort -= fillings.tried * problem.effort_for_a_try()
       if fillings.is_cut_short() { is_complete = false }

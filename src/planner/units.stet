@@ -127,8 +127,8 @@ pub fn Units.with_homes_apart(self) -> Units { Units { ..copy self, keeps_homes_
 // Says whether these guests may have the room to themselves. That covers all that one room can
 // decide, and leaves out just whether their children are near an adult. `load` is that of `guests`.
 pub inline fn Units.may_occupy(self, guests: GuestSet, load: Load, space: Space) -> Bool {
-  space.has_places_for(load)
-    and (space.is_step_free or (guests & @avoiding_stairs) == 0)
+  (space.is_step_free or (guests & @avoiding_stairs) == 0)
+    and space.has_places_for(load)
     and not (@keeps_homes_apart and @mixes_homes(guests))
     and (@circles.size == 1 or @has_beds_by_circle(guests, load, space))
 }
