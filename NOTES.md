@@ -10,8 +10,8 @@
 5. We keep each room that one of us sleeps in for every night, and nobody else is given it. So a confirmed
    booking has a hold on each of its rooms for its whole stay. When one of us drops out, nobody else's
    booking is touched.
-6. We pay the price that was agreed when we booked, which is each room's rate on that day, once, for each
-   night. We pay nothing for a room that we gave up when one of us dropped out.
+6. We pay the total that we were quoted: each room's rate when we booked, once, for each night. If one of us
+   drops out, we pay that agreed price for each room that we keep, and nothing for one that we gave up.
 7. We're never told that we don't fit when we do, and dropping the requests that are listed makes us fit.
 8. A token that has been revoked or replaced lets no request in, even one that was still arriving.
 9. Nobody shares a bed outside their household, and those in none share only with each other.
@@ -100,5 +100,3 @@ happens to other bookings, and whoever drops out.
   `step_free_floors` gets 409 `breaks_booking`, so searches still offer it to guests who can't use stairs.
   A manager can't cancel or move the booking, but can hold the floor's free rooms, which stops any sale.
 - A room's number has up to 20 ASCII letters, digits and hyphens, and any other gets 404.
-- A party has at most 60 guests, 60 households and 60 requests to share, and a stay or a hold at most
-  366 nights. A hotel has at most 3,000 rooms, and a room at most 30 guests, 30 beds and 8 doors.
